@@ -1,0 +1,19 @@
+# Notes
+
+## Open questions
+- **Do the tapes outlive a run?** SPEC.md calls them simulated, so they're kept in memory, and the
+  program touches no file. A game lasts one sitting.
+- **How often is the fifth tape reused?** "And so on" would give every 32nd night, but then one night
+  in 32 would have no tape. As in the usual Tower of Hanoi scheme, the last two tapes are both reused
+  every 16th night, eight nights apart.
+- **What are "a thousand days" to a time traveller?** A thousand nights slept, each with its backup.
+  Jumps set the calendar back, so it ends on an earlier day than that.
+
+## What must always hold
+1. When I arrive on a day, the world is exactly as it was saved, to the last byte.
+2. A half-overwritten tape is refused, wherever the power failed, and trying it changes nothing.
+3. A night's backup, finished or not, leaves the other four tapes untouched.
+4. Tape A is reused every 2nd night, B every 4th, C every 8th, and D and E every 16th, however I jump.
+5. I can only travel to a day that's on a tape, and I can always travel to one that is.
+6. Bad luck alone never costs me the game, and I'm warned before I risk my last way back.
+7. A thousand days take seconds, and little more memory than the world and its five tapes.
