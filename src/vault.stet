@@ -1,0 +1,49 @@
+// The five tapes and the drive's night counter. None of this is part of the world, so a jump leaves
+// it as it is: the rotation carries on, and tapes from an abandoned future can still be visited.
+import ./rotation { Night, Slot }
+import ./tape { Label, Refusal, Tape }
+
+pub type Vault { pub readonly tonight: Night, tapes: [Tape; 5] }
+
+pub fn Vault.new(blocks: Size) -> Vault {
+  require blocks >= 1
+
+  blank = Tape.new(blocks)
+  Vault { tonight: 1, tapes: [blank, blank, blank, blank, blank] }
+}
+
+pub fn Vault.next_slot(self) -> Slot { rotation.slot_for(@tonight) }
+
+// The number of bytes in a whole write of tonight's tape.
+pub fn Vault.write_length(self) -> Size { @tapes[Int(@next_slot())].length() }
+
+// Makes tonight's backup, of which the first `written` bytes reach the tape. A night that's cut
+// short still uses up its turn, since a retry on another tape would cost a second era.
+pub fn Vault.back_up(edit self, day: u64, image: [u8], written: Size) {
+  label = Label { night: u64(@tonight), day }
+  @tapes[Int(@next_slot())].write(label, image, written)
+  @tonight += 1
+}
+
+pub fn Vault.label(self, slot: Slot) -> Label fails Refusal { @tapes[Int(slot)].label() }
+
+pub fn Vault.restore(self, slot: Slot, edit image: [u8]) fails Refusal {
+  @tapes[Int(slot)].restore(edit image)
+}
+
+// Returns the day that survives on this tape, if one does.
+pub fn Vault.day_on(self, slot: Slot) -> u64? {
+  label = @label(slot) catch _ { return none }
+  label.day
+}
+
+// Finds the tape that holds this day. After a jump several can, and then it's the newest.
+pub fn Vault.find_day(self, day: u64) -> Slot? {
+  var found: Slot? = none, newest = u64(0)
+  for slot in Slot.all {
+    label = @label(slot) catch _ { continue }
+    if label.day == day and label.night >= newest { (found, newest) = (slot, label.night) }
+  }
+
+  found
+}
