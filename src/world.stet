@@ -1,0 +1,80 @@
+// Everything that's backed up. The world is nothing but its image, so no part of it can be left off
+// a tape, and restoring one needs no decoding. The image's first block has the story's state, at
+// the offsets below, and the rest is the land.
+import splitmix
+import ./land
+import ./rotation { Slot }
+import ./tape { Refusal, block_size }
+import ./vault { Vault }
+
+const day_at = 0     // 8 bytes
+const seed_at = 8    // 8 bytes
+const water_at = 16  // 1 byte
+const facts_at = 17  // 1 byte for each Fact
+const land_at = block_size
+
+// The land's width and height in cells. Tests use a small one.
+pub type Side = Int where 64 <= it <= 1024 and it % 64 == 0
+pub const full_side = 1024
+
+// The storm comes in the night that follows this day.
+pub const storm_day = 20
+
+pub type Fact = crank_taken | sluice_open | box_open | bulb_taken | lamp_lit | ferry_wrecked
+
+pub type World { pub readonly side: Side, pub readonly image: List<u8> }
+  where image.size == land_at + side * side
+
+// Returns the world on day 1.
+pub fn World.new(seed: u64, side: Side) -> World {
+  var image = List.filled(land_at + side * side, u8(0))
+  image.store_le64(day_at, 1)
+  image.store_le64(seed_at, seed)
+  image[water_at] = land.lagoon_depth - 1
+  land.generate(edit image[land_at..], side, seed)
+  World { side, image }
+}
+
+pub fn World.blocks(self) -> Size { @image.size / block_size }
+
+pub fn World.day(self) -> u64 { @image.load_le64(day_at) }
+
+pub fn World.seed(self) -> u64 { @image.load_le64(seed_at) }
+
+// The depth of the water in the lagoon.
+pub fn World.water(self) -> u8 { @image[water_at] }
+
+pub fn World.cell(self, column: Size, row: Size) -> u8 {
+  require column < @side, row < @side
+
+  @image[land_at + row * @side + column]
+}
+
+pub fn World.has(self, fact: Fact) -> Bool { @image[facts_at + Int(fact)] != 0 }
+
+pub fn World.set(edit self, fact: Fact, is_so: Bool = true) {
+  @image[facts_at + Int(fact)] = u8(Int(is_so))
+}
+
+pub fn World.is_after_storm(self) -> Bool { @day() > storm_day }
+
+// Moves on to the next day. That depends only on the image, so a day that's lived again in the same
+// way leads to the same morning.
+pub fn World.pass_night(edit self) {
+  day = @day()
+  salt = u32.wrap(splitmix.mix(@seed() ^ splitmix.mix(day)))
+  land.grow(edit @image[land_at..], salt)
+  if day == storm_day {
+    land.fell_tall_pines(edit @image[land_at..])
+    @image[water_at] = land.lagoon_depth
+    @set(:ferry_wrecked, not @has(:lamp_lit))
+  } else if @has(:sluice_open) and @water() > 0 {
+    @image[water_at] -= 1
+  }
+
+  @image.store_le64(day_at, day + 1)
+}
+
+pub fn World.restore(edit self, vault: Vault, slot: Slot) fails Refusal {
+  vault.restore(slot, edit @image[..])
+}

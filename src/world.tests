@@ -1,0 +1,46 @@
+fn World.wait_until(edit self, day: u64) {
+  while @day() < day { @pass_night() }
+}
+
+test "the full world is a megabyte of land and one block more" {
+  world = World.new(1, full_side)
+  expect world.image.size == 1024 * 1024 + 4096 and world.blocks() == 257
+}
+
+test "a night changes every block, so that two eras differ wherever a tape tears" (seed: u64) {
+  before = World.new(seed, 256)
+  var after = copy before
+  after.pass_night()
+  for start in 0..before.image.size by block_size {
+    expect before.image[start..start + block_size] != after.image[start..start + block_size]
+  }
+}
+
+test "each fact is kept apart from the rest of the world" (fact: Fact) {
+  var world = World.new(9, 64)
+  world.set(fact)
+  for other in Fact.all { expect world.has(other) == (other == fact) }
+  expect world.day() == 1 and world.seed() == 9 and world.water() == 2
+  world.set(fact, false)
+  expect world == World.new(9, 64)
+}
+
+test "the storm wrecks the ferry unless the lamp is lit by then" (is_lit: Bool) {
+  var world = World.new(1, 64)
+  world.wait_until(storm_day)
+  expect not world.is_after_storm() and not world.has(:ferry_wrecked)
+  world.set(:lamp_lit, is_lit)
+  world.pass_night()
+  world.set(:lamp_lit)
+  world.pass_night()
+  expect world.is_after_storm() and world.has(:ferry_wrecked) == (not is_lit)
+}
+
+test "the storm fills the lagoon, and an open sluice drains it in three nights" (is_open: Bool) {
+  var world = World.new(1, 64)
+  world.set(:sluice_open, is_open)
+  for day, drained in [3, 2, 1, 0, 0] {
+    world.wait_until(u64(storm_day + 1 + day))
+    expect Int(world.water()) == if is_open { drained } else { 3 }
+  }
+}
