@@ -1,0 +1,61 @@
+// The time machine: the live world, its five tapes and the unreliable power that writes them.
+import random
+import ./rotation { Slot }
+import ./tape { Refusal, block_size }
+import ./vault { Vault }
+import ./world { Side, World, full_side, storm_day }
+
+// The story opens on this day, with the earlier nights' backups already made.
+pub const opening_day = 22
+
+pub type Percent = Int where 0 <= it <= 100
+
+pub data Setup { seed: u64, power_cuts: Percent, side: Side = full_side }
+
+// What became of one night's backup.
+pub data Backup {
+  slot: Slot,
+  day: u64,
+  replaced: u64?,  // The day that the tape held before.
+  torn_at: Size?,  // About which block the drive had reached, if the power failed.
+}
+
+pub type Timeline {
+  pub readonly world: World,
+  pub readonly vault: Vault,
+  power_cuts: Percent,
+  // This isn't in the world, or going back would replay the same power failures.
+  power: random.Rng,
+}
+
+// The nights before the story are the same in every game: only the storm cut the power.
+pub fn Timeline.new(setup: Setup) -> Timeline {
+  var world = World.new(setup.seed, setup.side)
+  var vault = Vault.new(world.blocks())
+  while world.day() < opening_day {
+    length = vault.write_length()
+    vault.back_up(
+      world.day(),
+      world.image,
+      if world.day() == storm_day { length / 2 } else { length },
+    )
+    world.pass_night()
+  }
+
+  Timeline { world, vault, power_cuts: setup.power_cuts, power: random.new(setup.seed) }
+}
+
+// Backs up the world as it stands, and then lets the night pass.
+pub fn Timeline.sleep(edit self) -> Backup {
+  (slot, day, length) = (@vault.next_slot(), @world.day(), @vault.write_length())
+  replaced = @vault.day_on(slot)
+  written = if @power.below(100) < @power_cuts { @power.between(1, length - 1) } else { length }
+  @vault.back_up(day, @world.image, written)
+  @world.pass_night()
+  torn_at: Size? = if written < length { written * @world.blocks() / length } else { none }
+  Backup { slot, day, replaced, torn_at }
+}
+
+pub fn Timeline.travel(edit self, slot: Slot) fails Refusal { @world.restore(@vault, slot) }
+
+pub fn Timeline.set(edit self, fact: world.Fact, is_so: Bool = true) { @world.set(fact, is_so) }
