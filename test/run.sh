@@ -1,6 +1,15 @@
 #!/bin/sh
-# Runs the built program, $PROGRAM, in an empty folder.
+# Plays the built program, $PROGRAM, through a pipe. It runs in an empty folder.
 set -eu
 
-"$PROGRAM" > out
-grep -qF 'night 16: tape E' out
+expect_text() {
+  grep -qF -- "$1" out || { echo "expected '$1', but got: $(cat out)"; exit 1; }
+}
+
+printf 'travel c\n\377\376\ntravel e\nsleep\n' | "$PROGRAM" --seed 1 --power-cuts 0 > out
+expect_text 'Tape C is torn'
+expect_text 'That means nothing here'
+expect_text 'Day 16 is safe on tape B'
+
+"$PROGRAM" --help > out
+expect_text usage

@@ -1,0 +1,50 @@
+// What the player is told about the tapes.
+import ./rotation { Slot }
+import ./tape { Refusal }
+import ./timeline { Backup }
+import ./vault { Vault }
+
+const bar_width = 32
+
+pub fn listing(vault: Vault) -> Text {
+  var text = "  Tape  Holds      Written    Reused           Next overwritten"
+  for slot in Slot.all {
+    period = "every {slot.period} nights"
+    next = match rotation.nights_until(slot, vault.tonight) {
+      0 => "TONIGHT"
+      1 => "tomorrow night"
+      wait => "in {wait} nights"
+    }
+
+    text.add("\n  {slot.letter}     {contents(vault, slot)}{period.pad_end(17)}{next}")
+  }
+
+  text
+}
+
+fn contents(vault: Vault, slot: Slot) -> Text {
+  label = vault.label(slot) catch refusal { return "({refusal.name})".pad_end(22) }
+  "day {label.day}".pad_end(11) + "night {label.night}".pad_end(11)
+}
+
+pub fn backup_report(backup: Backup, blocks: Size) -> Text {
+  letter = backup.slot.letter
+  lost = if backup.replaced is some(day) { " Its copy of day {day} is gone." } else { "" }
+  done = backup.torn_at
+    else return "  {letter} [{"#".repeat(bar_width)}] {blocks}/{blocks} blocks\n"
+      + "Day {backup.day} is safe on tape {letter}.{lost}"
+
+  bar = ("#".repeat(done * bar_width / blocks) + "/").pad_end(bar_width, '.')
+  "  {letter} [{bar}] {done}/{blocks} blocks\n"
+    + "The power fails! Tape {letter} stops half-written, and day {backup.day} is not saved.{lost}"
+}
+
+pub fn refusal_report(slot: Slot, refusal: Refusal) -> Text {
+  reason = match refusal {
+    :blank => "is blank"
+    :torn => "is torn: it starts in one era and ends in another"
+    :damaged => "fails its checks"
+  }
+
+  "Tape {slot.letter} {reason}. The drive refuses it, and you stay where you are."
+}
