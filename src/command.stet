@@ -1,9 +1,23 @@
 // Turns a line that the player typed into a command.
 import ./rotation { Slot }
+import ./traveller { Place }
 
-pub type Command = tapes | sleep | travel(Slot) | travel_to_day(u64) | help | quit
+pub type Command =
+  | look
+  | go(Place)
+  | talk
+  | bag
+  | tapes
+  | sleep
+  | travel(Slot)
+  | travel_to_day(u64)
+  | help
+  | quit
 
 pub const help = """
+    go PLACE        vault, lighthouse, harbour, beach, sluice or lagoon
+    look, talk      see where you are, or speak to whoever is there
+    bag             see what you carry
     tapes           list the days that survive on tape
     travel E        restore a tape, by its letter or its day
     sleep           back up today, and wake tomorrow
@@ -17,6 +31,10 @@ pub fn parse(line: Str) -> Command? {
   lowered = line.lower_ascii()
   words = lowered.words().filter(word => not filler_words.any(filler => filler == word))
   match words {
+    ["look" | "l" | "examine" | "x", ..] => :look
+    ["go" | "walk", name] => :go(try place_named(name))
+    ["talk" | "ask", ..] => :talk
+    ["bag" | "inventory" | "i"] => :bag
     ["tapes" | "t"] => :tapes
     ["sleep" | "wait" | "z"] => :sleep
     ["travel" | "restore", where_to] => if where_to.to_u64() is some(day) {
@@ -26,14 +44,23 @@ pub fn parse(line: Str) -> Command? {
     }
     ["help" | "?"] => :help
     ["quit" | "exit" | "q"] => :quit
+    [name] => :go(try place_named(name))
     else => none
   }
+}
+
+fn place_named(name: Str) -> Place? {
+  if name == "harbor" { :harbour } else { Place.from_name(name) }
 }
 
 test parse {
   "  SLEEP "         => :sleep
   "travel to tape E" => :travel(:e)
   "travel to day 16" => :travel_to_day(16)
+  "go to the beach"  => :go(:beach)
+  "harbor"           => :go(:harbour)
+  "go home"          => none
+  "talk to Maud"     => :talk
   "travel f"         => none
   "travel -1"        => none
   "travel"           => none

@@ -2,16 +2,31 @@
 import ./command { Command }
 import ./rack
 import ./rotation { Slot }
+import ./scenes
 import ./timeline { Setup, Timeline }
+import ./traveller { Traveller }
 
-pub type Game { pub readonly timeline: Timeline }
+pub type Game { pub readonly timeline: Timeline, pub readonly traveller: Traveller }
 
-pub fn Game.new(setup: Setup) -> Game { Game { timeline: Timeline.new(setup) } }
+pub fn Game.new(setup: Setup) -> Game {
+  Game { timeline: Timeline.new(setup), traveller: Traveller {} }
+}
 
-pub fn Game.prompt(self) -> Text { "[day {@timeline.world.day()}] > " }
+pub fn Game.prompt(self) -> Text { "[day {@timeline.world.day()}, {@traveller.place.name}] > " }
 
 pub fn Game.play(edit self, order: Command) -> Text {
   match order {
+    :look => @look()
+    :go(place) => {
+      @traveller.place = place
+      @look()
+    }
+    :talk => if @traveller.place == :lighthouse {
+      scenes.maud(@timeline.world)
+    } else {
+      "There's nobody here to talk to. Maud is at the lighthouse."
+    }
+    :bag => @traveller.inventory()
     :tapes => rack.listing(@timeline.vault)
     :sleep => @sleep()
     :travel(slot) => @travel(slot)
@@ -25,13 +40,16 @@ pub fn Game.play(edit self, order: Command) -> Text {
   }
 }
 
+fn Game.look(self) -> Text { scenes.describe(@traveller.place, @timeline.world) }
+
 fn Game.sleep(edit self) -> Text {
   backup = @timeline.sleep()
-  rack.backup_report(backup, @timeline.world.blocks())
+  "{rack.backup_report(backup, @timeline.world.blocks())}\n\n{scenes.dawn(@timeline.world)}"
 }
 
 fn Game.travel(edit self, slot: Slot) -> Text {
   @timeline.travel(slot) catch refusal { return rack.refusal_report(slot, refusal) }
-  "You thread tape {slot.letter}. The walls flicker, block by block, and it is the evening of "
+  @traveller.place = :vault
+  "In the vault, you thread tape {slot.letter}. The walls flicker, block by block, and it is the evening of "
     + "day {@timeline.world.day()}."
 }

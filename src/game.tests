@@ -48,3 +48,11 @@ test "a power failure is reported, and its tape is refused" {
   expect game.enter("travel 22").contains("on none of the tapes")
   expect game.timeline.world == before
 }
+
+test "the same place in two eras" {
+  var game = small()
+  expect game.enter("talk").contains("nobody here")
+  expect game.enter("lighthouse, talk").contains("One bulb")
+  expect game.enter("travel 16, look").starts_with("The vault.")
+  expect game.enter("lighthouse, talk").contains("Dark since winter")
+}

@@ -4,6 +4,7 @@ import io
 import unicode/wrapping
 import ./command
 import ./game { Game }
+import ./scenes
 import ./timeline { Percent, Setup }
 
 const screen_width = 78.0
@@ -31,6 +32,7 @@ fn show(text: Str) {
 
 fn play(setup: Setup) {
   var game = Game.new(setup), input = io.stdin()
+  show(scenes.opening)
   loop {
     io.write_stdout("\n{game.prompt()}")
     bytes = input.read_line() else return Console.print("")
