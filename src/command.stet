@@ -1,11 +1,15 @@
 // Turns a line that the player typed into a command.
 import ./rotation { Slot }
-import ./traveller { Place }
+import ./traveller { Item, Place }
 
 pub type Command =
   | look
   | go(Place)
   | talk
+  | read_board
+  | pick_up(Item)
+  | use(Item)
+  | open_box(u64?)
   | bag
   | tapes
   | sleep
@@ -17,6 +21,9 @@ pub type Command =
 pub const help = """
     go PLACE        vault, lighthouse, harbour, beach, sluice or lagoon
     look, talk      see where you are, or speak to whoever is there
+    take THING      put something in your bag
+    use THING       put it to work where you are
+    read, open 1234 read a notice, or try a combination
     bag             see what you carry
     tapes           list the days that survive on tape
     travel E        restore a tape, by its letter or its day
@@ -25,7 +32,7 @@ pub const help = """
   """
 
 // These can be left out, so that "travel to day 16" means the same as "travel 16".
-const filler_words: List<Text> = ["to", "the", "day", "tape"]
+const filler_words: List<Text> = ["to", "the", "with", "day", "tape", "iron", "box", "strongbox"]
 
 pub fn parse(line: Str) -> Command? {
   lowered = line.lower_ascii()
@@ -34,6 +41,13 @@ pub fn parse(line: Str) -> Command? {
     ["look" | "l" | "examine" | "x", ..] => :look
     ["go" | "walk", name] => :go(try place_named(name))
     ["talk" | "ask", ..] => :talk
+    ["read", ..] => :read_board
+    ["take" | "get", name] | ["pick", "up", name] => :pick_up(try Item.from_name(name))
+    ["use" | "turn" | "fit", name, ..] => :use(try Item.from_name(name))
+    ["open", "sluice" | "gate", ..] => :use(:crank)
+    ["light", ..] => :use(:bulb)
+    ["open"] => :open_box(none)
+    ["open", code] => :open_box(try code.to_u64())
     ["bag" | "inventory" | "i"] => :bag
     ["tapes" | "t"] => :tapes
     ["sleep" | "wait" | "z"] => :sleep
@@ -54,15 +68,20 @@ fn place_named(name: Str) -> Place? {
 }
 
 test parse {
-  "  SLEEP "         => :sleep
-  "travel to tape E" => :travel(:e)
-  "travel to day 16" => :travel_to_day(16)
-  "go to the beach"  => :go(:beach)
-  "harbor"           => :go(:harbour)
-  "go home"          => none
-  "talk to Maud"     => :talk
-  "travel f"         => none
-  "travel -1"        => none
-  "travel"           => none
-  ""                 => none
+  "  SLEEP "            => :sleep
+  "travel to tape E"    => :travel(:e)
+  "travel to day 16"    => :travel_to_day(16)
+  "go to the beach"     => :go(:beach)
+  "harbor"              => :go(:harbour)
+  "go home"             => none
+  "talk to Maud"        => :talk
+  "take the iron crank" => :pick_up(:crank)
+  "use crank on gate"   => :use(:crank)
+  "open the strongbox"  => :open_box(none)
+  "open box with 1234"  => :open_box(1234)
+  "open sesame"         => none
+  "travel f"            => none
+  "travel -1"           => none
+  "travel"              => none
+  ""                    => none
 }

@@ -1,5 +1,6 @@
 // Plays the player's commands, and says what came of each. It uses no ports.
 import ./command { Command }
+import ./puzzle
 import ./rack
 import ./rotation { Slot }
 import ./scenes
@@ -26,6 +27,10 @@ pub fn Game.play(edit self, order: Command) -> Text {
     } else {
       "There's nobody here to talk to. Maud is at the lighthouse."
     }
+    :read_board => puzzle.read_board(edit @traveller, @timeline.world)
+    :pick_up(item) => puzzle.pick_up(item, edit @traveller, edit @timeline)
+    :use(item) => puzzle.use(item, edit @traveller, edit @timeline)
+    :open_box(code) => puzzle.open_box(code, @traveller, edit @timeline)
     :bag => @traveller.inventory()
     :tapes => rack.listing(@timeline.vault)
     :sleep => @sleep()
@@ -44,6 +49,7 @@ fn Game.look(self) -> Text { scenes.describe(@traveller.place, @timeline.world) 
 
 fn Game.sleep(edit self) -> Text {
   backup = @timeline.sleep()
+  if @timeline.world.is_ferry_safe() { @traveller.has_saved_ferry = true }
   "{rack.backup_report(backup, @timeline.world.blocks())}\n\n{scenes.dawn(@timeline.world)}"
 }
 

@@ -56,3 +56,64 @@ test "the same place in two eras" {
   expect game.enter("travel 16, look").starts_with("The vault.")
   expect game.enter("lighthouse, talk").contains("Dark since winter")
 }
+
+fn sleeps(nights: Size) -> Text { List.filled(nights, "sleep").join(", ") }
+
+// Plays from the start until the traveller stands at the wreck, in a dry lagoon.
+fn Game.reach_wreck(edit self) {
+  _ = @enter("beach, take crank, travel e, harbour, read, sluice, use crank, {sleeps(8)}, lagoon")
+}
+
+test "the puzzle can be solved whatever the power does" (seed: u64, power_cuts: timeline.Percent) {
+  var game = small(seed, power_cuts)
+  game.reach_wreck()
+  _ = game.enter("open, take bulb, travel e, lighthouse, use bulb, {sleeps(4)}")
+  expect not game.traveller.has_saved_ferry
+  expect game.enter("sleep").contains("You have saved the Petrel")
+  expect game.traveller.has_saved_ferry
+  expect game.enter("harbour").contains("the Petrel rides at the quay")
+}
+
+test "the crank is only there after the storm, and only works before it" {
+  var game = small()
+  expect game.enter("sluice, use crank") == "You have no crank."
+  expect game.enter("travel e, beach, take crank") == "There's no crank in reach."
+  expect game.enter("travel a, beach, take crank, use crank").contains("nothing here")
+  expect game.enter("sluice, use crank").contains("too late")
+  expect game.enter("{sleeps(5)}, lagoon, open") == "There's no strongbox in reach."
+}
+
+test "the bag travels, and the world forgets what was done after its backup" {
+  var game = small()
+  expect game.enter("beach, take crank, take crank") == "There's no crank in reach."
+  expect game.enter("travel a, beach").contains("uncovered an iron crank")
+  expect game.enter("take crank").contains("already in your bag")
+  expect game.enter("travel e, sluice, use crank, sleep, travel e, sluice").contains("is shut")
+  expect game.enter("travel b, sluice").contains("stands open")
+}
+
+test "the strongbox needs a dry lagoon and the telegram's number" {
+  var game = small()
+  expect game.enter("harbour, read") == "There's nothing here to read."
+  _ = game.enter("beach, take crank, travel e, sluice, use crank, {sleeps(7)}, lagoon")
+  expect game.enter("open") == "There's no strongbox in reach."
+  expect game.enter("sleep, open").contains("four digits")
+  expect game.enter("open 99").contains("the lid holds")
+  expect game.enter("take bulb") == "There's no bulb in reach."
+
+  _ = game.enter("sleep, travel e, harbour, read")
+  code = game.traveller.noted_code else panic("the telegram was read")
+  expect game.enter("bag").contains("strongbox, {code}")
+  expect game.enter("travel 24, lagoon, open {code}").contains("The lid lifts")
+}
+
+test "a lamp that's lit after the storm saves nobody, and gives its bulb back" {
+  var game = small()
+  game.reach_wreck()
+  expect game.enter("open, take bulb, take bulb") == "There's no bulb in reach."
+  expect game.enter("lighthouse, use bulb").contains("too late")
+  expect game.enter("sleep, use bulb") == "You have no bulb."
+  expect not game.traveller.has_saved_ferry
+  expect game.enter("take bulb, look").contains("empty socket")
+  expect game.traveller.bag.has(:bulb)
+}

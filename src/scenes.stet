@@ -141,7 +141,7 @@ pub fn maud(world: World) -> Text {
 // Describes the morning that follows a night's sleep.
 pub fn dawn(world: World) -> Text {
   day = world.day()
-  if day == storm_day + 1 and not world.has(:ferry_wrecked) { return ending }
+  if day == storm_day + 1 and world.is_ferry_safe() { return ending }
   if day == storm_day + 1 {
     return "The storm comes at midnight. You hear the Petrel's horn, twice, and then only wind. "
       + "Day {day} breaks on flattened pines."

@@ -58,6 +58,8 @@ pub fn World.set(edit self, fact: Fact, is_so: Bool = true) {
 
 pub fn World.is_after_storm(self) -> Bool { @day() > storm_day }
 
+pub fn World.is_ferry_safe(self) -> Bool { @is_after_storm() and not @has(:ferry_wrecked) }
+
 // Moves on to the next day. That depends only on the image, so a day that's lived again in the same
 // way leads to the same morning.
 pub fn World.pass_night(edit self) {
