@@ -11,6 +11,7 @@ pub type Command =
   | use(Item)
   | open_box(u64?)
   | bag
+  | map
   | tapes
   | sleep
   | travel(Slot)
@@ -24,7 +25,7 @@ pub const help = """
     take THING      put something in your bag
     use THING       put it to work where you are
     read, open 1234 read a notice, or try a combination
-    bag             see what you carry
+    bag, map        see what you carry, or the whole island
     tapes           list the days that survive on tape
     travel E        restore a tape, by its letter or its day
     sleep           back up today, and wake tomorrow
@@ -49,6 +50,7 @@ pub fn parse(line: Str) -> Command? {
     ["open"] => :open_box(none)
     ["open", code] => :open_box(try code.to_u64())
     ["bag" | "inventory" | "i"] => :bag
+    ["map" | "m"] => :map
     ["tapes" | "t"] => :tapes
     ["sleep" | "wait" | "z"] => :sleep
     ["travel" | "restore", where_to] => if where_to.to_u64() is some(day) {

@@ -1,4 +1,5 @@
 // Plays the player's commands, and says what came of each. It uses no ports.
+import ./chart
 import ./command { Command }
 import ./puzzle
 import ./rack
@@ -32,6 +33,7 @@ pub fn Game.play(edit self, order: Command) -> Text {
     :use(item) => puzzle.use(item, edit @traveller, edit @timeline)
     :open_box(code) => puzzle.open_box(code, @traveller, edit @timeline)
     :bag => @traveller.inventory()
+    :map => chart.draw(@timeline.world, @traveller.place)
     :tapes => rack.listing(@timeline.vault)
     :sleep => @sleep()
     :travel(slot) => @travel(slot)
