@@ -16,6 +16,7 @@ pub type Command =
   | sleep
   | travel(Slot)
   | travel_to_day(u64)
+  | hint
   | help
   | quit
 
@@ -29,7 +30,7 @@ pub const help = """
     tapes           list the days that survive on tape
     travel E        restore a tape, by its letter or its day
     sleep           back up today, and wake tomorrow
-    help, quit
+    hint, help, quit
   """
 
 // These can be left out, so that "travel to day 16" means the same as "travel 16".
@@ -58,6 +59,7 @@ pub fn parse(line: Str) -> Command? {
     } else {
       :travel(try Slot.from_name(where_to))
     }
+    ["hint"] => :hint
     ["help" | "?"] => :help
     ["quit" | "exit" | "q"] => :quit
     [name] => :go(try place_named(name))

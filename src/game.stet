@@ -1,4 +1,5 @@
 // Plays the player's commands, and says what came of each. It uses no ports.
+import ./advice
 import ./chart
 import ./command { Command }
 import ./puzzle
@@ -8,7 +9,11 @@ import ./scenes
 import ./timeline { Setup, Timeline }
 import ./traveller { Traveller }
 
-pub type Game { pub readonly timeline: Timeline, pub readonly traveller: Traveller }
+pub type Game {
+  pub readonly timeline: Timeline,
+  pub readonly traveller: Traveller,
+  warned_of: Command? = none,  // Repeating this at once overrides its warning.
+}
 
 pub fn Game.new(setup: Setup) -> Game {
   Game { timeline: Timeline.new(setup), traveller: Traveller {} }
@@ -17,6 +22,32 @@ pub fn Game.new(setup: Setup) -> Game {
 pub fn Game.prompt(self) -> Text { "[day {@timeline.world.day()}, {@traveller.place.name}] > " }
 
 pub fn Game.play(edit self, order: Command) -> Text {
+  if @warned_of.take() != order and @is_risky(order) {
+    @warned_of = order
+    return advice.warning
+  }
+
+  was_lost = @is_lost()
+  reply = @carry_out(order)
+  if @is_lost() and not was_lost { "{reply}\n\n{advice.no_way_back}" } else { reply }
+}
+
+fn Game.is_lost(self) -> Bool {
+  not @traveller.has_saved_ferry and not advice.has_way_back(@timeline)
+}
+
+fn Game.is_risky(self, order: Command) -> Bool {
+  if @traveller.has_saved_ferry { return false }
+  match order {
+    :sleep => advice.is_sleep_risky(@timeline)
+    :travel(slot) => advice.is_travel_risky(@timeline, slot)
+    :travel_to_day(day) =>
+      @timeline.vault.find_day(day) is some(slot) and advice.is_travel_risky(@timeline, slot)
+    else => false
+  }
+}
+
+fn Game.carry_out(edit self, order: Command) -> Text {
   match order {
     :look => @look()
     :go(place) => {
@@ -42,6 +73,7 @@ pub fn Game.play(edit self, order: Command) -> Text {
     } else {
       "Day {day} is on none of the tapes, so there's no way there."
     }
+    :hint => advice.hint(@traveller, @timeline)
     :help => command.help
     :quit => "The reels slow, and stop."
   }

@@ -117,3 +117,74 @@ test "a lamp that's lit after the storm saves nobody, and gives its bulb back" {
   expect game.enter("take bulb, look").contains("empty socket")
   expect game.traveller.bag.has(:bulb)
 }
+
+test "overwriting the last early day needs saying twice" {
+  var game = small()
+  _ = game.enter(sleeps(10))
+  expect game.enter("sleep") == advice.warning
+  expect game.enter("look, sleep") == advice.warning
+  expect game.timeline.vault.tonight == 32
+  expect game.enter("sleep").ends_with(advice.no_way_back)
+  expect game.enter("hint") == advice.no_way_back
+  expect game.enter("sleep").contains("Day 34 breaks")
+}
+
+test "leaving an early day that's on no tape needs saying twice" {
+  var game = small(2, 50)  // With this seed, night 31's backup finishes and night 32's doesn't.
+  _ = game.enter("{sleeps(10)}, travel e")
+  expect game.enter("sleep").contains("Tape E stops half-written")
+  expect game.enter("travel e").contains("is torn")
+  leave = each("travel a", "travel 31")
+  expect game.enter(leave) == advice.warning
+  expect game.enter(leave).ends_with(advice.no_way_back)
+}
+
+test "a slow player can keep an early day by sleeping in it" {
+  var game = small()
+  _ = game.enter("{sleeps(10)}, travel e, sleep, travel a, {sleeps(15)}")
+  expect game.timeline.vault.day_on(:e) == 16
+}
+
+type Move = sleep(u8) | travel(Slot)
+
+test "the game is never lost without a warning" (seed: u64, moves: List<Move>) {
+  var game = small(seed, 50), orders = List<Command>(), previous = ""
+  for move in moves {
+    match move {
+      :sleep(nights) => orders.grow_by(Int(nights) % 12, :sleep)
+      :travel(slot) => orders.push(:travel(slot))
+    }
+  }
+
+  for order in orders {
+    reply = game.play(order)
+    days =
+      Slot.all.filter_map(slot => game.timeline.vault.day_on(slot)) + [game.timeline.world.day()]
+    if days.all(day => day > 20) {
+      expect previous == advice.warning and reply.ends_with(advice.no_way_back)
+      return
+    }
+
+    previous = reply
+  }
+}
+
+test "the hints lead through the puzzle" {
+  var game = small()
+  for (commands, clue) in [
+    ("look", "beach"),
+    ("travel e", "the sand hides"),
+    ("travel a, beach, take crank", "opened before the storm"),
+    ("travel e", "Use the crank"),
+    ("sluice, use crank", "harbour"),
+    ("harbour, read", "let her sink"),
+    ("sleep, sleep, sleep, sleep, sleep", "until the lagoon is dry"),
+    ("sleep, sleep, sleep", "Open the strongbox"),
+    ("lagoon, open, take bulb", "a day before the storm"),
+    ("travel e", "lighthouse"),
+    ("lighthouse, use bulb", "Sleep until the storm has passed"),
+    ("sleep, sleep, sleep, sleep, sleep", "You've saved"),
+  ] {
+    expect game.enter("{commands}, hint").contains(clue)
+  }
+}
