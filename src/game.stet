@@ -6,12 +6,13 @@ import ./puzzle
 import ./rack
 import ./rotation { Slot }
 import ./scenes
-import ./timeline { Setup, Timeline }
+import ./timeline { Backup, Setup, Timeline }
 import ./traveller { Traveller }
 
 pub type Game {
   pub readonly timeline: Timeline,
   pub readonly traveller: Traveller,
+  pub readonly last_backup: Backup? = none,
   warned_of: Command? = none,  // Repeating this at once overrides its warning.
 }
 
@@ -83,6 +84,7 @@ fn Game.look(self) -> Text { scenes.describe(@traveller.place, @timeline.world) 
 
 fn Game.sleep(edit self) -> Text {
   backup = @timeline.sleep()
+  @last_backup = backup
   if @timeline.world.is_ferry_safe() { @traveller.has_saved_ferry = true }
   "{rack.backup_report(backup, @timeline.world.blocks())}\n\n{scenes.dawn(@timeline.world)}"
 }

@@ -2,6 +2,7 @@
 import cli
 import io
 import unicode/wrapping
+import ./autoplayer { Autoplayer }
 import ./command
 import ./game { Game }
 import ./scenes
@@ -13,9 +14,11 @@ const screen_width = 78.0
 data Options {
   seed: u64?,                // repeat the same island and the same luck
   power_cuts: Percent = 12,  // the chance of a power failure each night
-}
+  auto: Size?,               // let the automatic player live this many days
+  watch: Bool,               // with --auto, show its whole game
+} where not watch or auto is not none, "--watch needs --auto"
 
-Options is cli.Cli { power_cuts as "--power-cuts PERCENT" }
+Options is cli.Cli { power_cuts as "--power-cuts PERCENT", auto as "--auto DAYS" }
 
 // Wraps prose to the screen. A line that's indented is a table or a picture, and is left alone.
 fn show(text: Str) {
@@ -48,12 +51,26 @@ fn play(setup: Setup) {
   }
 }
 
+// Returns whether every jump was right.
+fn play_automatically(setup: Setup, days: Size, is_watched: Bool) -> Bool {
+  var player = Autoplayer.new(setup)
+  while player.tally.nights < days {
+    screen = player.step()
+    if is_watched { show("{screen}\n\n") }
+  }
+
+  show(player.report())
+  player.tally.wrong_jumps == 0
+}
+
 fn main() -> u8 {
   options = cli.read<Options>("five-tapes") catch e { return cli.report(e) }
   seed = options.seed else u64(Random.below(1_000_000))
-  play(Setup { seed, power_cuts: options.power_cuts }) catch e {
-    return io.report(1, "five-tapes: {e}")
+  setup = Setup { seed, power_cuts: options.power_cuts }
+  if options.auto is some(days) {
+    return if play_automatically(setup, days, options.watch) { 0 } else { 1 }
   }
 
+  play(setup) catch e { return io.report(1, "five-tapes: {e}") }
   0
 }

@@ -15,6 +15,8 @@ test "a game reads commands until quit, and passes over nonsense" with scenarios
 
 test "an option that's out of range is refused" with scenarios {
   with_tool(() => {
-    expect run_command(each("--power-cuts 101", "--seed -1", "--seed x")).exit_code == 2
+    expect run_command(
+      each("--power-cuts 101", "--seed -1", "--seed x", "--auto -1", "--watch")
+    ).exit_code == 2
   })
 }

@@ -1,0 +1,25 @@
+fn played(seed: u64, power_cuts: timeline.Percent, days: Int) -> Autoplayer {
+  var player = Autoplayer.new(Setup { seed, power_cuts, side: 64 })
+  while player.tally.nights < days { _ = player.step() }
+  player
+}
+
+test "it saves the ferry and every jump is right" (seed: u64, power_cuts: timeline.Percent) {
+  player = played(seed, power_cuts, 96)
+  expect player.game.traveller.has_saved_ferry
+  expect player.tally.wrong_jumps == 0 and player.tally.arrivals >= 2
+  expect player.tally.writes == [48, 24, 12, 6, 6]
+}
+
+test "a thousand days meet both sound and torn tapes" {
+  tally = played(1, 12, 1000).tally
+  expect tally.arrivals > 50 and tally.refusals > 3 and tally.wrong_jumps == 0
+  expect 80 < tally.power_failures < 160
+}
+
+test "it notices a world that isn't the one that was saved, or a tape that should be refused" {
+  var player = played(1, 0, 0)
+  player.hashes[Int(Slot.e)] = each(u64(0), none)
+  _ = player.travel(:e)
+  expect player.tally == Tally { wrong_jumps: 1 }
+}
