@@ -15,12 +15,12 @@ fn Game.enter(edit self, lines: Str) -> Text {
 test "the rack at the start" {
   var game = small()
   expect game.enter("tapes") == """
-      Tape  Holds      Written    Reused           Next overwritten
-      A     day 21     night 21   every 2 nights   tomorrow night
-      B     day 18     night 18   every 4 nights   TONIGHT
-      C     (torn)                every 8 nights   in 6 nights
-      D     day 8      night 8    every 16 nights  in 2 nights
-      E     day 16     night 16   every 16 nights  in 10 nights
+      Tape  Holds   Written   Reused           Next overwritten
+      A     day 21  night 21  every 2 nights   tomorrow night
+      B     day 18  night 18  every 4 nights   TONIGHT
+      C     (torn)            every 8 nights   in 6 nights
+      D     day 8   night 8   every 16 nights  in 2 nights
+      E     day 16  night 16  every 16 nights  in 10 nights
     """
 }
 

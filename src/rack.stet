@@ -1,4 +1,5 @@
 // What the player is told about the tapes.
+import unicode
 import ./rotation { Slot }
 import ./tape { Refusal }
 import ./timeline { Backup }
@@ -7,24 +8,24 @@ import ./vault { Vault }
 const bar_width = 32
 
 pub fn listing(vault: Vault) -> Text {
-  var text = "  Tape  Holds      Written    Reused           Next overwritten"
+  var rows: List<List<Text>> = [["Tape", "Holds", "Written", "Reused", "Next overwritten"]]
   for slot in Slot.all {
-    period = "every {slot.period} nights"
+    (holds, written) = contents(vault, slot)
     next = match rotation.nights_until(slot, vault.tonight) {
       0 => "TONIGHT"
       1 => "tomorrow night"
       wait => "in {wait} nights"
     }
 
-    text.add("\n  {slot.letter}     {contents(vault, slot)}{period.pad_end(17)}{next}")
+    rows.push([slot.letter, holds, written, "every {slot.period} nights", next])
   }
 
-  text
+  unicode.format_table(rows, []).lines().map(line => "  {line}").join("\n")
 }
 
-fn contents(vault: Vault, slot: Slot) -> Text {
-  label = vault.label(slot) catch refusal { return "({refusal.name})".pad_end(22) }
-  "day {label.day}".pad_end(11) + "night {label.night}".pad_end(11)
+fn contents(vault: Vault, slot: Slot) -> (Text, Text) {
+  label = vault.label(slot) catch refusal { return ("({refusal.name})", "") }
+  ("day {label.day}", "night {label.night}")
 }
 
 pub fn backup_report(backup: Backup, blocks: Size) -> Text {
