@@ -38,10 +38,14 @@ pub fn Tape.new(blocks: Size) -> Tape {
 // The number of bytes that a whole write puts on the tape.
 pub fn Tape.length(self) -> Size { @bytes.size }
 
+pub spec fn Tape.is_torn(self) -> Bool { @bytes[0] != @bytes[@bytes.size - 1] }
+
 // Writes the image over whatever was here. Only the first `written` bytes reach the tape, so
 // anything less than its length is a power failure.
 pub fn Tape.write(edit self, label: Label, image: [u8], written: Size) {
   require image.size == @blocks * block_size, 1 <= written <= @length()
+  claim @blocks == old @blocks
+  claim @is_torn() == (written < @length())
 
   last = @bytes.size - 1
   mark: u8 = if @bytes[last] == 1 { 2 } else { 1 }
@@ -49,6 +53,8 @@ pub fn Tape.write(edit self, label: Label, image: [u8], written: Size) {
   edit powered = @bytes[..written]
   put(edit powered, 0, [mark])
   for index in 0..blocks {
+    invariant powered[0] == mark
+
     start = frame_start(index)
     if start >= written { break }
     header = header_for(label, index)
@@ -63,6 +69,8 @@ pub fn Tape.write(edit self, label: Label, image: [u8], written: Size) {
 
 // Says what the tape holds, from its marks and its first frame's header alone.
 pub fn Tape.label(self) -> Label fails Refusal {
+  claim if @is_torn() { fails :torn }
+
   opening = @bytes[0]
   if opening != @bytes[@bytes.size - 1] { fail :torn }
   if opening == blank_mark { fail :blank }
@@ -73,6 +81,8 @@ pub fn Tape.label(self) -> Label fails Refusal {
 // as it was without needing a spare copy of it.
 pub fn Tape.restore(self, edit image: [u8]) fails Refusal {
   require image.size == @blocks * block_size
+  claim if @is_torn() { fails :torn }
+  claim if fails { image == old image }
 
   label = @label()
   for index in 0..@blocks {

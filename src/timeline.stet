@@ -47,6 +47,14 @@ pub fn Timeline.new(setup: Setup) -> Timeline {
 
 // Backs up the world as it stands, and then lets the night pass.
 pub fn Timeline.sleep(edit self) -> Backup {
+  // The night uses its own tape, which is torn just if that's what the player is told.
+  claim result.slot == rotation.slot_for(old @vault.tonight)
+  claim @vault.tonight == old @vault.tonight + 1
+  claim @vault.tapes[Int(result.slot)].is_torn() == (result.torn_at is not none)
+  claim every other: Slot {
+    if other != result.slot { @vault.tapes[Int(other)] == old @vault.tapes[Int(other)] }
+  }
+
   (slot, day, length) = (@vault.next_slot(), @world.day(), @vault.write_length())
   replaced = @vault.day_on(slot)
   written = if @power.below(100) < @power_cuts { @power.between(1, length - 1) } else { length }
@@ -56,6 +64,12 @@ pub fn Timeline.sleep(edit self) -> Backup {
   Backup { slot, day, replaced, torn_at }
 }
 
-pub fn Timeline.travel(edit self, slot: Slot) fails Refusal { @world.restore(@vault, slot) }
+pub fn Timeline.travel(edit self, slot: Slot) fails Refusal {
+  claim @vault == old @vault
+  claim if @vault.tapes[Int(slot)].is_torn() { fails :torn }
+  claim if fails { @world == old @world }
+
+  @world.restore(@vault, slot)
+}
 
 pub fn Timeline.set(edit self, fact: world.Fact, is_so: Bool = true) { @world.set(fact, is_so) }

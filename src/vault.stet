@@ -3,7 +3,7 @@
 import ./rotation { Night, Slot }
 import ./tape { Label, Refusal, Tape }
 
-pub type Vault { pub readonly tonight: Night, tapes: [Tape; 5] }
+pub type Vault { pub readonly tonight: Night, pub readonly tapes: [Tape; 5] }
 
 pub fn Vault.new(blocks: Size) -> Vault {
   require blocks >= 1
@@ -20,6 +20,13 @@ pub fn Vault.write_length(self) -> Size { @tapes[Int(@next_slot())].length() }
 // Makes tonight's backup, of which the first `written` bytes reach the tape. A night that's cut
 // short still uses up its turn, since a retry on another tape would cost a second era.
 pub fn Vault.back_up(edit self, day: u64, image: [u8], written: Size) {
+  spec slot = old @next_slot()
+  claim @tonight == old @tonight + 1
+  claim @tapes[Int(slot)].is_torn() == (written < old @write_length())
+  claim every other: Slot {
+    if other != slot { @tapes[Int(other)] == old @tapes[Int(other)] }
+  }
+
   label = Label { night: u64(@tonight), day }
   @tapes[Int(@next_slot())].write(label, image, written)
   @tonight += 1
