@@ -40,12 +40,36 @@ pub fn Tape.length(self) -> Size { @bytes.size }
 
 pub spec fn Tape.is_torn(self) -> Bool { @bytes[0] != @bytes[@bytes.size - 1] }
 
+// Whether the tape's frames carry exactly this image.
+pub spec fn Tape.holds(self, image: [u8]) -> Bool {
+  image.size == @blocks * block_size
+    and every index in 0..@blocks { frame_carries(@bytes, index, image) }
+}
+
+spec fn frame_carries(bytes: [u8], index: Int, image: [u8]) -> Bool {
+  start = 1 + index * frame_size
+  bytes.slice(start + header_size, start + checked_size)
+    == image.slice(index * block_size, (index + 1) * block_size)
+}
+
+// The harm to avoid: a tape that could pass for two different worlds.
+pub proof fn holds_one_image(tape: Tape, saved: [u8], restored: [u8]) {
+  require tape.holds(saved), tape.holds(restored)
+  claim saved == restored
+
+  prove every at in 0..saved.size { saved[at] == restored[at] } by {
+    prove frame_carries(tape.bytes, at / block_size, saved)
+    prove frame_carries(tape.bytes, at / block_size, restored)
+  }
+}
+
 // Writes the image over whatever was here. Only the first `written` bytes reach the tape, so
 // anything less than its length is a power failure.
 pub fn Tape.write(edit self, label: Label, image: [u8], written: Size) {
   require image.size == @blocks * block_size, 1 <= written <= @length()
   claim @blocks == old @blocks
   claim @is_torn() == (written < @length())
+  claim if written == @length() { @holds(image) }
 
   last = @bytes.size - 1
   mark: u8 = if @bytes[last] == 1 { 2 } else { 1 }
@@ -54,6 +78,9 @@ pub fn Tape.write(edit self, label: Label, image: [u8], written: Size) {
   put(edit powered, 0, [mark])
   for index in 0..blocks {
     invariant powered[0] == mark
+    invariant if written > last {
+      every done in 0..index { frame_carries(powered, done, image) }
+    }
 
     start = frame_start(index)
     if start >= written { break }
@@ -82,7 +109,7 @@ pub fn Tape.label(self) -> Label fails Refusal {
 pub fn Tape.restore(self, edit image: [u8]) fails Refusal {
   require image.size == @blocks * block_size
   claim if @is_torn() { fails :torn }
-  claim if fails { image == old image }
+  claim if fails { image == old image } else { @holds(image) }
 
   label = @label()
   for index in 0..@blocks {
@@ -90,6 +117,8 @@ pub fn Tape.restore(self, edit image: [u8]) fails Refusal {
   }
 
   for index in 0..@blocks {
+    invariant every done in 0..index { frame_carries(@bytes, done, image) }
+
     image[index * block_size..(index + 1) * block_size].copy_from(@block(index))
   }
 }

@@ -51,6 +51,7 @@ pub fn Timeline.sleep(edit self) -> Backup {
   claim result.slot == rotation.slot_for(old @vault.tonight)
   claim @vault.tonight == old @vault.tonight + 1
   claim @vault.tapes[Int(result.slot)].is_torn() == (result.torn_at is not none)
+  claim if result.torn_at is none { @vault.tapes[Int(result.slot)].holds(old @world.image) }
   claim every other: Slot {
     if other != result.slot { @vault.tapes[Int(other)] == old @vault.tapes[Int(other)] }
   }
@@ -67,7 +68,7 @@ pub fn Timeline.sleep(edit self) -> Backup {
 pub fn Timeline.travel(edit self, slot: Slot) fails Refusal {
   claim @vault == old @vault
   claim if @vault.tapes[Int(slot)].is_torn() { fails :torn }
-  claim if fails { @world == old @world }
+  claim if fails { @world == old @world } else { @vault.tapes[Int(slot)].holds(@world.image) }
 
   @world.restore(@vault, slot)
 }

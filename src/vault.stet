@@ -23,6 +23,7 @@ pub fn Vault.back_up(edit self, day: u64, image: [u8], written: Size) {
   spec slot = old @next_slot()
   claim @tonight == old @tonight + 1
   claim @tapes[Int(slot)].is_torn() == (written < old @write_length())
+  claim if written == old @write_length() { @tapes[Int(slot)].holds(image) }
   claim every other: Slot {
     if other != slot { @tapes[Int(other)] == old @tapes[Int(other)] }
   }
