@@ -47,6 +47,12 @@ pub fn Vault.day_on(self, slot: Slot) -> u64? {
 
 // Finds the tape that holds this day. After a jump several can, and then it's the newest.
 pub fn Vault.find_day(self, day: u64) -> Slot? {
+  claim if result is some(slot) {
+    @day_on(slot) == day
+  } else {
+    every slot: Slot { @day_on(slot) != day }
+  }
+
   var found: Slot? = none, newest = u64(0)
   for slot in Slot.all {
     label = @label(slot) catch _ { continue }
