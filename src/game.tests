@@ -188,3 +188,27 @@ test "the hints lead through the puzzle" {
     expect game.enter("{commands}, hint").contains(clue)
   }
 }
+
+test "the hints rescue a player who strays" {
+  var game = small()
+  _ = game.enter("beach, take crank, travel e, sluice, use crank, {sleeps(8)}")
+  expect game.enter("hint").contains("Ewan's telegram")
+  _ = game.enter("sleep, travel e, harbour, read, travel 24, lagoon, open")
+  expect game.enter("open") == "The strongbox is already open."
+  expect game.enter("look").contains("packed in straw")
+  expect game.enter("take bulb, lighthouse, use bulb, hint").contains("Take the bulb out again")
+  expect game.enter("talk").contains("It's too late")
+
+  // The emptied box goes on tape, and then the bulb is left in a past that's on no tape.
+  _ = game.enter("take bulb, sleep, travel e, lighthouse, use bulb, travel 24")
+  expect game.enter("hint").contains("Fetch it from the wreck again")
+}
+
+test "looking around changes nothing" {
+  var game = small()
+  before = game.timeline
+  (order, words) =
+    each(("map", "[@]"), ("help", "travel E"), ("bag", "empty"), ("tapes", "TONIGHT"))
+  expect game.enter(order).contains(words)
+  expect game.timeline.world == before.world and game.timeline.vault == before.vault
+}

@@ -20,3 +20,12 @@ test "an option that's out of range is refused" with scenarios {
     ).exit_code == 2
   })
 }
+
+test "the automatic player reports on its run" with scenarios {
+  with_tool(() => {
+    run = run_command("--auto 2 --watch --power-cuts 0")
+    expect run.exit_code == 0 and run.stdout.starts_with("[day 22, vault] > go beach\n")
+    expect run.stdout.contains("Backups             A 1, B 1, C 0, D 0, E 0\n")
+    expect run.stdout.contains("Petrel saved        not yet\n")
+  })
+}
