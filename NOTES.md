@@ -17,3 +17,17 @@
 5. I can only travel to a day that's on a tape, and I can always travel to one that is.
 6. Bad luck alone never costs me the game, and I'm warned before I risk my last way back.
 7. A thousand days take seconds, and little more memory than the world and its five tapes.
+
+## Other rules
+- A backup saves the world as it stands at bedtime, before the night's events. A jump arrives at that
+  moment, in the vault, and takes no time. Whatever was done since the last backup is left behind.
+- The bag holds at most one of each thing. It can hold the crank, the bulb and a note of the
+  strongbox's combination, which the seed decides.
+- A power failure always comes after the write's first byte and before its last. It uses up the
+  tape's turn, and the night still passes. Going back doesn't replay the same failures.
+- Every game opens with the same days on tape, whatever `--power-cuts` says.
+- `travel DAY` uses the newest tape if several hold that day.
+- A sleep or a jump that could leave no day before the storm, live or on tape, is refused once, and
+  obeyed if the next command repeats it. Tonight's tape is assumed to tear.
+- The game goes on after it's won or lost, until `quit` or the end of the input. Once it's won, it
+  stays won.
