@@ -1,28 +1,40 @@
 // A player that solves the puzzle and then wanders, jumping to tapes at random. It types the same
 // commands as a person, and checks every jump against a hash of the world that it took before the
-// backup. A hash for each tape is all that it keeps.
+// backup. It plans a whole rotation ahead, so it only has to hash the days that it will go back to.
 import random
 import xxh
-import ./command
+import ./command { Command }
 import ./game { Game }
 import ./rack
-import ./rotation { Slot }
-import ./timeline { Setup, opening_day }
+import ./rotation { Night, Slot }
+import ./timeline { Setup, Timeline, opening_day }
 import ./traveller { Place }
 import ./world { World, storm_day }
 
+// A line that the player types, and what it means.
+type Move { line: Text, order: Command }
+
+fn typed(line: Str) -> Move {
+  Move { line, order: command.parse(line) else panic("the autoplayer only types real commands") }
+}
+
+fn all_typed(lines: Str) -> List<Move> { lines.split(',').map(line => typed(line.trim())) }
+
 // This only needs tape E, which isn't due until after the last jump, so no power failure can stop
 // it.
-const solution = "go beach, take crank, travel E, go harbour, read, go sluice, use crank, "
-  + "sleep, ".repeat(8)
-  + "go lagoon, open strongbox, take bulb, travel E, go lighthouse, use bulb"
-  + ", sleep".repeat(5)
+const solution = all_typed(
+  "go beach, take crank, travel E, go harbour, read, go sluice, use crank, "
+    + "sleep, ".repeat(8)
+    + "go lagoon, open strongbox, take bulb, travel E, go lighthouse, use bulb"
+    + ", sleep".repeat(5)
+)
 
 const days_between_jumps = 10
 
-const errands: List<Text> = [
-  "look", "talk", "read", "take crank", "use crank", "take bulb", "use bulb",
-]
+const jumps = Slot.all.map(slot => typed("travel {slot.letter}"))
+const walks = Place.all.map(place => typed("go {place.name}"))
+const errands = all_typed("look, talk, read, take crank, use crank, take bulb, use bulb")
+const bedtime = typed("sleep")
 
 pub data Tally {
   nights: Int = 0,
@@ -33,65 +45,95 @@ pub data Tally {
   wrong_jumps: Int = 0,  // Jumps after which the world wasn't the one that it should be.
 }
 
+// What a jump to a tape should lead to.
+type Expectation =
+  | arrival(hash: u64)
+  | refusal
+  | no_visit  // The plan has no jump to this tape before it's reused.
+
 pub type Autoplayer {
   game: Game,
-  hashes: [u64?; 5],  // What each tape should give back, or none if it should be refused.
-  script: Deque<Text>,
+  expected: [Expectation; 5],
+  plan: Deque<Move> = Deque(),
+  planned_night: Night,       // The first night that isn't in the plan.
+  visited: Set<Int> = Set(),  // The coming nights whose backups the plan jumps to.
   choices: random.Rng,
   pub readonly tally: Tally = Tally {},
 }
 
 pub fn Autoplayer.new(setup: Setup) -> Autoplayer {
-  hashes = opening_hashes(setup)
-  var script = Deque<Text>()
-  for line in solution.split(',') { script.push_back(line.trim()) }
-  Autoplayer { game: Game.new(setup), hashes, script, choices: random.stream(setup.seed, 1) }
-}
+  var expected = [Expectation.refusal; 5]
+  opening = Timeline.watched(setup, (night, world) => {
+    slot = rotation.slot_for(night)
+    if night == rotation.last_turn(slot, opening_day) and night != storm_day {
+      expected[Int(slot)] = :arrival(hash(world))
+    }
+  })
 
-// Lives through the days before the story, to learn what the tapes start with.
-fn opening_hashes(setup: Setup) -> [u64?; 5] {
-  var world = World.new(setup.seed, setup.side)
-  var hashes: [u64?; 5] = [none; 5]
-  for night in 1..opening_day {
-    hashes[Int(rotation.slot_for(night))] = if night == storm_day { none } else { hash(world) }
-    world.pass_night()
+  var player = Autoplayer {
+    game: Game.on(opening),
+    expected,
+    planned_night: opening_day,
+    choices: random.stream(setup.seed, 1),
   }
 
-  hashes
+  for move in solution { player.add_to_plan(move) }
+  player
 }
 
 fn hash(world: World) -> u64 { xxh.xxh64(world.image) }
 
+// Plays one command.
+pub fn Autoplayer.step(edit self) { _ = @play(@next_move().order) }
+
 // Plays one command, and returns it and its reply as they'd look on the screen.
-pub fn Autoplayer.step(edit self) -> Text {
-  if @script.is_empty() { @plan_day() }
-  line = @script.pop_front() else panic("every day's plan has a command")
-  order = command.parse(line) else panic("the autoplayer only types real commands")
+pub fn Autoplayer.step_on_screen(edit self) -> Text {
+  move = @next_move()
   prompt = @game.prompt()
-  reply = match order {
+  "{prompt}{move.line}\n{@play(move.order)}"
+}
+
+fn Autoplayer.next_move(edit self) -> Move {
+  // The plan has to last as long as tonight's backup could.
+  while @planned_night <= @game.timeline.vault.tonight + Slot.e.period { @plan_day() }
+  @plan.pop_front() else panic("every day's plan has a command")
+}
+
+fn Autoplayer.plan_day(edit self) {
+  if @choices.below(days_between_jumps) == 0 { @plan_one_of(jumps) }
+  @plan_one_of(walks)
+  @plan_one_of(errands)
+  @add_to_plan(bedtime)
+}
+
+fn Autoplayer.plan_one_of(edit self, moves: [Move]) {
+  @add_to_plan(moves[@choices.below(moves.size)])
+}
+
+fn Autoplayer.add_to_plan(edit self, move: Move) {
+  if move.order is :sleep { @planned_night += 1 }
+  if move.order is :travel(slot) {
+    night = rotation.last_turn(slot, @planned_night)
+    if night >= opening_day { @visited.add(night) }
+  }
+
+  @plan.push_back(move)
+}
+
+fn Autoplayer.play(edit self, order: Command) -> Text {
+  match order {
     :sleep => @sleep()
     :travel(slot) => @travel(slot)
     else => @game.play(order)
   }
-
-  "{prompt}{line}\n{reply}"
-}
-
-fn Autoplayer.plan_day(edit self) {
-  if @choices.below(days_between_jumps) == 0 {
-    @script.push_back("travel {Slot.all[@choices.below(Slot.all.size)].letter}")
-  }
-
-  @script.push_back("go {Place.all[@choices.below(Place.all.size)].name}")
-  @script.push_back(errands[@choices.below(errands.size)])
-  @script.push_back("sleep")
 }
 
 fn Autoplayer.sleep(edit self) -> Text {
-  saved = hash(@game.timeline.world)
+  is_visited = @visited.swap_remove(@game.timeline.vault.tonight)
+  if_saved: Expectation = if is_visited { :arrival(hash(@game.timeline.world)) } else { :no_visit }
   reply = @game.play(:sleep)
   backup = @game.last_backup else panic("the autoplayer never risks its way back")
-  @hashes[Int(backup.slot)] = if backup.torn_at is none { saved } else { none }
+  @expected[Int(backup.slot)] = if backup.torn_at is none { if_saved } else { :refusal }
   @tally.nights += 1
   @tally.writes[Int(backup.slot)] += 1
   if backup.torn_at is not none { @tally.power_failures += 1 }
@@ -99,12 +141,17 @@ fn Autoplayer.sleep(edit self) -> Text {
 }
 
 fn Autoplayer.travel(edit self, slot: Slot) -> Text {
-  saved = @hashes[Int(slot)]
-  expected = saved else hash(@game.timeline.world)
+  expected = @expected[Int(slot)]
+  right_hash = match expected {
+    :arrival(saved) => saved
+    :refusal => hash(@game.timeline.world)
+    :no_visit => panic("every jump is planned before its tape is written")
+  }
+
   reply = @game.play(:travel(slot))
-  if hash(@game.timeline.world) != expected {
+  if hash(@game.timeline.world) != right_hash {
     @tally.wrong_jumps += 1
-  } else if saved is none {
+  } else if expected is :refusal {
     @tally.refusals += 1
   } else {
     @tally.arrivals += 1

@@ -1,6 +1,6 @@
 fn played(seed: u64, power_cuts: timeline.Percent, days: Int) -> Autoplayer {
   var player = Autoplayer.new(Setup { seed, power_cuts, side: 64 })
-  while player.tally.nights < days { _ = player.step() }
+  while player.tally.nights < days { player.step() }
   player
 }
 
@@ -19,7 +19,7 @@ test "a thousand days meet both sound and torn tapes" {
 
 test "it notices a world that isn't the one that was saved, or a tape that should be refused" {
   var player = played(1, 0, 0)
-  player.hashes[Int(Slot.e)] = each(u64(0), none)
+  player.expected[Int(Slot.e)] = each(Expectation.arrival(0), Expectation.refusal)
   _ = player.travel(:e)
   expect player.tally == Tally { wrong_jumps: 1 }
 }

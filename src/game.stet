@@ -16,9 +16,9 @@ pub type Game {
   warned_of: Command? = none,  // Repeating this at once overrides its warning.
 }
 
-pub fn Game.new(setup: Setup) -> Game {
-  Game { timeline: Timeline.new(setup), traveller: Traveller {} }
-}
+pub fn Game.new(setup: Setup) -> Game { Game.on(Timeline.new(setup)) }
+
+pub fn Game.on(take timeline: Timeline) -> Game { Game { timeline, traveller: Traveller {} } }
 
 pub fn Game.prompt(self) -> Text { "[day {@timeline.world.day()}, {@traveller.place.name}] > " }
 

@@ -55,8 +55,7 @@ fn play(setup: Setup) {
 fn play_automatically(setup: Setup, days: Size, is_watched: Bool) -> Bool {
   var player = Autoplayer.new(setup)
   while player.tally.nights < days {
-    screen = player.step()
-    if is_watched { show("{screen}\n\n") }
+    if is_watched { show("{player.step_on_screen()}\n\n") } else { player.step() }
   }
 
   show(player.report())

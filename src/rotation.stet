@@ -39,6 +39,14 @@ pub fn nights_until(slot: Slot, tonight: Night) -> Int {
   (slot.first_night - tonight).floor_mod(slot.period)
 }
 
+// Returns the last night before tonight that was this tape's turn, which is below 1 if none was.
+pub fn last_turn(slot: Slot, tonight: Night) -> Int {
+  claim tonight - slot.period <= result < tonight
+  claim if result >= 1 { is_turn_of(slot, result) }
+
+  tonight + nights_until(slot, tonight) - slot.period
+}
+
 // The harm to avoid: a backup that's overwritten before its tape's period is up.
 pub proof fn no_tape_is_reused_early(night: Night, later: Night) {
   require night < later

@@ -19,3 +19,9 @@ test "the countdown ends on the tape's next turn" (slot: Slot, nights_slept: u32
   expect slot_for(tonight + wait) == slot
   for sooner in 0..wait { expect slot_for(tonight + sooner) != slot }
 }
+
+test "a tape's last turn is the latest night that used it" (slot: Slot, nights_slept: u16) {
+  tonight = Int(nights_slept) + 1
+  last = last_turn(slot, tonight)
+  for night in max(last, 1)..tonight { expect (slot_for(night) == slot) == (night == last) }
+}

@@ -1,6 +1,6 @@
 // The time machine: the live world, its five tapes and the unreliable power that writes them.
 import random
-import ./rotation { Slot }
+import ./rotation { Night, Slot }
 import ./tape { Refusal, block_size }
 import ./vault { Vault }
 import ./world { Side, World, full_side, storm_day }
@@ -28,11 +28,17 @@ pub type Timeline {
   power: random.Rng,
 }
 
-// The nights before the story are the same in every game: only the storm cut the power.
 pub fn Timeline.new(setup: Setup) -> Timeline {
+  Timeline.watched(setup, (_, _) => {})
+}
+
+// Lives through the nights before the story, and shows `at_bedtime` the world before each backup.
+// They're the same in every game: only the storm cut the power.
+pub fn Timeline.watched(setup: Setup, at_bedtime: fn(Night, World)) -> Timeline {
   var world = World.new(setup.seed, setup.side)
   var vault = Vault.new(world.blocks())
   while world.day() < opening_day {
+    at_bedtime(vault.tonight, world)
     length = vault.write_length()
     vault.back_up(
       world.day(),
