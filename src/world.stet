@@ -2,7 +2,7 @@
 // a tape, and restoring one needs no decoding. The image's first block has the story's state, at
 // the offsets below, and the rest is the land.
 import splitmix
-import ./land
+import ./land { band_size }
 import ./rotation { Slot }
 import ./tape { Refusal, block_size }
 import ./vault { Vault }
@@ -22,8 +22,12 @@ pub const storm_day = 20
 
 pub type Fact = crank_taken | sluice_open | box_open | bulb_taken | lamp_lit | ferry_wrecked
 
-pub type World { pub readonly side: Side, pub readonly image: List<u8> }
-  where image.size == land_at + side * side
+pub type World {
+  pub readonly side: Side,
+  pub readonly image: List<u8>,
+  // Each band's tiles where something grows. This is worked out from the image.
+  growing: List<u64>,
+} where image.size == land_at + side * side
 
 // Returns the world on day 1.
 pub fn World.new(seed: u64, side: Side) -> World {
@@ -32,8 +36,10 @@ pub fn World.new(seed: u64, side: Side) -> World {
   image.store_le64(seed_at, seed)
   image[water_at] = land.lagoon_depth - 1
   land.generate(edit image[land_at..], side, seed)
-  World { side, image }
+  World { side, growing: survey(image), image }
 }
+
+fn survey(image: [u8]) -> List<u64> { image[land_at..].chunks(band_size).map(land.growing_tiles) }
 
 pub fn World.blocks(self) -> Size { @image.size / block_size }
 
@@ -47,7 +53,7 @@ pub fn World.water(self) -> u8 { @image[water_at] }
 pub fn World.cell(self, column: Size, row: Size) -> u8 {
   require column < @side, row < @side
 
-  @image[land_at + row * @side + column]
+  @image[land_at + land.offset_of(row * @side + column)]
 }
 
 pub fn World.has(self, fact: Fact) -> Bool { @image[facts_at + Int(fact)] != 0 }
@@ -65,7 +71,10 @@ pub fn World.is_ferry_safe(self) -> Bool { @is_after_storm() and not @has(:ferry
 pub fn World.pass_night(edit self) {
   day = @day()
   salt = u32.wrap(splitmix.mix(@seed() ^ splitmix.mix(day)))
-  land.grow(edit @image[land_at..], salt)
+  for band, tiles in @growing {
+    land.grow(edit @image[land_at..].chunk(band, band_size), band * band_size, tiles, salt)
+  }
+
   if day == storm_day {
     land.fell_tall_pines(edit @image[land_at..])
     @image[water_at] = land.lagoon_depth
@@ -78,5 +87,9 @@ pub fn World.pass_night(edit self) {
 }
 
 pub fn World.restore(edit self, vault: Vault, slot: Slot) fails Refusal {
+  seed = @seed()
   vault.restore(slot, edit @image[..])
+
+  // The seed decides the ground, so a tape of the same island needs no new survey.
+  if @seed() != seed { @growing = survey(@image) }
 }

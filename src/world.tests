@@ -1,3 +1,5 @@
+import ./plain_land
+
 fn World.wait_until(edit self, day: u64) {
   while @day() < day { @pass_night() }
 }
@@ -43,4 +45,37 @@ test "the storm fills the lagoon, and an open sluice drains it in three nights" 
     world.wait_until(u64(storm_day + 1 + day))
     expect Int(world.water()) == if is_open { drained } else { 3 }
   }
+}
+
+fn expect_plain_land(seed: u64, side: Side, last_day: u64) {
+  var world = World.new(seed, side), plain = List.filled(side * side, u8(0))
+  plain_land.generate(edit plain, side, seed)
+  for day in 1..last_day {
+    plain_land.grow(edit plain, u32.wrap(splitmix.mix(seed ^ splitmix.mix(day))))
+    if day == 20 { plain_land.fell_tall_pines(edit plain) }
+  }
+
+  world.wait_until(last_day)
+  for number, expected in plain {
+    cell = world.cell(number % side, number / side)
+    expect land.ground_of(cell) == plain_land.ground_of(expected)
+    expect land.stage_of(cell) == plain_land.stage_of(expected)
+  }
+}
+
+test "the land matches a plain version, until after the storm" (seed: u64) {
+  expect_plain_land(seed, each(64, 192), 22)
+}
+
+test "the full island matches a plain version" { expect_plain_land(1, full_side, 2) }
+
+test "another island's tape brings that island, which grows as it would have" {
+  var world = World.new(1, full_side), other = World.new(2, full_side)
+  var vault = Vault.new(other.blocks())
+  vault.back_up(1, other.image, vault.write_length())
+  expect world.growing != other.growing
+  world.restore(vault, :a)
+  world.pass_night()
+  other.pass_night()
+  expect world == other
 }
