@@ -1,3 +1,5 @@
+import ./helpers { pass_night }
+
 fn picture(world: World) -> Text { draw(world, :vault).lines()[..rows].join("\n") }
 
 test "every place is marked, on any island" (seed: u64, here: Place) {
@@ -9,11 +11,11 @@ test "every place is marked, on any island" (seed: u64, here: Place) {
 test "the map shows the storm's work, and the lagoon draining" {
   var world = World.new(1, 64)
   world.set(:sluice_open)
-  while world.day() < 20 { world.pass_night() }
+  while world.day() < 20 { pass_night(edit world) }
   expect picture(world).contains("A") and not picture(world).contains("[W]")
-  world.pass_night()
+  pass_night(edit world)
   expect picture(world).contains("[W]") and not picture(world).contains("A")
   expect picture(world).contains("=") and not picture(world).contains("%")
-  for _ in 0..3 { world.pass_night() }
+  for _ in 0..3 { pass_night(edit world) }
   expect picture(world).contains("%") and not picture(world).contains("=")
 }

@@ -42,7 +42,7 @@ test "growth and a gale match a plain version" (seed: u64, salt: u32) {
   var cells = stored(plain)
   for index in 0..3 {
     edit band = cells.chunk(index, band_size)
-    grow(edit band, index * band_size, growing_tiles(band), salt)
+    grow(edit band, index * band_size, growing_tiles(band), salt, [])
   }
 
   plain_land.grow(edit plain, salt)

@@ -1,6 +1,8 @@
+import ./helpers { pass_night }
+
 fn world_on(day: u64) -> World {
   var world = World.new(1, 64)
-  while world.day() < day { world.pass_night() }
+  while world.day() < day { pass_night(edit world) }
   world
 }
 

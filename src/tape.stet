@@ -14,6 +14,7 @@
 // that stops between two frames, and doesn't depend on a checksum's luck. The frames' own labels
 // and checksums catch any other damage.
 import crc
+import parallel
 
 pub const block_size = 4096
 const header_size = 20
@@ -65,32 +66,45 @@ pub proof fn holds_one_image(tape: Tape, saved: [u8], restored: [u8]) {
 
 // Writes the image over whatever was here. Only the first `written` bytes reach the tape, so
 // anything less than its length is a power failure.
-pub fn Tape.write(edit self, label: Label, image: [u8], written: Size) {
+//
+// The blocks are shared among the cores. Once the drive has finished with a block, written or not,
+// it calls `move_on(index, edit block, frame)`, which can change the block while it's still in the
+// cache. That gets the block's frame so that it can prefetch the tape beyond it.
+pub fn Tape.write(
+  edit self,
+  label: Label,
+  edit image: [u8],
+  written: Size,
+  move_on: pure fn(Size, edit [u8], [u8]),
+) {
   require image.size == @blocks * block_size, 1 <= written <= @length()
-  claim @blocks == old @blocks
-  claim @is_torn() == (written < @length())
-  claim if written == @length() { @holds(image) }
+  tested claim @blocks == old @blocks
+  tested claim @is_torn() == (written < @length())
+  tested claim if written == @length() { @holds(old image) }
 
   last = @bytes.size - 1
   mark: u8 = if @bytes[last] == 1 { 2 } else { 1 }
   blocks = @blocks
-  edit powered = @bytes[..written]
-  put(edit powered, 0, [mark])
-  for index in 0..blocks {
-    invariant if written > last {
-      every done in 0..index { frame_carries(powered, done, image) }
+  @bytes[0] = mark
+  edit frames = @bytes[1..last]
+  parallel.each_index(blocks, index => {
+    edit frame = frames.chunk(index, frame_size)
+    edit block = image.chunk(index, block_size)
+    powered = (written - frame_start(index)).clamp(0, frame_size)
+    if powered > 0 {
+      write_frame(edit frame[..powered], header_for(label, index), block)
     }
 
-    start = frame_start(index)
-    if start >= written { break }
-    header = header_for(label, index)
-    block = image[index * block_size..(index + 1) * block_size]
-    put(edit powered, start, header)
-    put(edit powered, start + header_size, block)
-    put(edit powered, start + checked_size, checksum(header, block).le_bytes())
-  }
+    move_on(index, edit block, frame)
+  })
 
-  put(edit powered, last, [mark])
+  if written > last { @bytes[last] = mark }
+}
+
+fn write_frame(edit powered: [u8], header: [u8; header_size], block: [u8]) {
+  put(edit powered, 0, header)
+  put(edit powered, header_size, block)
+  put(edit powered, checked_size, checksum(header, block).le_bytes())
 }
 
 // Says what the tape holds, from its marks and its first frame's header alone.

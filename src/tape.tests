@@ -8,9 +8,14 @@ fn noise(seed: Int, blocks: Size = 2) -> List<u8> {
   rng.bytes(blocks * block_size)
 }
 
+fn Tape.save(edit self, label: Label, image: [u8], written: Size) {
+  var live = copy image
+  @write(label, edit live, written, (_, edit _block, _) => {})
+}
+
 fn tape_with(label: Label, image: [u8]) -> Tape {
   var tape = Tape.new(image.size / block_size)
-  tape.write(label, image, tape.length())
+  tape.save(label, image, tape.length())
   tape
 }
 
@@ -51,7 +56,7 @@ test "a write that stops at any byte leaves the new era before it and the old on
   new_bytes = plain_encoding(2, tuesday, later)
   for written in 1..=before.length() {
     var tape = copy before
-    tape.write(tuesday, later, written)
+    tape.save(tuesday, later, written)
     expect tape.bytes[..written] == new_bytes[..written]
     expect tape.bytes[written..] == old_bytes[written..]
   }
@@ -64,7 +69,7 @@ test "a write that stops at any byte is refused" {
   var image = copy live
   for written in 1..before.length() {
     var tape = copy before
-    tape.write(monday, saved, written)
+    tape.save(monday, saved, written)
     expect tape.restore(edit image) fails :torn
   }
 
@@ -78,7 +83,7 @@ test "after any series of writes, the tape restores just if the last one finishe
   for night, cut in cuts {
     saved = noise(night + 1)
     written = if cut is some(n) { 1 + Int(n) % (tape.length() - 1) } else { tape.length() }
-    tape.write(Label { night: u64(night), day: 1 }, saved, written)
+    tape.save(Label { night: u64(night), day: 1 }, saved, written)
     if cut is none {
       tape.restore(edit image)
       expect image == saved
@@ -106,4 +111,16 @@ test "a sound frame from another era, or in the wrong place, is refused" {
   stray = each(copy other.bytes[frame_start(1)..frame_start(2)], copy tape.bytes[1..frame_start(1)])
   tape.bytes[frame_start(1)..frame_start(2)].copy_from(stray)
   expect tape.restore(edit image) fails :damaged
+}
+
+test "each block moves on once, after it's written, wherever the power fails" (cut: u16) {
+  saved = noise(1, 3)
+  var tape = Tape.new(3), image = copy saved
+  written = each(tape.length(), 1 + Int(cut) % tape.length())
+  tape.write(monday, edit image, written, (index, edit block, _) => {
+    for edit byte in block { byte +%= u8(index + 1) }
+  })
+
+  expect tape.bytes[..written] == plain_encoding(1, monday, saved)[..written]
+  expect image == List.filled_by(saved.size, at => saved[at] +% u8(at / block_size + 1))
 }

@@ -40,12 +40,8 @@ pub fn Timeline.watched(setup: Setup, at_bedtime: fn(Night, World)) -> Timeline 
   while world.day() < opening_day {
     at_bedtime(vault.tonight, world)
     length = vault.write_length()
-    vault.back_up(
-      world.day(),
-      world.image,
-      if world.day() == storm_day { length / 2 } else { length },
-    )
-    world.pass_night()
+    written = if world.day() == storm_day { length / 2 } else { length }
+    world.back_up_and_pass_night(edit vault, written)
   }
 
   Timeline { world, vault, power_cuts: setup.power_cuts, power: random.new(setup.seed) }
@@ -56,8 +52,8 @@ pub fn Timeline.sleep(edit self) -> Backup {
   // The night uses its own tape, which is torn just if that's what the player is told.
   claim result.slot == rotation.slot_for(old @vault.tonight)
   claim @vault.tonight == old @vault.tonight + 1
-  claim @vault.tapes[Int(result.slot)].is_torn() == (result.torn_at is not none)
-  claim if result.torn_at is none { @vault.tapes[Int(result.slot)].holds(old @world.image) }
+  tested claim @vault.tapes[Int(result.slot)].is_torn() == (result.torn_at is not none)
+  tested claim if result.torn_at is none { @vault.tapes[Int(result.slot)].holds(old @world.image) }
   claim every other: Slot {
     if other != result.slot { @vault.tapes[Int(other)] == old @vault.tapes[Int(other)] }
   }
@@ -65,8 +61,7 @@ pub fn Timeline.sleep(edit self) -> Backup {
   (slot, day, length) = (@vault.next_slot(), @world.day(), @vault.write_length())
   replaced = @vault.day_on(slot)
   written = if @power.below(100) < @power_cuts { @power.between(1, length - 1) } else { length }
-  @vault.back_up(day, @world.image, written)
-  @world.pass_night()
+  @world.back_up_and_pass_night(edit @vault, written)
   torn_at: Size? = if written < length { written * @world.blocks() / length } else { none }
   Backup { slot, day, replaced, torn_at }
 }

@@ -1,3 +1,5 @@
+import ./helpers { pass_night }
+
 fn small(seed: u64, power_cuts: Percent) -> Timeline {
   Timeline.new(Setup { seed, power_cuts, side: 64 })
 }
@@ -23,7 +25,7 @@ test "agrees with a model that keeps copies of the world" (seed: u64, steps: Lis
   var copies: List<World?> = [none, none, none, none, none]
   for _ in 1..22 {
     copies[model_tape(night)] = if night == 20 { none } else { live }
-    live.pass_night()
+    pass_night(edit live)
     night += 1
   }
 
@@ -34,7 +36,7 @@ test "agrees with a model that keeps copies of the world" (seed: u64, steps: Lis
         expect Int(backup.slot) == model_tape(night) and backup.day == live.day()
         expect backup.replaced == copies[model_tape(night)]?.day()
         copies[model_tape(night)] = if backup.torn_at is none { live } else { none }
-        live.pass_night()
+        pass_night(edit live)
         night += 1
       }
       :travel(slot) => if copies[Int(slot)] is some(saved) {

@@ -19,17 +19,24 @@ pub fn Vault.write_length(self) -> Size { @tapes[Int(@next_slot())].length() }
 
 // Makes tonight's backup, of which the first `written` bytes reach the tape. A night that's cut
 // short still uses up its turn, since a retry on another tape would cost a second era.
-pub fn Vault.back_up(edit self, day: u64, image: [u8], written: Size) {
+// `Tape.write` describes `move_on`.
+pub fn Vault.back_up(
+  edit self,
+  day: u64,
+  edit image: [u8],
+  written: Size,
+  move_on: pure fn(Size, edit [u8], [u8]),
+) {
   spec slot = old @next_slot()
   claim @tonight == old @tonight + 1
-  claim @tapes[Int(slot)].is_torn() == (written < old @write_length())
-  claim if written == old @write_length() { @tapes[Int(slot)].holds(image) }
+  tested claim @tapes[Int(slot)].is_torn() == (written < old @write_length())
+  tested claim if written == old @write_length() { @tapes[Int(slot)].holds(old image) }
   claim every other: Slot {
     if other != slot { @tapes[Int(other)] == old @tapes[Int(other)] }
   }
 
   label = Label { night: u64(@tonight), day }
-  @tapes[Int(@next_slot())].write(label, image, written)
+  @tapes[Int(@next_slot())].write(label, edit image, written, move_on)
   @tonight += 1
 }
 

@@ -2,7 +2,11 @@ fn image_of(night: Int) -> List<u8> {
   List.filled_by(tape.block_size, i => u8.wrap(i * night + night))
 }
 
-fn Vault.back_up_whole(edit self, day: u64) { @back_up(day, image_of(@tonight), @write_length()) }
+fn Vault.save(edit self, day: u64, take image: List<u8>, written: Size) {
+  @back_up(day, edit image, written, (_, edit block, _) => block.fill(0))
+}
+
+fn Vault.back_up_whole(edit self, day: u64) { @save(day, image_of(@tonight), @write_length()) }
 
 test "the tapes hold several recent days and few distant ones" {
   var vault = Vault.new(1)
@@ -28,7 +32,7 @@ test "a power failure costs the era on tonight's tape, and no other" (cuts: List
     (before, night, slot) = (vault.tapes, vault.tonight, vault.next_slot())
     length = vault.write_length()
     written = if cut is some(n) { 1 + Int(n) % (length - 1) } else { length }
-    vault.back_up(u64(night), image_of(night), written)
+    vault.save(u64(night), image_of(night), written)
     nights[Int(slot)] = if cut is none { night } else { none }
 
     for other in Slot.all {

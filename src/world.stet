@@ -66,14 +66,19 @@ pub fn World.is_after_storm(self) -> Bool { @day() > storm_day }
 
 pub fn World.is_ferry_safe(self) -> Bool { @is_after_storm() and not @has(:ferry_wrecked) }
 
-// Moves on to the next day. That depends only on the image, so a day that's lived again in the same
-// way leads to the same morning.
-pub fn World.pass_night(edit self) {
+// Makes tonight's backup, of which the first `written` bytes reach the tape, and moves on to the
+// next day. That depends only on the image, so a day that's lived again in the same way leads to
+// the same morning.
+pub fn World.back_up_and_pass_night(edit self, edit vault: Vault, written: Size) {
   day = @day()
   salt = u32.wrap(splitmix.mix(@seed() ^ splitmix.mix(day)))
-  for band, tiles in @growing {
-    land.grow(edit @image[land_at..].chunk(band, band_size), band * band_size, tiles, salt)
-  }
+  growing = @growing[..]
+  vault.back_up(day, edit @image[..], written, (index, edit block, upcoming) => {
+    band = index - land_at / block_size
+    if band >= 0 {
+      land.grow(edit block, band * band_size, growing[band], salt, upcoming)
+    }
+  })
 
   if day == storm_day {
     land.fell_tall_pines(edit @image[land_at..])

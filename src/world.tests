@@ -1,7 +1,8 @@
+import ./helpers { pass_night }
 import ./plain_land
 
 fn World.wait_until(edit self, day: u64) {
-  while @day() < day { @pass_night() }
+  while @day() < day { pass_night(edit self) }
 }
 
 test "the full world is a megabyte of land and one block more" {
@@ -12,7 +13,7 @@ test "the full world is a megabyte of land and one block more" {
 test "a night changes every block, so that two eras differ wherever a tape tears" (seed: u64) {
   before = World.new(seed, 256)
   var after = copy before
-  after.pass_night()
+  pass_night(edit after)
   for start in 0..before.image.size by block_size {
     expect before.image[start..start + block_size] != after.image[start..start + block_size]
   }
@@ -32,9 +33,9 @@ test "the storm wrecks the ferry unless the lamp is lit by then" (is_lit: Bool) 
   world.wait_until(storm_day)
   expect not world.is_after_storm() and not world.has(:ferry_wrecked)
   world.set(:lamp_lit, is_lit)
-  world.pass_night()
+  pass_night(edit world)
   world.set(:lamp_lit)
-  world.pass_night()
+  pass_night(edit world)
   expect world.is_after_storm() and world.has(:ferry_wrecked) == (not is_lit)
 }
 
@@ -72,10 +73,9 @@ test "the full island matches a plain version" { expect_plain_land(1, full_side,
 test "another island's tape brings that island, which grows as it would have" {
   var world = World.new(1, full_side), other = World.new(2, full_side)
   var vault = Vault.new(other.blocks())
-  vault.back_up(1, other.image, vault.write_length())
+  other.back_up_and_pass_night(edit vault, vault.write_length())
   expect world.growing != other.growing
   world.restore(vault, :a)
-  world.pass_night()
-  other.pass_night()
+  pass_night(edit world)
   expect world == other
 }
