@@ -1,15 +1,17 @@
 // A player that solves the puzzle and then wanders, jumping to tapes at random. It types the same
 // commands as a person, and checks every jump against a hash of the world that it took before the
 // backup. It plans a whole rotation ahead, so it only has to hash the days that it will go back to.
+import crc
 import random
-import xxh
+import splitmix
 import ./command { Command }
 import ./game { Game }
 import ./rack
 import ./rotation { Night, Slot }
+import ./tape { block_size }
 import ./timeline { Setup, Timeline, opening_day }
 import ./traveller { Place }
-import ./world { World, storm_day }
+import ./world { storm_day }
 
 // A line that the player types, and what it means.
 type Move { line: Text, order: Command }
@@ -66,7 +68,7 @@ pub fn Autoplayer.new(setup: Setup) -> Autoplayer {
   opening = Timeline.watched(setup, (night, world) => {
     slot = rotation.slot_for(night)
     if night == rotation.last_turn(slot, opening_day) and night != storm_day {
-      expected[Int(slot)] = :arrival(hash(world))
+      expected[Int(slot)] = :arrival(hash(world.image))
     }
   })
 
@@ -81,7 +83,14 @@ pub fn Autoplayer.new(setup: Setup) -> Autoplayer {
   player
 }
 
-fn hash(world: World) -> u64 { xxh.xxh64(world.image) }
+// Each core hashes the blocks that are already in its cache. This CRC isn't the one that the tapes
+// use, so damage that slipped past theirs would still show here.
+fn hash(image: [u8]) -> u64 {
+  var sums = List.filled(image.size / block_size, u64(0)), total = u64(0)
+  sums.parallel_each((index, edit sum) => { sum = crc.crc64(0, image.chunk(index, block_size)) })
+  for index, sum in sums { total +%= splitmix.mix(sum +% u64(index)) }
+  total
+}
 
 // Plays one command.
 pub fn Autoplayer.step(edit self) { _ = @play(@next_move().order) }
@@ -130,7 +139,12 @@ fn Autoplayer.play(edit self, order: Command) -> Text {
 
 fn Autoplayer.sleep(edit self) -> Text {
   is_visited = @visited.swap_remove(@game.timeline.vault.tonight)
-  if_saved: Expectation = if is_visited { :arrival(hash(@game.timeline.world)) } else { :no_visit }
+  if_saved: Expectation = if is_visited {
+    :arrival(hash(@game.timeline.world.image))
+  } else {
+    :no_visit
+  }
+
   reply = @game.play(:sleep)
   backup = @game.last_backup else panic("the autoplayer never risks its way back")
   @expected[Int(backup.slot)] = if backup.torn_at is none { if_saved } else { :refusal }
@@ -144,12 +158,12 @@ fn Autoplayer.travel(edit self, slot: Slot) -> Text {
   expected = @expected[Int(slot)]
   right_hash = match expected {
     :arrival(saved) => saved
-    :refusal => hash(@game.timeline.world)
+    :refusal => hash(@game.timeline.world.image)
     :no_visit => panic("every jump is planned before its tape is written")
   }
 
   reply = @game.play(:travel(slot))
-  if hash(@game.timeline.world) != right_hash {
+  if hash(@game.timeline.world.image) != right_hash {
     @tally.wrong_jumps += 1
   } else if expected is :refusal {
     @tally.refusals += 1

@@ -23,3 +23,12 @@ test "it notices a world that isn't the one that was saved, or a tape that shoul
   _ = player.travel(:e)
   expect player.tally == Tally { wrong_jumps: 1 }
 }
+
+test "its hash notices a flipped bit, or two blocks that have changed places" (seed: u64, at: u16) {
+  var rng = random.new(seed)
+  image = rng.bytes(2 * block_size)
+  var flipped = copy image
+  flipped[Int(at) / 8] ^= u8(1) << (Int(at) % 8)
+  expect hash(flipped) != hash(image)
+  expect hash(concat([image[block_size..], image[..block_size]])) != hash(image)
+}

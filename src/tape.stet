@@ -122,18 +122,14 @@ pub fn Tape.label(self) -> Label fails Refusal {
 pub fn Tape.restore(self, edit image: [u8]) fails Refusal {
   require image.size == @blocks * block_size
   claim if @is_torn() { fails :torn }
-  claim if fails { image == old image } else { @holds(image) }
+  tested claim if fails { image == old image } else { @holds(image) }
 
   label = @label()
-  for index in 0..@blocks {
-    if not @has_sound_frame(label, index) { fail :damaged }
-  }
+  parallel.each_index(@blocks, index => {
+    if not @has_sound_frame(label, index) { fail Refusal.damaged }
+  })
 
-  for index in 0..@blocks {
-    invariant every done in 0..index { frame_carries(@bytes, done, image) }
-
-    image[index * block_size..(index + 1) * block_size].copy_from(@block(index))
-  }
+  parallel.each_index(@blocks, index => image.chunk(index, block_size).copy_from(@block(index)))
 }
 
 fn Tape.has_sound_frame(self, label: Label, index: Size) -> Bool {

@@ -69,7 +69,11 @@ pub fn Timeline.sleep(edit self) -> Backup {
 pub fn Timeline.travel(edit self, slot: Slot) fails Refusal {
   claim @vault == old @vault
   claim if @vault.tapes[Int(slot)].is_torn() { fails :torn }
-  claim if fails { @world == old @world } else { @vault.tapes[Int(slot)].holds(@world.image) }
+  tested claim if fails {
+    @world == old @world
+  } else {
+    @vault.tapes[Int(slot)].holds(@world.image)
+  }
 
   @world.restore(@vault, slot)
 }
