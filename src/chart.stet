@@ -1,5 +1,6 @@
 // Draws the island from a sample of its cells.
 import ./land { Ground, Stage }
+import ./terrain
 import ./traveller { Place }
 import ./world { World }
 
@@ -51,7 +52,7 @@ fn sample(world: World, column: Size, row: Size) -> u8 {
 
 // Each island has its own coast, so a place on the shore is found by walking out to it.
 fn position(place: Place, world: World) -> (Int, Int) {
-  lagoon = (to_grid(land.lagoon_center.0, columns), to_grid(land.lagoon_center.1, rows))
+  lagoon = (to_grid(terrain.lagoon_center.0, columns), to_grid(terrain.lagoon_center.1, rows))
   match place {
     :vault => (27, 9)
     :lagoon => lagoon

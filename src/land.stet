@@ -7,7 +7,6 @@
 // enough that about a sixth of them have nothing that grows, and can be passed over.
 import arrays
 import masks
-import splitmix
 
 // `pace` is a cell's chance, out of 256, of moving on a stage in one night.
 pub table Ground | pace: u8 {
@@ -28,19 +27,16 @@ pub const tall_pine = 10
 // The lagoon's bed is everywhere lower than this.
 pub const lagoon_depth = 3
 
-// Positions run from 0 to 1, eastward and southward.
-pub const lagoon_center = (0.62, 0.62)
-
 pub const band_size = 4096
 const tile_size = 64
-const tile_width = 16
+pub const tile_width = 16
 const tiles_in_band = band_size / tile_size
 const band_width = tiles_in_band * tile_width
 
 // What a cell gains by moving on a stage. After the last one it wraps round to the first.
 const one_stage = 8
 
-fn cell_of(ground: Ground, stage: Stage) -> u8 { u8(stage * one_stage + Int(ground)) }
+pub inline fn cell_of(ground: Ground, stage: Stage) -> u8 { u8(stage * one_stage + Int(ground)) }
 
 pub fn ground_of(cell: u8) -> Ground { Ground.all[Int(cell) % one_stage] }
 
@@ -52,57 +48,6 @@ pub fn offset_of(number: Size) -> Size {
   tile = number / band_size * tiles_in_band + column / tile_width
   tile * tile_size + row * tile_width + column % tile_width
 }
-
-pub fn generate(edit cells: [u8], side: Size, seed: u64) {
-  require cells.size == side * side
-
-  for row in 0..side {
-    for column in 0..side {
-      cells[offset_of(row * side + column)] =
-        first_cell(F64(column) / F64(side), F64(row) / F64(side), seed)
-    }
-  }
-}
-
-fn first_cell(x: F64, y: F64, seed: u64) -> u8 {
-  relief = noise(x, y, 7.0, seed)
-  stage = (noise(x, y, 11.0, ~seed) * F64(stages)).to_int_clamped(0, stages - 1)
-
-  // Each of these is 0 at the middle of its feature, and about 1 at the edge.
-  lagoon = distance(x, y, lagoon_center) / 0.15 + (relief - 0.5) * 0.3
-  coast = distance(x, y, (0.5, 0.5)) / 0.44 + (relief - 0.5) * 0.25
-  hill = distance(x, y, (0.42, 0.3)) / 0.08 + (relief - 0.5)
-  wood = distance(x, y, (0.3, 0.52)) / 0.16 + (relief - 0.5)
-
-  if lagoon < 1.0 {
-    return cell_of(:lagoon, (lagoon * F64(lagoon_depth)).to_int_clamped(0, lagoon_depth - 1))
-  }
-
-  if coast > 1.0 { return cell_of(:sea, stage) }
-  if coast > 0.88 { return cell_of(:sand, 0) }
-  if hill < 1.0 { return cell_of(:rock, 0) }
-  cell_of(if wood < 1.0 { :pines } else { :heather }, stage)
-}
-
-fn distance(x: F64, y: F64, to: (F64, F64)) -> F64 {
-  ((x - to.0) * (x - to.0) + (y - to.1) * (y - to.1)).sqrt()
-}
-
-// Returns a number from 0 to 1 that rises and falls about `scale` times across the island.
-fn noise(x: F64, y: F64, scale: F64, seed: u64) -> F64 {
-  (column, row) = (x * scale, y * scale)
-  (left, top) = (column.to_int_clamped(0, 255), row.to_int_clamped(0, 255))
-  across = column - F64(left)
-  upper = blend(corner(left, top, seed), corner(left + 1, top, seed), across)
-  lower = blend(corner(left, top + 1, seed), corner(left + 1, top + 1, seed), across)
-  blend(upper, lower, row - F64(top))
-}
-
-fn corner(column: Size, row: Size, seed: u64) -> F64 {
-  F64(splitmix.mix(seed +% u64(row * 256 + column)) >> 48) / 65536.0
-}
-
-fn blend(from: F64, to: F64, share: F64) -> F64 { from + (to - from) * share }
 
 // The pace for a cell's low six bits. One instruction looks those up, where three would need a
 // mask.

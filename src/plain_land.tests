@@ -1,7 +1,8 @@
-// The island written plainly, a cell at a time and row after row, for tests to compare land.stet
-// with.
+// The island written plainly, a cell at a time and row after row. Tests compare land.stet and
+// terrain.stet with it.
 import splitmix
-import ./land { Ground, Stage, lagoon_center, lagoon_depth, stages, tall_pine }
+import ./land { Ground, Stage, lagoon_depth, stages, tall_pine }
+import ./terrain { lagoon_center }
 
 pub fn cell_of(ground: Ground, stage: Stage) -> u8 { u8(Int(ground) * stages + stage) }
 
@@ -77,4 +78,14 @@ pub fn fell_tall_pines(edit cells: [u8]) {
   for edit cell in cells {
     if ground_of(cell) == :pines and stage_of(cell) >= tall_pine { cell = cell_of(:pines, 0) }
   }
+}
+
+// Stores these cells as land.stet does.
+pub fn stored(plain: [u8]) -> List<u8> {
+  var cells = List.filled(plain.size, u8(255))
+  for number, cell in plain {
+    cells[land.offset_of(number)] = land.cell_of(ground_of(cell), stage_of(cell))
+  }
+
+  cells
 }

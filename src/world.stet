@@ -5,6 +5,7 @@ import splitmix
 import ./land { band_size }
 import ./rotation { Slot }
 import ./tape { Refusal, block_size }
+import ./terrain
 import ./vault { Vault }
 
 const day_at = 0     // 8 bytes
@@ -35,7 +36,7 @@ pub fn World.new(seed: u64, side: Side) -> World {
   image.store_le64(day_at, 1)
   image.store_le64(seed_at, seed)
   image[water_at] = land.lagoon_depth - 1
-  land.generate(edit image[land_at..], side, seed)
+  terrain.generate(edit image[land_at..], side, seed)
   World { side, growing: survey(image), image }
 }
 
