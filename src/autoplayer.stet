@@ -8,7 +8,6 @@ import ./command { Command }
 import ./game { Game }
 import ./rack
 import ./rotation { Night, Slot }
-import ./tape { block_size }
 import ./timeline { Setup, Timeline, opening_day }
 import ./traveller { Place }
 import ./world { storm_day }
@@ -83,11 +82,16 @@ pub fn Autoplayer.new(setup: Setup) -> Autoplayer {
   player
 }
 
-// Each core hashes the blocks that are already in its cache. This CRC isn't the one that the tapes
+const hashed_size = 32 * 1024
+
+// Each core hashes the pieces that are already in its cache. This CRC isn't the one that the tapes
 // use, so damage that slipped past theirs would still show here.
 fn hash(image: [u8]) -> u64 {
-  var sums = List.filled(image.size / block_size, u64(0)), total = u64(0)
-  sums.parallel_each((index, edit sum) => { sum = crc.crc64(0, image.chunk(index, block_size)) })
+  var sums = List.filled(image.size.ceil_div(hashed_size), u64(0)), total = u64(0)
+  sums.parallel_each((index, edit sum) => {
+    sum = crc.crc64(0, image.chunk_up_to(index, hashed_size))
+  })
+
   for index, sum in sums { total +%= splitmix.mix(sum +% u64(index)) }
   total
 }

@@ -24,11 +24,11 @@ test "it notices a world that isn't the one that was saved, or a tape that shoul
   expect player.tally == Tally { wrong_jumps: 1 }
 }
 
-test "its hash notices a flipped bit, or two blocks that have changed places" (seed: u64, at: u16) {
+test "its hash notices a flipped bit, or two pieces that have changed places" (seed: u64, at: u32) {
   var rng = random.new(seed)
-  image = rng.bytes(2 * block_size)
+  image = rng.bytes(2 * hashed_size + each(0, 4096))
   var flipped = copy image
-  flipped[Int(at) / 8] ^= u8(1) << (Int(at) % 8)
+  flipped[Int(at) / 8 % image.size] ^= u8(1) << (Int(at) % 8)
   expect hash(flipped) != hash(image)
-  expect hash(concat([image[block_size..], image[..block_size]])) != hash(image)
+  expect hash(concat([image[hashed_size..], image[..hashed_size]])) != hash(image)
 }

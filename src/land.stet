@@ -79,8 +79,8 @@ inline fn luck(scattered: u32) -> u32 { ((scattered ^ (scattered >> 15)) *% 0x85
 // This is the program's hot loop. Some bits of a cell's number choose its tile, and the others its
 // lane in the tile. So each part is salted and scattered once, and a cell only has to add the two.
 // The arithmetic leaves the memory idle, so the loop also prefetches what the backup needs next,
-// which follows this band and its `frame` on the tape.
-pub simd fn grow(edit band: [u8], first: Size, tiles: u64, salt: u32, frame: [u8]) {
+// which follows this band and its `saved` copy on the tape.
+pub simd fn grow(edit band: [u8], first: Size, tiles: u64, salt: u32, saved: [u8]) {
   require band.size == band_size, first % band_size == 0
 
   var by_tile = [u32(0); tiles_in_band], by_lane = [[u32(0); 16]; 4]
@@ -98,7 +98,7 @@ pub simd fn grow(edit band: [u8], first: Size, tiles: u64, salt: u32, frame: [u8
   while left != 0 {
     tile = masks.first_set_bit(left)
     left = masks.clear_first_set_bit(left)
-    frame.prefetch(frame.size + tile * tile_size)
+    saved.prefetch(band_size + tile * tile_size)
     band.prefetch(band_size + tile * tile_size)
     grow_tile(edit band.chunk(tile, tile_size), by_tile[tile], by_lane)
   }

@@ -27,49 +27,51 @@ pub data Label { night: u64, day: u64 }
 // Why a tape can't be restored.
 pub type Refusal = blank | torn | damaged
 
-pub type Tape { pub readonly blocks: Size, bytes: List<u8> }
-  where blocks >= 1 and bytes.size == blocks * frame_size + 2
+// A core takes this many frames at a time.
+const batch_size = 8
+
+// All of a frame but its block.
+type Seal { header: [u8; header_size] = [0; header_size], checksum: [u8; 4] = [0; 4] }
+
+// In memory the blocks lie together in `contents`, so that each one starts on a cache line.
+pub type Tape {
+  pub readonly blocks: Size,
+  opening_mark: u8 = blank_mark,
+  seals: List<Seal>,
+  contents: List<u8>,
+  closing_mark: u8 = blank_mark,
+} where blocks >= 1 and seals.size == blocks and contents.size == blocks * block_size
 
 pub fn Tape.new(blocks: Size) -> Tape {
   require blocks >= 1
 
-  Tape { blocks, bytes: List.filled(blocks * frame_size + 2, blank_mark) }
+  Tape {
+    blocks,
+    seals: List.filled(blocks, Seal {}),
+    contents: List.filled(blocks * block_size, u8(0)),
+  }
 }
 
 // The number of bytes that a whole write puts on the tape.
-pub fn Tape.length(self) -> Size { @bytes.size }
+pub fn Tape.length(self) -> Size { @blocks * frame_size + 2 }
 
-pub spec fn Tape.is_torn(self) -> Bool { @bytes[0] != @bytes[@bytes.size - 1] }
+pub spec fn Tape.is_torn(self) -> Bool { @opening_mark != @closing_mark }
 
 // Whether the tape's frames carry exactly this image.
-pub spec fn Tape.holds(self, image: [u8]) -> Bool {
-  image.size == @blocks * block_size
-    and every index in 0..@blocks { frame_carries(@bytes, index, image) }
-}
-
-spec fn frame_carries(bytes: [u8], index: Int, image: [u8]) -> Bool {
-  start = 1 + index * frame_size
-  bytes.slice(start + header_size, start + checked_size)
-    == image.slice(index * block_size, (index + 1) * block_size)
-}
+pub spec fn Tape.holds(self, image: [u8]) -> Bool { @contents[..] == image }
 
 // The harm to avoid: a tape that could pass for two different worlds.
 pub proof fn holds_one_image(tape: Tape, saved: [u8], restored: [u8]) {
   require tape.holds(saved), tape.holds(restored)
   claim saved == restored
-
-  prove every at in 0..saved.size { saved[at] == restored[at] } by {
-    // The byte's block is in one frame, which both images match.
-    prove frame_carries(tape.bytes, at / block_size, saved)
-  }
 }
 
 // Writes the image over whatever was here. Only the first `written` bytes reach the tape, so
 // anything less than its length is a power failure.
 //
 // The blocks are shared among the cores. Once the drive has finished with a block, written or not,
-// it calls `move_on(index, edit block, frame)`, which can change the block while it's still in the
-// cache. That gets the block's frame so that it can prefetch the tape beyond it.
+// it calls `move_on(index, edit block, saved)`, which can change the block while it's still in the
+// cache. `saved` is the block's place on the tape, so that it can prefetch what lies beyond.
 pub fn Tape.write(
   edit self,
   label: Label,
@@ -82,39 +84,77 @@ pub fn Tape.write(
   tested claim @is_torn() == (written < @length())
   tested claim if written == @length() { @holds(old image) }
 
-  last = @bytes.size - 1
-  mark: u8 = if @bytes[last] == 1 { 2 } else { 1 }
-  blocks = @blocks
-  @bytes[0] = mark
-  edit frames = @bytes[1..last]
-  parallel.each_index(blocks, index => {
-    edit frame = frames.chunk(index, frame_size)
-    edit block = image.chunk(index, block_size)
-    powered = (written - frame_start(index)).clamp(0, frame_size)
-    if powered > 0 {
-      write_frame(edit frame[..powered], header_for(label, index), block)
+  mark: u8 = if @closing_mark == 1 { 2 } else { 1 }
+  @opening_mark = mark
+  edit seals = @seals[..]
+  edit contents = @contents[..]
+  parallel.each_index(seals.size.ceil_div(batch_size), batch => {
+    edit own_seals = seals.chunk_up_to(batch, batch_size)
+    edit saved = contents.chunk_up_to(batch, batch_size * block_size)
+    edit live = image.chunk_up_to(batch, batch_size * block_size)
+    for k in 0..own_seals.size {
+      index = batch * batch_size + k
+      powered = written - frame_start(index)
+      write_frame(
+        edit own_seals[k],
+        edit saved.chunk(k, block_size),
+        header_for(label, index),
+        live.chunk(k, block_size),
+        powered,
+      )
+      move_on(index, edit live.chunk(k, block_size), saved.chunk(k, block_size))
     }
-
-    move_on(index, edit block, frame)
   })
 
-  if written > last { @bytes[last] = mark }
+  if written == @length() { @closing_mark = mark }
 }
 
-fn write_frame(edit powered: [u8], header: [u8; header_size], block: [u8]) {
-  put(edit powered, 0, header)
-  put(edit powered, header_size, block)
-  put(edit powered, checked_size, checksum(header, block).le_bytes())
+// Only the frame's first `powered` bytes are written, which may be none or all of it.
+fn write_frame(
+  edit seal: Seal,
+  edit saved: [u8],
+  header: [u8; header_size],
+  block: [u8],
+  powered: Int,
+) {
+  require saved.size == block_size, block.size == block_size
+
+  if powered >= frame_size {
+    copy_block(edit saved, block)
+    seal = Seal { header, checksum: checksum(header, block) }
+  } else if powered > 0 {
+    put(edit seal.header, header, powered)
+    put(edit saved, block, powered - header_size)
+    put(edit seal.checksum, checksum(header, block), powered - checked_size)
+  }
+}
+
+// Writes as much of the piece as passes before the power fails.
+fn put(edit place: [u8], piece: [u8], powered: Int) {
+  if powered <= 0 { return }
+  count = min(piece.size, powered)
+  place[..count].copy_from(piece[..count])
+}
+
+// This uses wider vectors than `copy_from` does.
+simd fn copy_block(edit to: [u8], from: [u8]) {
+  require to.size == block_size, from.size == block_size
+
+  for line in 0..block_size / 64 {
+    var row = [u8(0); 64]
+    for k in 0..64 { row[k] = from[line * 64 + k] }
+    for k in 0..64 { to[line * 64 + k] = row[k] }
+  }
 }
 
 // Says what the tape holds, from its marks and its first frame's header alone.
 pub fn Tape.label(self) -> Label fails Refusal {
   claim if @is_torn() { fails :torn }
 
-  opening = @bytes[0]
-  if opening != @bytes[@bytes.size - 1] { fail :torn }
-  if opening == blank_mark { fail :blank }
-  Label { night: @bytes.load_le64(1), day: @bytes.load_le64(9) }
+  if @opening_mark != @closing_mark { fail :torn }
+  if @opening_mark == blank_mark { fail :blank }
+  header = @seals[0].header
+  Label { night: header.load_le64(0), day: header.load_le64(8) }
 }
 
 // Copies the tape over the image. It checks every frame first, so that a refusal leaves the image
@@ -125,23 +165,20 @@ pub fn Tape.restore(self, edit image: [u8]) fails Refusal {
   tested claim if fails { image == old image } else { @holds(image) }
 
   label = @label()
-  parallel.each_index(@blocks, index => {
-    if not @has_sound_frame(label, index) { fail Refusal.damaged }
+  parallel.each_index(@blocks.ceil_div(batch_size), batch => {
+    for index in batch * batch_size..min((batch + 1) * batch_size, @blocks) {
+      if not @has_sound_frame(label, index) { fail Refusal.damaged }
+    }
   })
 
-  parallel.each_index(@blocks, index => image.chunk(index, block_size).copy_from(@block(index)))
+  image.parallel_chunks(batch_size * block_size, (start, edit live) => {
+    live.copy_from(@contents[start..start + live.size])
+  })
 }
 
 fn Tape.has_sound_frame(self, label: Label, index: Size) -> Bool {
-  start = frame_start(index)
   header = header_for(label, index)
-  @bytes[start..start + header_size] == header[..]
-    and @bytes.load_le32(start + checked_size) == checksum(header, @block(index))
-}
-
-fn Tape.block(self, index: Size) -> [u8] {
-  start = frame_start(index)
-  @bytes[start + header_size..start + checked_size]
+  @seals[index] == Seal { header, checksum: checksum(header, @contents.chunk(index, block_size)) }
 }
 
 fn frame_start(index: Size) -> Size { 1 + index * frame_size }
@@ -154,11 +191,6 @@ fn header_for(label: Label, index: Size) -> [u8; header_size] {
   header
 }
 
-fn checksum(header: [u8], block: [u8]) -> u32 { crc.crc32c(crc.crc32c(0, header), block) }
-
-// Writes as much of the piece as falls on the stretch of tape that passes before the power fails.
-fn put(edit powered: [u8], at: Size, piece: [u8]) {
-  if at >= powered.size { return }
-  count = min(piece.size, powered.size - at)
-  powered[at..at + count].copy_from(piece[..count])
+fn checksum(header: [u8], block: [u8]) -> [u8; 4] {
+  crc.crc32c(crc.crc32c(0, header), block).le_bytes()
 }

@@ -13,6 +13,30 @@ fn Tape.save(edit self, label: Label, image: [u8], written: Size) {
   @write(label, edit live, written, (_, edit _block, _) => {})
 }
 
+// The tape's bytes, from front to back.
+fn Tape.bytes(self) -> List<u8> {
+  var bytes: List<u8> = [@opening_mark]
+  for index, seal in @seals {
+    bytes.extend(seal.header)
+    bytes.extend(@contents.chunk(index, block_size))
+    bytes.extend(seal.checksum)
+  }
+
+  bytes + [@closing_mark]
+}
+
+// Flips a bit of the byte that's this far along the tape, in one of its frames.
+fn Tape.flip(edit self, at: Size, bit: u8) {
+  (index, offset) = ((at - 1) / frame_size, (at - 1) % frame_size)
+  if offset < header_size {
+    @seals[index].header[offset] ^= bit
+  } else if offset < checked_size {
+    @contents[index * block_size + offset - header_size] ^= bit
+  } else {
+    @seals[index].checksum[offset - checked_size] ^= bit
+  }
+}
+
 fn tape_with(label: Label, image: [u8]) -> Tape {
   var tape = Tape.new(image.size / block_size)
   tape.save(label, image, tape.length())
@@ -36,7 +60,7 @@ fn plain_encoding(mark: u8, label: Label, image: [u8]) -> List<u8> {
 }
 
 test "a finished write restores exactly" (label: Label, seed: Int) {
-  saved = noise(seed, each(1, 3))
+  saved = noise(seed, each(1, 3, 8, 9))
   tape = tape_with(label, saved)
   var image = List.filled(saved.size, u8(0))
   tape.restore(edit image)
@@ -57,8 +81,8 @@ test "a write that stops at any byte leaves the new era before it and the old on
   for written in 1..=before.length() {
     var tape = copy before
     tape.save(tuesday, later, written)
-    expect tape.bytes[..written] == new_bytes[..written]
-    expect tape.bytes[written..] == old_bytes[written..]
+    expect tape.bytes()[..written] == new_bytes[..written]
+    expect tape.bytes()[written..] == old_bytes[written..]
   }
 }
 
@@ -97,9 +121,9 @@ test "a flipped bit in any frame is refused" {
   var tape = tape_with(monday, noise(1)), image = noise(2)
   for at in 1..tape.length() - 1 {
     bit = u8(1) << (at % 8)
-    tape.bytes[at] ^= bit
+    tape.flip(at, bit)
     expect tape.restore(edit image) fails :damaged
-    tape.bytes[at] ^= bit
+    tape.flip(at, bit)
   }
 
   expect image == noise(2)
@@ -108,19 +132,27 @@ test "a flipped bit in any frame is refused" {
 test "a sound frame from another era, or in the wrong place, is refused" {
   var tape = tape_with(monday, noise(1)), image = noise(2)
   other = tape_with(tuesday, noise(3))
-  stray = each(copy other.bytes[frame_start(1)..frame_start(2)], copy tape.bytes[1..frame_start(1)])
-  tape.bytes[frame_start(1)..frame_start(2)].copy_from(stray)
+  (source, index) = each((other, 1), (copy tape, 0))
+  tape.seals[1] = source.seals[index]
+  tape.contents.chunk(1, block_size).copy_from(source.contents.chunk(index, block_size))
   expect tape.restore(edit image) fails :damaged
 }
 
 test "each block moves on once, after it's written, wherever the power fails" (cut: u16) {
-  saved = noise(1, 3)
-  var tape = Tape.new(3), image = copy saved
+  saved = noise(1, 10)
+  var tape = Tape.new(10), image = copy saved
   written = each(tape.length(), 1 + Int(cut) % tape.length())
   tape.write(monday, edit image, written, (index, edit block, _) => {
     for edit byte in block { byte +%= u8(index + 1) }
   })
 
-  expect tape.bytes[..written] == plain_encoding(1, monday, saved)[..written]
+  expect tape.bytes()[..written] == plain_encoding(1, monday, saved)[..written]
   expect image == List.filled_by(saved.size, at => saved[at] +% u8(at / block_size + 1))
+}
+
+test "damage is refused in any batch of frames" {
+  var tape = tape_with(monday, noise(1, 9)), image = noise(2, 9)
+  tape.flip(frame_start(each(0..9)) + 100, 1)
+  expect tape.restore(edit image) fails :damaged
+  expect image == noise(2, 9)
 }

@@ -1,6 +1,5 @@
 // The five tapes and the drive's night counter. None of this is part of the world, so a jump leaves
 // it as it is: the rotation carries on, and tapes from an abandoned future can still be visited.
-import arrays
 import ./rotation { Night, Slot }
 import ./tape { Label, Refusal, Tape }
 
@@ -9,8 +8,18 @@ pub type Vault { pub readonly tonight: Night, pub readonly tapes: [Tape; 5] }
 pub fn Vault.new(blocks: Size) -> Vault {
   require blocks >= 1
 
-  // Copying one blank tape would touch all their memory here, on one core.
-  Vault { tonight: 1, tapes: arrays.filled_by(_ => Tape.new(blocks)) }
+  // Copying one blank tape would touch all their memory on one core. `arrays.filled_by` is slower
+  // too.
+  Vault {
+    tonight: 1,
+    tapes: [
+      Tape.new(blocks),
+      Tape.new(blocks),
+      Tape.new(blocks),
+      Tape.new(blocks),
+      Tape.new(blocks),
+    ],
+  }
 }
 
 pub fn Vault.next_slot(self) -> Slot { rotation.slot_for(@tonight) }

@@ -74,10 +74,10 @@ pub fn World.back_up_and_pass_night(edit self, edit vault: Vault, written: Size)
   day = @day()
   salt = u32.wrap(splitmix.mix(@seed() ^ splitmix.mix(day)))
   growing = @growing[..]
-  vault.back_up(day, edit @image[..], written, (index, edit block, upcoming) => {
+  vault.back_up(day, edit @image[..], written, (index, edit block, saved) => {
     band = index - land_at / block_size
     if band >= 0 {
-      land.grow(edit block, band * band_size, growing[band], salt, upcoming)
+      land.grow(edit block, band * band_size, growing[band], salt, saved)
     }
   })
 
