@@ -49,11 +49,18 @@ pub fn offset_of(number: Size) -> Size {
   tile * tile_size + row * tile_width + column % tile_width
 }
 
-// The pace for a cell's low six bits. One instruction looks those up, where three would need a
-// mask.
+// The pace for each value of a cell's low six bits.
 const paces: [u8; 64] = arrays.filled_by(bits => Ground.all.get(bits % one_stage)?.pace else 0)
+const first_paces: [u8; 16] = arrays.filled_by(bits => paces[bits])
 
-inline fn pace_of(cell: u8) -> u8 { paces[Int(cell & 63)] }
+// One instruction looks up six bits with AVX-512, which saves a mask, but only four without it.
+inline fn pace_of(cell: u8) -> u8 {
+  claim result == paces[Int(cell) % one_stage]
+  claim never panics
+  claim terminates
+
+  if has_avx512() { paces[Int(cell & 63)] } else { first_paces[Int(cell & 15)] }
+}
 
 // Returns a bit for each of the band's tiles, which is set if anything grows there.
 pub simd fn growing_tiles(band: [u8]) -> u64 {
