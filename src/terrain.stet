@@ -1,4 +1,5 @@
 // Makes the island that a seed stands for.
+import arrays
 import splitmix
 import ./land { band_size, cell_of, lagoon_depth, stages, tile_width }
 
@@ -19,7 +20,7 @@ pub fn generate(edit cells: [u8], side: Size, seed: u64) {
   require cells.size == side * side, side % run_size == 0
 
   positions = List.filled_by(side, at => F64(at) / F64(side))
-  (relief, age) = (Noise.new(positions, 7, seed), Noise.new(positions, 11, ~seed))
+  (relief, age) = (Noise.new(7, seed), Noise.new(11, ~seed))
   cells.parallel_chunks(band_size, (first, edit band) => {
     for at in 0..band_size by run_size {
       run = first_cells(positions, relief, age, (first + at) % side, (first + at) / side)
@@ -39,7 +40,7 @@ simd fn first_cells(
   row: Size,
 ) -> [u8; run_size] {
   (xs, y) = (positions[column..column + run_size], positions[row])
-  (reliefs, shares) = (relief.run(column, y), age.run(column, y))
+  (reliefs, shares) = (relief.run(xs, y), age.run(xs, y))
   var ages = [u8(0); run_size], cells = [u8(0); run_size]
   for k in 0..run_size {
     ages[k] = u8((shares[k] * F64(stages)).to_int_clamped(0, stages - 1))
@@ -93,27 +94,38 @@ inline fn Feature.distance(self, x: F64, y: F64) -> F64 {
 }
 
 // A number from 0 to 1 that rises and falls about `scale` times across the island. It's blended
-// between the corners of a grid, and `lines` has each of the grid's lines from west to east.
-type Noise { scale: F64, lines: List<List<F64>> }
+// between the corners of a grid.
+type Noise { scale: F64, corners: [[F64; grid_size]; grid_size] }
 
-fn Noise.new(positions: [F64], scale: Size, seed: u64) -> Noise {
-  lines = List.filled_by(scale + 1, line => {
-    corners = List.filled_by(scale + 1, column => corner(column, line, seed))
-    positions.map(x => {
-      (left, across) = on_grid(x * F64(scale))
-      blend(corners[left], corners[left + 1], across)
-    })
-  })
+const grid_size = 16
 
-  Noise { scale: F64(scale), lines }
+fn Noise.new(scale: Size, seed: u64) -> Noise {
+  require scale < grid_size
+
+  Noise {
+    scale: F64(scale),
+    corners: arrays.filled_by(row => arrays.filled_by(column => corner(column, row, seed))),
+  }
 }
 
-inline fn Noise.run(self, column: Size, y: F64) -> [F64; run_size] {
+inline fn Noise.run(self, xs: [F64], y: F64) -> [F64; run_size] {
+  require xs.size == run_size
+
   (top, down) = on_grid(y * @scale)
-  upper = @lines[top][column..column + run_size]
-  lower = @lines[top + 1][column..column + run_size]
   var values = [0.0; run_size]
-  for k in 0..run_size { values[k] = blend(upper[k], lower[k], down) }
+
+  // Each of the grid's squares that the run meets, usually one or two, takes over at its west edge.
+  for left in on_grid(xs[0] * @scale).0..=on_grid(xs[run_size - 1] * @scale).0 {
+    (north_west, north_east) = (@corners[top][left], @corners[top][left + 1])
+    (south_west, south_east) = (@corners[top + 1][left], @corners[top + 1][left + 1])
+    for k in 0..run_size {
+      across = xs[k] * @scale - F64(left)
+      value =
+        blend(blend(north_west, north_east, across), blend(south_west, south_east, across), down)
+      values[k] = if across >= 0.0 { value } else { values[k] }
+    }
+  }
+
   values
 }
 
