@@ -29,6 +29,7 @@ pub type Refusal = blank | torn | damaged
 
 // A core takes this many frames at a time.
 const batch_size = 8
+const batch_bytes = batch_size * block_size
 
 // All of a frame but its block.
 type Seal { header: [u8; header_size] = [0; header_size], checksum: [u8; 4] = [0; 4] }
@@ -80,33 +81,67 @@ pub fn Tape.write(
   move_on: pure fn(Size, edit [u8], [u8]),
 ) {
   require image.size == @blocks * block_size, 1 <= written <= @length()
-  tested claim @blocks == old @blocks
-  tested claim @is_torn() == (written < @length())
-  tested claim if written == @length() { @holds(old image) }
+  claim @blocks == old @blocks
+  claim @is_torn() == (written < @length())
+  claim if written == @length() { @holds(old image) }
 
   mark: u8 = if @closing_mark == 1 { 2 } else { 1 }
   @opening_mark = mark
+  spec is_whole = written == @length()
+  spec before = image
   edit seals = @seals[..]
   edit contents = @contents[..]
   parallel.each_index(seals.size.ceil_div(batch_size), batch => {
-    edit own_seals = seals.chunk_up_to(batch, batch_size)
-    edit saved = contents.chunk_up_to(batch, batch_size * block_size)
-    edit live = image.chunk_up_to(batch, batch_size * block_size)
-    for k in 0..own_seals.size {
-      index = batch * batch_size + k
-      powered = written - frame_start(index)
-      write_frame(
-        edit own_seals[k],
-        edit saved.chunk(k, block_size),
-        header_for(label, index),
-        live.chunk(k, block_size),
-        powered,
-      )
-      move_on(index, edit live.chunk(k, block_size), saved.chunk(k, block_size))
+    invariant every at in batch * batch_bytes..image.size { image[at] == before[at] }
+    invariant if is_whole {
+      every at in 0..min(batch * batch_bytes, image.size) { contents[at] == before[at] }
     }
+
+    write_batch(
+      edit seals.chunk_up_to(batch, batch_size),
+      edit contents.chunk_up_to(batch, batch_bytes),
+      edit image.chunk_up_to(batch, batch_bytes),
+      label,
+      batch * batch_size,
+      written,
+      move_on,
+    )
   })
 
   if written == @length() { @closing_mark = mark }
+}
+
+// Does `Tape.write`'s work for some frames in a row, starting with the one at index `first`.
+fn write_batch(
+  edit seals: [Seal],
+  edit saved: [u8],
+  edit live: [u8],
+  label: Label,
+  first: Size,
+  written: Size,
+  move_on: pure fn(Size, edit [u8], [u8]),
+) {
+  require saved.size == seals.size * block_size, live.size == saved.size
+  claim if written > (first + seals.size) * frame_size { saved == old live }
+
+  for k in 0..seals.size {
+    invariant every at in k * block_size..live.size { live[at] == old live[at] }
+    invariant if written > (first + seals.size) * frame_size {
+      every at in 0..k * block_size { saved[at] == old live[at] }
+    }
+
+    index = first + k
+    edit place = saved.chunk(k, block_size)
+    edit block = live.chunk(k, block_size)
+    write_frame(
+      edit seals[k],
+      edit place,
+      header_for(label, index),
+      block,
+      written - frame_start(index),
+    )
+    move_on(index, edit block, place)
+  }
 }
 
 // Only the frame's first `powered` bytes are written, which may be none or all of it.
@@ -118,6 +153,7 @@ fn write_frame(
   powered: Int,
 ) {
   require saved.size == block_size, block.size == block_size
+  claim if powered >= frame_size { saved == block }
 
   if powered >= frame_size {
     copy_block(edit saved, block)
@@ -139,6 +175,7 @@ fn put(edit place: [u8], piece: [u8], powered: Int) {
 // This uses wider vectors than `copy_from` does.
 simd fn copy_block(edit to: [u8], from: [u8]) {
   require to.size == block_size, from.size == block_size
+  claim to == from
 
   for line in 0..block_size / 64 {
     var row = [u8(0); 64]
@@ -162,7 +199,7 @@ pub fn Tape.label(self) -> Label fails Refusal {
 pub fn Tape.restore(self, edit image: [u8]) fails Refusal {
   require image.size == @blocks * block_size
   claim if @is_torn() { fails :torn }
-  tested claim if fails { image == old image } else { @holds(image) }
+  claim if fails { image == old image } else { @holds(image) }
 
   label = @label()
   parallel.each_index(@blocks.ceil_div(batch_size), batch => {
@@ -171,7 +208,7 @@ pub fn Tape.restore(self, edit image: [u8]) fails Refusal {
     }
   })
 
-  image.parallel_chunks(batch_size * block_size, (start, edit live) => {
+  image.parallel_chunks(batch_bytes, (start, edit live) => {
     live.copy_from(@contents[start..start + live.size])
   })
 }

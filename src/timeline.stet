@@ -52,8 +52,8 @@ pub fn Timeline.sleep(edit self) -> Backup {
   // The night uses its own tape, which is torn just if that's what the player is told.
   claim result.slot == rotation.slot_for(old @vault.tonight)
   claim @vault.tonight == old @vault.tonight + 1
-  tested claim @vault.tapes[Int(result.slot)].is_torn() == (result.torn_at is not none)
-  tested claim if result.torn_at is none { @vault.tapes[Int(result.slot)].holds(old @world.image) }
+  claim @vault.tapes[Int(result.slot)].is_torn() == (result.torn_at is not none)
+  claim if result.torn_at is none { @vault.tapes[Int(result.slot)].holds(old @world.image) }
   claim every other: Slot {
     if other != result.slot { @vault.tapes[Int(other)] == old @vault.tapes[Int(other)] }
   }
@@ -69,11 +69,7 @@ pub fn Timeline.sleep(edit self) -> Backup {
 pub fn Timeline.travel(edit self, slot: Slot) fails Refusal {
   claim @vault == old @vault
   claim if @vault.tapes[Int(slot)].is_torn() { fails :torn }
-  tested claim if fails {
-    @world == old @world
-  } else {
-    @vault.tapes[Int(slot)].holds(@world.image)
-  }
+  claim if fails { @world == old @world } else { @vault.tapes[Int(slot)].holds(@world.image) }
 
   @world.restore(@vault, slot)
 }

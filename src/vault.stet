@@ -39,8 +39,8 @@ pub fn Vault.back_up(
 ) {
   spec slot = old @next_slot()
   claim @tonight == old @tonight + 1
-  tested claim @tapes[Int(slot)].is_torn() == (written < old @write_length())
-  tested claim if written == old @write_length() { @tapes[Int(slot)].holds(old image) }
+  claim @tapes[Int(slot)].is_torn() == (written < old @write_length())
+  claim if written == old @write_length() { @tapes[Int(slot)].holds(old image) }
   claim every other: Slot {
     if other != slot { @tapes[Int(other)] == old @tapes[Int(other)] }
   }
