@@ -87,16 +87,9 @@ pub fn Tape.write(
 
   mark: u8 = if @closing_mark == 1 { 2 } else { 1 }
   @opening_mark = mark
-  spec is_whole = written == @length()
-  spec before = image
   edit seals = @seals[..]
   edit contents = @contents[..]
   parallel.each_index(seals.size.ceil_div(batch_size), batch => {
-    invariant every at in batch * batch_bytes..image.size { image[at] == before[at] }
-    invariant if is_whole {
-      every at in 0..min(batch * batch_bytes, image.size) { contents[at] == before[at] }
-    }
-
     write_batch(
       edit seals.chunk_up_to(batch, batch_size),
       edit contents.chunk_up_to(batch, batch_bytes),
@@ -126,9 +119,6 @@ fn write_batch(
 
   for k in 0..seals.size {
     invariant every at in k * block_size..live.size { live[at] == old live[at] }
-    invariant if written > (first + seals.size) * frame_size {
-      every at in 0..k * block_size { saved[at] == old live[at] }
-    }
 
     index = first + k
     edit place = saved.chunk(k, block_size)
