@@ -5,7 +5,6 @@
 // Cells are numbered row after row, and stored in bands of 4,096, which are four rows of the full
 // island. A band is stored as 64 tiles of 16 by 4 cells. A tile fills one vector, and is compact
 // enough that about a sixth of them have nothing that grows, and can be passed over.
-import arrays
 import masks
 
 // `pace` is a cell's chance, out of 256, of moving on a stage in one night.
@@ -49,9 +48,18 @@ pub fn offset_of(number: Size) -> Size {
   tile * tile_size + row * tile_width + column % tile_width
 }
 
-// The pace for each value of a cell's low six bits.
-const paces: [u8; 64] = arrays.filled_by(bits => Ground.all.get(bits % one_stage)?.pace else 0)
-const first_paces: [u8; 16] = arrays.filled_by(bits => paces[bits])
+// The pace for each value of a cell's low bits.
+fn pace_table<n>() -> [u8; n] {
+  var by_bits = [u8(0); n]
+  for bits in 0..n {
+    if Ground.all.get(bits % one_stage) is some(ground) { by_bits[bits] = ground.pace }
+  }
+
+  by_bits
+}
+
+const paces = pace_table<64>()
+const first_paces = pace_table<16>()
 
 // One instruction looks up six bits with AVX-512, which saves a mask, but only four without it.
 inline fn pace_of(cell: u8) -> u8 {

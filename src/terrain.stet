@@ -1,5 +1,4 @@
 // Makes the island that a seed stands for.
-import arrays
 import splitmix
 import ./land { band_size, cell_of, lagoon_depth, stages, tile_width }
 
@@ -102,10 +101,12 @@ const grid_size = 16
 fn Noise.new(scale: Size, seed: u64) -> Noise {
   require scale < grid_size
 
-  Noise {
-    scale: F64(scale),
-    corners: arrays.filled_by(row => arrays.filled_by(column => corner(column, row, seed))),
+  var corners = [[0.0; grid_size]; grid_size]
+  for row in 0..=scale {
+    for column in 0..=scale { corners[row][column] = corner(column, row, seed) }
   }
+
+  Noise { scale: F64(scale), corners }
 }
 
 inline fn Noise.run(self, xs: [F64], y: F64) -> [F64; run_size] {

@@ -8,8 +8,7 @@ pub type Vault { pub readonly tonight: Night, pub readonly tapes: [Tape; 5] }
 pub fn Vault.new(blocks: Size) -> Vault {
   require blocks >= 1
 
-  // Copying one blank tape would touch all their memory on one core. `arrays.filled_by` is slower
-  // too.
+  // Copying one blank tape would touch all their memory on one core, which is slower.
   Vault {
     tonight: 1,
     tapes: [
