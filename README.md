@@ -31,9 +31,15 @@ waves and plants change every night. Each block goes to tape in a frame with a l
 A write also begins and ends with a one-byte mark, chosen to differ from the tape's last byte, so a
 write that stops at any byte leaves the two ends unequal. src/tape.stet has the format.
 
-The tapes are in memory, and nothing is saved when you quit. On the machine where this was written,
-a thousand days took 0.3 seconds and 6.5 MiB, of which the world and the tapes are 6.1. A hundred
-thousand days took no more memory.
+The tapes are in memory, and nothing is saved when you quit.
+
+## Speed
+A night is one pass over the blocks, shared among the cores. Each block is copied to the tape,
+checksummed and then grown while it's still in the cache, by the vector code in src/land.stet.
+
+On four cores with AVX-512, a thousand days took 0.05 seconds and 8 MiB, of which the world and the
+tapes are 6.1 and the program's code 1.5. A hundred thousand days took no more memory. The 40,000
+days of bench/load.sh took 2 seconds, or 7 on one core, which `STET_CORES=1` asks for.
 
 ## What's proved
 - A finished backup holds exactly the world that you went to sleep in, and a jump that succeeds
@@ -50,7 +56,9 @@ These cover the calls that return. It isn't proved that the program never panics
 - Other damage, such as a flipped bit or a frame from another era, is refused.
 - The puzzle can be solved however often the power fails, and the game is never lost without a
   warning.
+- The fast code makes and grows the same island as the plain version in src/plain_land.tests.
 - The story, the map, and the time that a thousand days take. Memory was measured by hand.
 
 The automatic player also checks each of its jumps as it runs, against a hash that it took before
-the backup, and exits with 1 if any was wrong.
+the backup, and exits with 1 if any was wrong. It plans its jumps ahead, and only hashes the days
+that it will go back to.

@@ -1,6 +1,6 @@
 #!/bin/sh
-# Checks that the built program still prints what it did before it was tuned. Unlike the other tests,
-# this runs real vector instructions and threads, so it's tried on one core and on several.
+# Checks that the built program still prints what it did before it was tuned. The tests in src/ run
+# parallel loops in order, so this tries them on one core and on several.
 set -eu
 
 expect_sum() {
