@@ -1,6 +1,6 @@
 // Everything that's backed up. The world is nothing but its image, so no part of it can be left off
-// a tape, and restoring one needs no decoding. The image's first block has the story's state, at
-// the offsets below, and the rest is the land.
+// a tape, and restoring one needs no decoding. The image's first block has the story's state and a
+// survey of the land, at the offsets below, and the rest is the land.
 import splitmix
 import ./land { band_size }
 import ./rotation { Slot }
@@ -8,10 +8,11 @@ import ./tape { Refusal, block_size }
 import ./terrain
 import ./vault { Vault }
 
-const day_at = 0     // 8 bytes
-const seed_at = 8    // 8 bytes
-const water_at = 16  // 1 byte
-const facts_at = 17  // 1 byte for each Fact
+const day_at = 0        // 8 bytes
+const seed_at = 8       // 8 bytes
+const water_at = 16     // 1 byte
+const facts_at = 17     // 1 byte for each Fact
+const survey_at = 2048  // 8 bytes for each band, with a bit for each tile where something grows
 const land_at = block_size
 
 // The land's width and height in cells. Tests use a small one.
@@ -23,12 +24,14 @@ pub const storm_day = 20
 
 pub type Fact = crank_taken | sluice_open | box_open | bulb_taken | lamp_lit | ferry_wrecked
 
-pub type World {
-  pub readonly side: Side,
-  pub readonly image: List<u8>,
-  // Each band's tiles where something grows. This is worked out from the image.
-  growing: List<u64>,
-} where image.size == land_at + side * side
+pub type World { pub readonly side: Side, pub readonly image: List<u8> }
+  where image.size == land_at + side * side
+
+// The harm to avoid: some part of the world that a backup leaves out.
+pub proof fn image_is_whole_world(saved: World, restored: World) {
+  require saved.image == restored.image
+  claim identical(saved, restored)
+}
 
 // Returns the world on day 1.
 pub fn World.new(seed: u64, side: Side) -> World {
@@ -37,10 +40,13 @@ pub fn World.new(seed: u64, side: Side) -> World {
   image.store_le64(seed_at, seed)
   image[water_at] = land.lagoon_depth - 1
   terrain.generate(edit image[land_at..], side, seed)
-  World { side, growing: survey(image), image }
-}
+  for band in 0..side * side / band_size {
+    tiles = land.growing_tiles(image[land_at..].chunk(band, band_size))
+    image.store_le64(survey_at + band * 8, tiles)
+  }
 
-fn survey(image: [u8]) -> List<u64> { image[land_at..].chunks(band_size).map(land.growing_tiles) }
+  World { side, image }
+}
 
 pub fn World.blocks(self) -> Size { @image.size / block_size }
 
@@ -73,11 +79,11 @@ pub fn World.is_ferry_safe(self) -> Bool { @is_after_storm() and not @has(:ferry
 pub fn World.back_up_and_pass_night(edit self, edit vault: Vault, written: Size) {
   day = @day()
   salt = u32.wrap(splitmix.mix(@seed() ^ splitmix.mix(day)))
-  growing = @growing[..]
+  survey = copy @image[survey_at..land_at]
   vault.back_up(day, edit @image[..], written, (index, edit block, saved) => {
     band = index - land_at / block_size
     if band >= 0 {
-      land.grow(edit block, band * band_size, growing[band], salt, saved)
+      land.grow(edit block, band * band_size, survey.load_le64(band * 8), salt, saved)
     }
   })
 
@@ -93,9 +99,5 @@ pub fn World.back_up_and_pass_night(edit self, edit vault: Vault, written: Size)
 }
 
 pub fn World.restore(edit self, vault: Vault, slot: Slot) fails Refusal {
-  seed = @seed()
   vault.restore(slot, edit @image[..])
-
-  // The seed decides the ground, so a tape of the same island needs no new survey.
-  if @seed() != seed { @growing = survey(@image) }
 }

@@ -74,7 +74,7 @@ test "another island's tape brings that island, which grows as it would have" {
   var world = World.new(1, full_side), other = World.new(2, full_side)
   var vault = Vault.new(other.blocks())
   other.back_up_and_pass_night(edit vault, vault.write_length())
-  expect world.growing != other.growing
+  expect world.image[survey_at..land_at] != other.image[survey_at..land_at]
   world.restore(vault, :a)
   pass_night(edit world)
   expect world == other
