@@ -45,6 +45,7 @@ pub type Tape {
 
 pub fn Tape.new(blocks: Size) -> Tape {
   require blocks >= 1
+  claim result.blocks == blocks and result.is_blank()
 
   Tape {
     blocks,
@@ -57,6 +58,35 @@ pub fn Tape.new(blocks: Size) -> Tape {
 pub fn Tape.length(self) -> Size { @blocks * frame_size + 2 }
 
 pub spec fn Tape.is_torn(self) -> Bool { @opening_mark != @closing_mark }
+
+pub spec fn Tape.is_blank(self) -> Bool { @opening_mark == blank_mark and not @is_torn() }
+
+// Whether the tape is as a finished write with this label leaves it.
+pub spec fn Tape.is_sound(self, label: Label) -> Bool {
+  not @is_torn() and not @is_blank() and every index in 0..@blocks { @is_sealed(label, index) }
+}
+
+// Whether nothing but the drive has touched the tape: it's blank, torn or sound.
+pub spec fn Tape.is_undamaged(self) -> Bool {
+  if @label() returns label { @is_sound(label) }
+}
+
+spec fn Tape.is_sealed(self, label: Label, index: Int) -> Bool {
+  require 0 <= index < @blocks
+
+  seals_block(@seals[index], label, index, @contents[index * block_size..][..block_size])
+}
+
+spec fn seals_block(seal: Seal, label: Label, index: Int, block: [u8]) -> Bool {
+  is_header(seal.header, label, index)
+    and seal.checksum.load_le32(0) == crc.crc32c_of(crc.crc32c_of(0, seal.header), block)
+}
+
+spec fn is_header(header: [u8; header_size], label: Label, index: Int) -> Bool {
+  header.load_le64(0) == label.night
+    and header.load_le64(8) == label.day
+    and header.load_le32(16) == index
+}
 
 // Whether the tape's frames carry exactly this image.
 pub spec fn Tape.holds(self, image: [u8]) -> Bool { @contents[..] == image }
@@ -83,7 +113,7 @@ pub fn Tape.write(
   require image.size == @blocks * block_size, 1 <= written <= @length()
   claim @blocks == old @blocks
   claim @is_torn() == (written < @length())
-  claim if written == @length() { @holds(old image) }
+  claim if written == @length() { @holds(old image) and @is_sound(label) }
 
   mark: u8 = if @closing_mark == 1 { 2 } else { 1 }
   @opening_mark = mark
@@ -116,6 +146,11 @@ fn write_batch(
 ) {
   require saved.size == seals.size * block_size, live.size == saved.size
   claim if written > (first + seals.size) * frame_size { saved == old live }
+  claim if written > (first + seals.size) * frame_size {
+    every k in 0..seals.size {
+      seals_block(seals[k], label, first + k, saved[k * block_size..][..block_size])
+    }
+  }
 
   for k in 0..seals.size {
     invariant every at in k * block_size..live.size { live[at] == old live[at] }
@@ -177,6 +212,10 @@ simd fn copy_block(edit to: [u8], from: [u8]) {
 // Says what the tape holds, from its marks and its first frame's header alone.
 pub fn Tape.label(self) -> Label fails Refusal {
   claim if @is_torn() { fails :torn }
+  claim fails == (@is_torn() or @is_blank())
+  claim every label: Label {
+    if @is_sound(label) { succeeds and result == label }
+  }
 
   if @opening_mark != @closing_mark { fail :torn }
   if @opening_mark == blank_mark { fail :blank }
@@ -190,20 +229,32 @@ pub fn Tape.restore(self, edit image: [u8]) fails Refusal {
   require image.size == @blocks * block_size
   claim if @is_torn() { fails :torn }
   claim if fails { image == old image } else { @holds(image) }
+  claim succeeds == (@label() returns label and @is_sound(label))
 
   label = @label()
-  parallel.each_index(@blocks.ceil_div(batch_size), batch => {
-    for index in batch * batch_size..min((batch + 1) * batch_size, @blocks) {
-      if not @has_sound_frame(label, index) { fail Refusal.damaged }
-    }
-  })
+  if not @has_sound_frames(label) { fail :damaged }
 
   image.parallel_chunks(batch_bytes, (start, edit live) => {
     live.copy_from(@contents[start..start + live.size])
   })
 }
 
+fn Tape.has_sound_frames(self, label: Label) -> Bool {
+  claim result == every index in 0..@blocks { @is_sealed(label, index) }
+
+  var verdicts = List.filled(@blocks, false)
+  verdicts.parallel_chunks(batch_size, (first, edit batch) => {
+    for k in 0..batch.size { batch[k] = @has_sound_frame(label, first + k) }
+  })
+
+  prove every index in 0..@blocks { verdicts[index] == @is_sealed(label, index) }
+  not verdicts.has(false)
+}
+
 fn Tape.has_sound_frame(self, label: Label, index: Size) -> Bool {
+  require index < @blocks
+  claim result == @is_sealed(label, index)
+
   header = header_for(label, index)
   @seals[index] == Seal { header, checksum: checksum(header, @contents.chunk(index, block_size)) }
 }
@@ -211,6 +262,8 @@ fn Tape.has_sound_frame(self, label: Label, index: Size) -> Bool {
 fn frame_start(index: Size) -> Size { 1 + index * frame_size }
 
 fn header_for(label: Label, index: Size) -> [u8; header_size] {
+  claim is_header(result, label, index)
+
   var header = [u8(0); header_size]
   header.store_le64(0, label.night)
   header.store_le64(8, label.day)

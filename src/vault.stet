@@ -4,6 +4,7 @@ import ./rotation { Night, Slot }
 import ./tape { Label, Refusal, Tape }
 
 pub type Vault { pub readonly tonight: Night, pub readonly tapes: [Tape; 5] }
+  claim every slot: Slot { @tapes[Int(slot)].is_undamaged() }
 
 pub fn Vault.new(blocks: Size) -> Vault {
   require blocks >= 1
@@ -39,7 +40,13 @@ pub fn Vault.back_up(
   spec slot = old @next_slot()
   claim @tonight == old @tonight + 1
   claim @tapes[Int(slot)].is_torn() == (written < old @write_length())
-  claim if written == old @write_length() { @tapes[Int(slot)].holds(old image) }
+  claim if written == old @write_length() {
+    @tapes[Int(slot)].holds(old image)
+      and @label(slot) returns label
+      and label.night == old @tonight
+      and label.day == day
+  }
+
   claim every other: Slot {
     if other != slot { @tapes[Int(other)] == old @tapes[Int(other)] }
   }
@@ -52,11 +59,18 @@ pub fn Vault.back_up(
 pub fn Vault.label(self, slot: Slot) -> Label fails Refusal { @tapes[Int(slot)].label() }
 
 pub fn Vault.restore(self, slot: Slot, edit image: [u8]) fails Refusal {
+  // Every tape that's listed under a day is accepted, and no other.
+  claim succeeds == (@day_on(slot) is not none)
+  claim if fails { image == old image } else { @tapes[Int(slot)].holds(image) }
+
   @tapes[Int(slot)].restore(edit image)
 }
 
 // Returns the day that survives on this tape, if one does.
 pub fn Vault.day_on(self, slot: Slot) -> u64? {
+  claim (result is none) == (@tapes[Int(slot)].is_torn() or @tapes[Int(slot)].is_blank())
+  claim if @label(slot) returns label { result == label.day }
+
   label = @label(slot) catch _ { return none }
   label.day
 }
@@ -67,6 +81,12 @@ pub fn Vault.find_day(self, day: u64) -> Slot? {
     @day_on(slot) == day
   } else {
     every slot: Slot { @day_on(slot) != day }
+  }
+
+  claim if result is some(slot) and @label(slot) returns chosen {
+    every other: Slot {
+      if @label(other) returns label and label.day == day { label.night <= chosen.night }
+    }
   }
 
   var found: Slot? = none, newest = u64(0)
