@@ -22,6 +22,9 @@ const checked_size = header_size + block_size
 const frame_size = checked_size + 4
 const blank_mark: u8 = 0
 
+// A frame has four bytes for its block's index.
+const max_blocks = 1 << 32
+
 pub data Label { night: u64, day: u64 }
 
 // Why a tape can't be restored.
@@ -41,10 +44,10 @@ pub type Tape {
   seals: List<Seal>,
   contents: List<u8>,
   closing_mark: u8 = blank_mark,
-} where blocks >= 1 and seals.size == blocks and contents.size == blocks * block_size
+} where 1 <= blocks <= max_blocks and seals.size == blocks and contents.size == blocks * block_size
 
 pub fn Tape.new(blocks: Size) -> Tape {
-  require blocks >= 1
+  require 1 <= blocks <= max_blocks
   claim result.blocks == blocks and result.is_blank()
 
   Tape {
@@ -88,8 +91,10 @@ spec fn is_header(header: [u8; header_size], label: Label, index: Int) -> Bool {
     and header.load_le32(16) == index
 }
 
-// Whether the tape's frames carry exactly this image.
-pub spec fn Tape.holds(self, image: [u8]) -> Bool { @contents[..] == image }
+// What the tape's frames carry.
+pub spec fn Tape.image(self) -> [u8] { @contents[..] }
+
+pub spec fn Tape.holds(self, image: [u8]) -> Bool { @image() == image }
 
 // The harm to avoid: a tape that could pass for two different worlds.
 pub proof fn holds_one_image(tape: Tape, saved: [u8], restored: [u8]) {

@@ -27,6 +27,15 @@ pub type Timeline {
   // This isn't in the world, or going back would replay the same power failures.
   power: random.Rng,
 }
+  claim has_true_labels(@vault)
+  claim every slot: Slot { @vault.tapes[Int(slot)].blocks == @world.blocks() }
+
+// Whether each tape carries a world of the day that it's listed under.
+spec fn has_true_labels(vault: Vault) -> Bool {
+  every slot: Slot {
+    if vault.day_on(slot) is some(day) { world.day_in(vault.tapes[Int(slot)].image()) == day }
+  }
+}
 
 pub fn Timeline.new(setup: Setup) -> Timeline {
   Timeline.watched(setup, (_, _) => {})
@@ -38,6 +47,9 @@ pub fn Timeline.watched(setup: Setup, at_bedtime: fn(Night, World)) -> Timeline 
   var world = World.new(setup.seed, setup.side)
   var vault = Vault.new(world.blocks())
   while world.day() < opening_day {
+    invariant has_true_labels(vault)
+    invariant every slot: Slot { vault.tapes[Int(slot)].blocks == world.blocks() }
+
     at_bedtime(vault.tonight, world)
     length = vault.write_length()
     written = if world.day() == storm_day { length / 2 } else { length }
@@ -53,7 +65,13 @@ pub fn Timeline.sleep(edit self) -> Backup {
   claim result.slot == rotation.slot_for(old @vault.tonight)
   claim @vault.tonight == old @vault.tonight + 1
   claim @vault.tapes[Int(result.slot)].is_torn() == (result.torn_at is not none)
-  claim if result.torn_at is none { @vault.tapes[Int(result.slot)].holds(old @world.image) }
+  claim if result.torn_at is none {
+    @vault.tapes[Int(result.slot)].holds(old @world.image)
+      and @vault.day_on(result.slot) == old @world.day()
+  }
+
+  claim result.day == old @world.day() and result.replaced == (old @vault).day_on(result.slot)
+  claim @world.day() == old @world.day() + 1
   claim every other: Slot {
     if other != result.slot { @vault.tapes[Int(other)] == old @vault.tapes[Int(other)] }
   }
@@ -70,6 +88,9 @@ pub fn Timeline.travel(edit self, slot: Slot) fails Refusal {
   claim @vault == old @vault
   claim if @vault.tapes[Int(slot)].is_torn() { fails :torn }
   claim if fails { @world == old @world } else { @vault.tapes[Int(slot)].holds(@world.image) }
+  claim if @vault.day_on(slot) is some(day) { succeeds and @world.day() == day } else { fails }
+  claim never panics
+  claim terminates
 
   @world.restore(@vault, slot)
 }

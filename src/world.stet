@@ -35,6 +35,8 @@ pub proof fn image_is_whole_world(saved: World, restored: World) {
 
 // Returns the world on day 1.
 pub fn World.new(seed: u64, side: Side) -> World {
+  claim result.day() == 1
+
   var image = List.filled(land_at + side * side, u8(0))
   image.store_le64(day_at, 1)
   image.store_le64(seed_at, seed)
@@ -52,6 +54,8 @@ pub fn World.blocks(self) -> Size { @image.size / block_size }
 
 pub fn World.day(self) -> u64 { @image.load_le64(day_at) }
 
+pub spec fn day_in(image: [u8]) -> u64? { image.le64(day_at) }
+
 pub fn World.seed(self) -> u64 { @image.load_le64(seed_at) }
 
 // The depth of the water in the lagoon.
@@ -66,6 +70,8 @@ pub fn World.cell(self, column: Size, row: Size) -> u8 {
 pub fn World.has(self, fact: Fact) -> Bool { @image[facts_at + Int(fact)] != 0 }
 
 pub fn World.set(edit self, fact: Fact, is_so: Bool = true) {
+  claim @day() == old @day()
+
   @image[facts_at + Int(fact)] = u8(Int(is_so))
 }
 
@@ -77,6 +83,8 @@ pub fn World.is_ferry_safe(self) -> Bool { @is_after_storm() and not @has(:ferry
 // next day. That depends only on the image, so a day that's lived again in the same way leads to
 // the same morning.
 pub fn World.back_up_and_pass_night(edit self, edit vault: Vault, written: Size) {
+  claim @day() == old @day() + 1
+
   day = @day()
   salt = u32.wrap(splitmix.mix(@seed() ^ splitmix.mix(day)))
   survey = copy @image[survey_at..land_at]
