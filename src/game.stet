@@ -23,6 +23,16 @@ pub fn Game.on(take timeline: Timeline) -> Game { Game { timeline, traveller: Tr
 pub fn Game.prompt(self) -> Text { "[day {@timeline.world.day()}, {@traveller.place.name}] > " }
 
 pub fn Game.play(edit self, order: Command) -> Text {
+  // A warning changes nothing, and the same command is never refused twice running.
+  claim if @warned_of is some(refused) {
+    result == advice.warning
+      and refused == order
+      and old @warned_of != order
+      and identical(self, Game { ..old self, warned_of: @warned_of })
+  } else {
+    is_outcome(order, old @timeline, @timeline)
+  }
+
   if @warned_of.take() != order and @is_risky(order) {
     @warned_of = order
     return advice.warning
@@ -31,6 +41,26 @@ pub fn Game.play(edit self, order: Command) -> Text {
   was_lost = @is_lost()
   reply = @carry_out(order)
   if @is_lost() and not was_lost { "{reply}\n\n{advice.no_way_back}" } else { reply }
+}
+
+// What each command that's obeyed does to the tapes and the calendar. Only a sleep touches a tape,
+// and only a sleep or a jump changes the day.
+spec fn is_outcome(order: Command, before: Timeline, after: Timeline) -> Bool {
+  if order is :sleep { return after.follows_night(before) }
+  after.vault == before.vault and match order {
+    :travel(slot) => if before.vault.day_on(slot) is none {
+      after.world == before.world
+    } else {
+      before.has_saved(after.world, slot)
+    }
+    :travel_to_day(day) => if every slot: Slot { before.vault.day_on(slot) != day } {
+      after.world == before.world
+    } else {
+      after.world.day() == day and any slot: Slot { before.has_saved(after.world, slot) }
+    }
+    :pick_up(_) | :use(_) | :open_box(_) => after.world.day() == before.world.day()
+    else => after.world == before.world
+  }
 }
 
 fn Game.is_lost(self) -> Bool {
@@ -49,6 +79,8 @@ fn Game.is_risky(self, order: Command) -> Bool {
 }
 
 fn Game.carry_out(edit self, order: Command) -> Text {
+  claim is_outcome(order, old @timeline, @timeline)
+
   match order {
     :look => @look()
     :go(place) => {

@@ -59,22 +59,31 @@ pub fn Timeline.watched(setup: Setup, at_bedtime: fn(Night, World)) -> Timeline 
   Timeline { world, vault, power_cuts: setup.power_cuts, power: random.new(setup.seed) }
 }
 
+// Whether one night has passed since `before`. The tape whose turn it was is torn, or else holds
+// the world of that evening under its day, and the other four are untouched.
+pub spec fn Timeline.follows_night(self, before: Timeline) -> Bool {
+  slot = rotation.slot_for(before.vault.tonight)
+  @vault.tonight == before.vault.tonight + 1
+    and @world.day() == before.world.day() + 1
+    and (@vault.tapes[Int(slot)].is_torn() or @has_saved(before.world, slot))
+    and every other: Slot {
+      if other != slot { @vault.tapes[Int(other)] == before.vault.tapes[Int(other)] }
+    }
+}
+
+pub spec fn Timeline.has_saved(self, saved: World, slot: Slot) -> Bool {
+  @vault.tapes[Int(slot)].holds(saved.image) and @vault.day_on(slot) == saved.day()
+}
+
 // Backs up the world as it stands, and then lets the night pass.
 pub fn Timeline.sleep(edit self) -> Backup {
+  claim @follows_night(old self)
+
   // The night uses its own tape, which is torn just if that's what the player is told.
   claim result.slot == rotation.slot_for(old @vault.tonight)
-  claim @vault.tonight == old @vault.tonight + 1
   claim @vault.tapes[Int(result.slot)].is_torn() == (result.torn_at is not none)
-  claim if result.torn_at is none {
-    @vault.tapes[Int(result.slot)].holds(old @world.image)
-      and @vault.day_on(result.slot) == old @world.day()
-  }
 
   claim result.day == old @world.day() and result.replaced == (old @vault).day_on(result.slot)
-  claim @world.day() == old @world.day() + 1
-  claim every other: Slot {
-    if other != result.slot { @vault.tapes[Int(other)] == old @vault.tapes[Int(other)] }
-  }
 
   (slot, day, length) = (@vault.next_slot(), @world.day(), @vault.write_length())
   replaced = @vault.day_on(slot)
