@@ -1,6 +1,10 @@
 # Notes
 
 ## Open questions
+- **May the power be kept from failing, to keep rule 6?** Only sleep moves the rotation on, so the
+  last early tape's turn can't be avoided, and a warning then offers no choice. So the few backups
+  that the way back depends on always finish (see "Other rules"). The alternative is to warn as soon
+  as endless failures could lose the game, which would be on a wanderer's third sleep.
 - **Do the tapes outlive a run?** SPEC.md calls them simulated, so they're kept in memory, and the
   program touches no file. A game lasts one sitting.
 - **How often is the fifth tape reused?** "And so on" would give every 32nd night, but then one night
@@ -25,9 +29,12 @@
   strongbox's combination, which the seed decides.
 - A power failure always comes after the write's first byte and before its last. It uses up the
   tape's turn, and the night still passes. Going back doesn't replay the same failures.
+- The power doesn't fail, even at `--power-cuts 100`, on a backup that the way back depends on. That's
+  a backup of a day before the storm, with the lamp dark and the ferry not yet saved, when no other
+  tape that's reused as seldom holds such a day. The player isn't told.
 - Every game opens with the same days on tape, whatever `--power-cuts` says.
 - `travel DAY` uses the newest tape if several hold that day.
-- A sleep or a jump that could leave no day before the storm, live or on tape, is refused once, and
-  obeyed if the next command repeats it. Tonight's tape is assumed to tear.
+- A sleep or a jump that would lose the game, by leaving no day before the storm either live or on
+  tape, is refused once, and obeyed if the next command repeats it.
 - The game goes on after it's won or lost, until `quit` or the end of the input. Once it's won, it
   stays won.

@@ -1,9 +1,8 @@
-// Hints, and the warning that keeps a player from losing the game unawares. The ferry can be saved
-// only while there's a way back: a day before the storm, either live or on a tape.
-import ./rotation { Slot }
+// Hints, and the warning that keeps a player from losing the game unawares.
 import ./timeline { Timeline }
 import ./traveller { Traveller }
-import ./world { World, storm_day }
+import ./way_back
+import ./world { World }
 
 pub const warning = "You hesitate. That could cost you your last way back to before the storm, and "
   + "then nothing could save the Petrel. Type it again if you mean it."
@@ -12,35 +11,12 @@ pub const no_way_back =
   "No tape holds a day before the storm any more. The Petrel has always sunk, "
     + "and always will. You can stay on the island, or quit and begin again."
 
-fn holds_early_day(timeline: Timeline, slot: Slot) -> Bool {
-  timeline.vault.day_on(slot) is some(day) and day <= storm_day
-}
-
-pub fn has_way_back(timeline: Timeline) -> Bool {
-  not timeline.world.is_after_storm() or Slot.all.any(slot => holds_early_day(timeline, slot))
-}
-
-// Tonight's tape doesn't count, even if today would be written to it, because the power may fail.
-pub fn is_sleep_risky(timeline: Timeline) -> Bool {
-  day = timeline.world.day()
-  if day < storm_day or (day == storm_day and timeline.world.has(:lamp_lit)) { return false }
-  tonight = timeline.vault.next_slot()
-  has_way_back(timeline)
-    and not Slot.all.any(slot => slot != tonight and holds_early_day(timeline, slot))
-}
-
-pub fn is_travel_risky(timeline: Timeline, to: Slot) -> Bool {
-  timeline.vault.day_on(to) is not none
-    and has_way_back(timeline)
-    and not Slot.all.any(slot => holds_early_day(timeline, slot))
-}
-
 pub fn hint(traveller: Traveller, timeline: Timeline) -> Text {
   if traveller.has_saved_ferry {
     return "You've saved the Petrel. There's nothing left to mend."
   }
 
-  if not has_way_back(timeline) { return no_way_back }
+  if not way_back.exists(timeline) { return no_way_back }
   if timeline.world.is_after_storm() {
     hint_after_storm(traveller, timeline.world)
   } else {

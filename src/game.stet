@@ -8,6 +8,7 @@ import ./rotation { Slot }
 import ./scenes
 import ./timeline { Backup, Setup, Timeline }
 import ./traveller { Traveller }
+import ./way_back
 
 pub type Game {
   pub readonly timeline: Timeline,
@@ -64,16 +65,16 @@ spec fn is_outcome(order: Command, before: Timeline, after: Timeline) -> Bool {
 }
 
 fn Game.is_lost(self) -> Bool {
-  not @traveller.has_saved_ferry and not advice.has_way_back(@timeline)
+  not @traveller.has_saved_ferry and not way_back.exists(@timeline)
 }
 
 fn Game.is_risky(self, order: Command) -> Bool {
   if @traveller.has_saved_ferry { return false }
   match order {
-    :sleep => advice.is_sleep_risky(@timeline)
-    :travel(slot) => advice.is_travel_risky(@timeline, slot)
+    :sleep => way_back.is_lost_by_sleep(@timeline)
+    :travel(slot) => way_back.is_lost_by_travel(@timeline, slot)
     :travel_to_day(day) =>
-      @timeline.vault.find_day(day) is some(slot) and advice.is_travel_risky(@timeline, slot)
+      @timeline.vault.find_day(day) is some(slot) and way_back.is_lost_by_travel(@timeline, slot)
     else => false
   }
 }
@@ -115,7 +116,8 @@ fn Game.carry_out(edit self, order: Command) -> Text {
 fn Game.look(self) -> Text { scenes.describe(@traveller.place, @timeline.world) }
 
 fn Game.sleep(edit self) -> Text {
-  backup = @timeline.sleep()
+  is_spared = not @traveller.has_saved_ferry and way_back.needs_tonights_backup(@timeline)
+  backup = @timeline.sleep(is_spared)
   @last_backup = backup
   if @timeline.world.is_ferry_safe() { @traveller.has_saved_ferry = true }
   "{rack.backup_report(backup, @timeline.world.blocks())}\n\n{scenes.dawn(@timeline.world)}"

@@ -130,11 +130,12 @@ test "overwriting the last early day needs saying twice" {
 }
 
 test "leaving an early day that's on no tape needs saying twice" {
-  var game = small(2, 50)  // With this seed, night 31's backup finishes and night 32's doesn't.
-  _ = game.enter("{sleeps(10)}, travel e")
+  var game = small(15, 50)  // With this seed, only tape C is whole after night 32.
+  game.reach_wreck()
+  _ = game.enter("open, take bulb, travel e, lighthouse, use bulb, {sleeps(2)}")
   expect game.enter("sleep").contains("Tape E stops half-written")
   expect game.enter("travel e").contains("is torn")
-  leave = each("travel a", "travel 31")
+  leave = each("travel c", "travel 22")
   expect game.enter(leave) == advice.warning
   expect game.enter(leave).ends_with(advice.no_way_back)
 }
@@ -211,4 +212,93 @@ test "looking around changes nothing" {
     each(("map", "[@]"), ("help", "travel E"), ("bag", "empty"), ("tapes", "TONIGHT"))
   expect game.enter(order).contains(words)
   expect game.timeline.world == before.world and game.timeline.vault == before.vault
+}
+
+const route_by_d = "go beach, take crank, travel D, go sluice, use crank"
+
+// This used to leave five torn tapes on day 20, when the only way on was a sleep that lost the
+// game.
+test "the long way round, by tape D, keeps a way back" {
+  var game = small(11, each(50, 100))
+  _ = game.enter("{route_by_d}, {sleeps(12)}")
+  expect game.timeline.world.day() == 20 and game.timeline.vault.day_on(:e) == 18
+  expect game.enter("sleep").contains("Day 21 breaks")
+  expect game.enter("travel e").contains("evening of day 18")
+}
+
+test "the power is spared only when the way back depends on it" {
+  var game = small(power_cuts: 100), finished = List<Int>()
+  _ = game.enter(route_by_d)
+  for _ in 0..18 {
+    night = game.timeline.vault.tonight
+    if game.enter("sleep").contains("is safe on tape") { finished.push(night) }
+  }
+
+  expect finished == [32]
+}
+
+fn Game.early_tapes(self) -> List<Slot> {
+  Slot.all.filter(slot => @timeline.vault.day_on(slot) is some(day) and day <= 20)
+}
+
+// Lives a day as the hints advise. Returns false if the game warned against any of it.
+fn Game.follow_hints(edit self) -> Bool {
+  errands = "beach, take crank, harbour, read, sluice, use crank, lagoon, open, take bulb, "
+    + "lighthouse, take bulb"
+  _ = @enter(errands)
+  tonight = @timeline.vault.next_slot()
+  is_last = not @early_tapes().any(slot => slot != tonight and slot.period >= tonight.period)
+  if @timeline.world.day() > 20 and (@traveller.bag.has(:bulb) or is_last) {
+    if @play(:travel(@early_tapes().last() else panic("the game is lost"))) == advice.warning {
+      return false
+    }
+
+    _ = @enter(errands)
+  }
+
+  if @timeline.world.day() <= 20 { _ = @enter("use bulb") }
+  @play(:sleep) != advice.warning
+}
+
+type Stray = move(Move) | errand(traveller.Place, traveller.Item, is_used: Bool) | follow_hints(u8)
+
+// Does anything at all, except ignore a warning.
+fn Game.stray(edit self, stray: Stray) {
+  match stray {
+    :move(:sleep(nights)) => for _ in 0..Int(nights) % 12 { _ = @enter("sleep, look") }
+    :move(:travel(slot)) => _ = @enter("travel {slot.letter}, look")
+    :errand(place, item, is_used) =>
+      _ = @enter("{place.name}, {if is_used { "use" } else { "take" }} {item.name}")
+    :follow_hints(days) => for _ in 0..Int(days) % 12 {
+      if not @traveller.has_saved_ferry { expect @follow_hints() }
+    }
+  }
+}
+
+// At worst it takes 16 nights to get an early day onto D or E, 16 each to fetch the crank and the
+// bulb, and 13 to go from day 8 to the storm.
+const nights_to_win = 61
+
+fn Game.expect_win(edit self) {
+  for _ in 0..nights_to_win {
+    if not @traveller.has_saved_ferry { expect @follow_hints() }
+  }
+
+  expect @traveller.has_saved_ferry
+}
+
+test "a player who heeds the warnings can still win, whatever the luck" (
+  seed: u64,
+  strays: List<Stray>,
+) {
+  var game = small(seed, each(50, 90, 100))
+  for stray in strays { game.stray(stray) }
+  game.expect_win()
+}
+
+test "the game can be won from each tape, after any delay, if the power always fails" {
+  var game = small(power_cuts: 100)
+  _ = game.enter("travel {each("a", "b", "d", "e")}")
+  for _ in 0..each(0..24) { _ = game.enter("sleep, look") }
+  game.expect_win()
 }

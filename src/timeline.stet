@@ -75,8 +75,9 @@ pub spec fn Timeline.has_saved(self, saved: World, slot: Slot) -> Bool {
   @vault.tapes[Int(slot)].holds(saved.image) and @vault.day_on(slot) == saved.day()
 }
 
-// Backs up the world as it stands, and then lets the night pass.
-pub fn Timeline.sleep(edit self) -> Backup {
+// Backs up the world as it stands, and then lets the night pass. If the backup `is_spared`, the
+// power doesn't fail.
+pub fn Timeline.sleep(edit self, is_spared: Bool = false) -> Backup {
   claim @follows_night(old self)
 
   // The night uses its own tape, which is torn just if that's what the player is told.
@@ -87,7 +88,8 @@ pub fn Timeline.sleep(edit self) -> Backup {
 
   (slot, day, length) = (@vault.next_slot(), @world.day(), @vault.write_length())
   replaced = @vault.day_on(slot)
-  written = if @power.below(100) < @power_cuts { @power.between(1, length - 1) } else { length }
+  powered = if @power.below(100) < @power_cuts { @power.between(1, length - 1) } else { length }
+  written = if is_spared { length } else { powered }
   @world.back_up_and_pass_night(edit @vault, written)
   torn_at: Size? = if written < length { written * @world.blocks() / length } else { none }
   Backup { slot, day, replaced, torn_at }
