@@ -9,6 +9,7 @@ import ./scenes
 import ./timeline { Backup, Setup, Timeline }
 import ./traveller { Traveller }
 import ./way_back
+import ./world { storm_day }
 
 pub type Game {
   pub readonly timeline: Timeline,
@@ -33,6 +34,28 @@ pub fn Game.play(edit self, order: Command) -> Text {
   } else {
     is_outcome(order, old @timeline, @timeline)
   }
+
+  // The harm to avoid: losing the game by anything but a command that's repeated after a warning.
+  claim if @is_hopeless() and not (old self).is_hopeless() { old @warned_of == order }
+
+  // Luck has no say in it. Whether a command loses is settled beforehand, and no other is refused.
+  spec is_fatal = (old self).would_give_up(order)
+  claim (@warned_of is not none) == (is_fatal and old @warned_of != order)
+  claim if @warned_of is none and not (old self).is_hopeless() { @is_hopeless() == is_fatal }
+
+  // Sleeping in an early day, with the lamp dark, leaves one on a tape that's reused as seldom as
+  // tonight's. So a player can always get one onto D or E.
+  claim if order is :sleep and (old self).is_before_rescue() {
+    any slot: Slot {
+      @has_early_day(slot) and slot.period >= old @timeline.vault.next_slot().period
+    }
+  }
+
+  // The game is won just by sleeping through the storm with the lamp lit, and then stays won.
+  spec is_rescue = order is :sleep
+    and old @timeline.world.day() == storm_day
+    and old @timeline.world.has(:lamp_lit)
+  claim @traveller.has_saved_ferry == (old @traveller.has_saved_ferry or is_rescue)
 
   if @warned_of.take() != order and @is_risky(order) {
     @warned_of = order
@@ -64,11 +87,56 @@ spec fn is_outcome(order: Command, before: Timeline, after: Timeline) -> Bool {
   }
 }
 
+// These state rule 6 without way_back.stet, so that a slip there can't change the claims too.
+spec fn Game.is_early(self) -> Bool { @timeline.world.day() <= storm_day }
+
+spec fn Game.has_early_day(self, slot: Slot) -> Bool {
+  @timeline.vault.day_on(slot) is some(day) and day <= storm_day
+}
+
+spec fn Game.is_before_rescue(self) -> Bool {
+  not @traveller.has_saved_ferry and @is_early() and not @timeline.world.has(:lamp_lit)
+}
+
+spec fn Game.is_hopeless(self) -> Bool {
+  not @traveller.has_saved_ferry
+    and not @is_early()
+    and every slot: Slot { not @has_early_day(slot) }
+}
+
+// Whether the command overwrites the last early day with a later one, or leaves it unsaved.
+spec fn Game.would_give_up(self, order: Command) -> Bool {
+  vault = @timeline.vault
+  is_unsaved = @is_early() and every slot: Slot { not @has_early_day(slot) }
+  not @traveller.has_saved_ferry and match order {
+    :sleep => not @is_early()
+      and every slot: Slot { @has_early_day(slot) == (slot == vault.next_slot()) }
+    :travel(slot) => is_unsaved and vault.day_on(slot) is not none
+    :travel_to_day(day) => is_unsaved and any slot: Slot { vault.day_on(slot) == day }
+    else => false
+  }
+}
+
+// The harm to avoid: a warning that comes when there's no choice left. The player can sleep safely,
+// or else jump safely to the early day on tonight's tape, where a sleep is always safe.
+pub proof fn there_is_a_safe_way_on(game: Game) {
+  spec tonight = game.timeline.vault.next_slot()
+  claim if game.would_give_up(:sleep) {
+    game.has_early_day(tonight) and not game.would_give_up(:travel(tonight))
+  }
+
+  claim if game.is_early() { not game.would_give_up(:sleep) }
+}
+
 fn Game.is_lost(self) -> Bool {
+  claim result == @is_hopeless()
+
   not @traveller.has_saved_ferry and not way_back.exists(@timeline)
 }
 
 fn Game.is_risky(self, order: Command) -> Bool {
+  claim result == @would_give_up(order)
+
   if @traveller.has_saved_ferry { return false }
   match order {
     :sleep => way_back.is_lost_by_sleep(@timeline)
@@ -116,10 +184,15 @@ fn Game.carry_out(edit self, order: Command) -> Text {
 fn Game.look(self) -> Text { scenes.describe(@traveller.place, @timeline.world) }
 
 fn Game.sleep(edit self) -> Text {
+  claim @is_hopeless() == ((old self).is_hopeless() or (old self).would_give_up(:sleep))
+
   is_spared = not @traveller.has_saved_ferry and way_back.needs_tonights_backup(@timeline)
   backup = @timeline.sleep(is_spared)
   @last_backup = backup
-  if @timeline.world.is_ferry_safe() { @traveller.has_saved_ferry = true }
+  if backup.day == storm_day and @timeline.world.is_ferry_safe() {
+    @traveller.has_saved_ferry = true
+  }
+
   "{rack.backup_report(backup, @timeline.world.blocks())}\n\n{scenes.dawn(@timeline.world)}"
 }
 

@@ -120,11 +120,18 @@ pub fn Tape.write(
   claim @is_torn() == (written < @length())
   claim if written == @length() { @holds(old image) and @is_sound(label) }
 
+  spec length = @length()
   mark: u8 = if @closing_mark == 1 { 2 } else { 1 }
   @opening_mark = mark
   edit seals = @seals[..]
   edit contents = @contents[..]
   parallel.each_index(seals.size.ceil_div(batch_size), batch => {
+    // Later batches are as they were at bedtime, and earlier ones are on the tape.
+    invariant every at in batch * batch_bytes..image.size { image[at] == old image[at] }
+    invariant if written == length {
+      every at in 0..min(batch * batch_bytes, image.size) { contents[at] == old image[at] }
+    }
+
     write_batch(
       edit seals.chunk_up_to(batch, batch_size),
       edit contents.chunk_up_to(batch, batch_bytes),

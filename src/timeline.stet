@@ -79,11 +79,13 @@ pub spec fn Timeline.has_saved(self, saved: World, slot: Slot) -> Bool {
 // power doesn't fail.
 pub fn Timeline.sleep(edit self, is_spared: Bool = false) -> Backup {
   claim @follows_night(old self)
+  claim if old @world.day() == storm_day { @world.is_ferry_safe() == old @world.has(:lamp_lit) }
 
   // The night uses its own tape, which is torn just if that's what the player is told.
   claim result.slot == rotation.slot_for(old @vault.tonight)
   claim @vault.tapes[Int(result.slot)].is_torn() == (result.torn_at is not none)
 
+  claim if is_spared { result.torn_at is none }
   claim result.day == old @world.day() and result.replaced == (old @vault).day_on(result.slot)
 
   (slot, day, length) = (@vault.next_slot(), @world.day(), @vault.write_length())

@@ -84,8 +84,9 @@ pub fn World.is_ferry_safe(self) -> Bool { @is_after_storm() and not @has(:ferry
 // the same morning.
 pub fn World.back_up_and_pass_night(edit self, edit vault: Vault, written: Size) {
   claim @day() == old @day() + 1
+  claim if old @day() == storm_day { @is_ferry_safe() == old @has(:lamp_lit) }
 
-  day = @day()
+  (day, is_lit) = (@day(), @has(:lamp_lit))
   salt = u32.wrap(splitmix.mix(@seed() ^ splitmix.mix(day)))
   survey = copy @image[survey_at..land_at]
   vault.back_up(day, edit @image[..], written, (index, edit block, saved) => {
@@ -98,7 +99,7 @@ pub fn World.back_up_and_pass_night(edit self, edit vault: Vault, written: Size)
   if day == storm_day {
     land.fell_tall_pines(edit @image[land_at..])
     @image[water_at] = land.lagoon_depth
-    @set(:ferry_wrecked, not @has(:lamp_lit))
+    @set(:ferry_wrecked, not is_lit)
   } else if @has(:sluice_open) and @water() > 0 {
     @image[water_at] -= 1
   }
