@@ -1,6 +1,6 @@
 #!/bin/sh
-# Has the built program live a thousand days in the full world. It takes well under a second, so the
-# limit only catches a gross slowdown.
+# Has the built program live a thousand days in the full world. The limit only catches a hang, since
+# this build may not be optimized. time_and_memory.sh checks the speed.
 set -eu
 
 timeout 20 "$PROGRAM" --auto 1000 --seed 1 > out
