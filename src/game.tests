@@ -302,3 +302,11 @@ test "the game can be won from each tape, after any delay, if the power always f
   for _ in 0..each(0..24) { _ = game.enter("sleep, look") }
   game.expect_win()
 }
+
+test "the game can be won when the only early day is on the tape that's reused most" {
+  var game = small(9, 90)  // With this seed, the backups of nights 28 and 31 finish.
+  _ = game.enter("{sleeps(9)}, travel e, sleep, travel c, sleep")
+  expect game.early_tapes() == [Slot.a]
+  expect game.enter("sleep") == advice.warning
+  game.expect_win()
+}
