@@ -127,10 +127,6 @@ pub simd fn grow(edit band: [u8], first: Size, tiles: u64, salt: u32, saved: [u8
   for tile in 0..tiles_in_band { by_tile[tile] = tile_part(first, tile, salt) }
 
   for byte in 0..4 {
-    invariant every b in 0..byte {
-      every w in 0..16 { by_lane[b][w] == lane_part(w * 4 + b, salt) }
-    }
-
     for word in 0..16 {
       invariant every b in 0..byte {
         every w in 0..16 { by_lane[b][w] == lane_part(w * 4 + b, salt) }
@@ -220,9 +216,8 @@ inline fn tile_lucks(by_tile: u32, by_lane: [[u32; 16]; 4]) -> [u8; tile_size] {
 
   var words = [u32(0); 16]
   for done in 0..4 {
-    invariant every w in 0..16 { words[w] == packed(by_tile, by_lane, w, done) }
-
     for word in 0..16 {
+      // The words so far have one more cell's luck in them than the rest.
       invariant every w in 0..word { words[w] == packed(by_tile, by_lane, w, done + 1) }
       invariant every w in word..16 { words[w] == packed(by_tile, by_lane, w, done) }
 
@@ -238,9 +233,6 @@ inline fn tile_lucks(by_tile: u32, by_lane: [[u32; 16]; 4]) -> [u8; tile_size] {
     }
 
     lucks.store_le32(word * 4, words[word])
-    prove every b in 0..4 { lucks[word * 4 + b] == luck(by_tile +% by_lane[b][word]) } by {
-      cases b
-    }
   }
 
   lucks

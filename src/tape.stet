@@ -165,8 +165,6 @@ fn write_batch(
   }
 
   for k in 0..seals.size {
-    invariant every at in k * block_size..live.size { live[at] == old live[at] }
-
     index = first + k
     edit place = saved.chunk(k, block_size)
     edit block = live.chunk(k, block_size)

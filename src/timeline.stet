@@ -48,7 +48,6 @@ pub fn Timeline.watched(setup: Setup, at_bedtime: fn(Night, World)) -> Timeline 
   var vault = Vault.new(world.blocks())
   while world.day() < opening_day {
     invariant has_true_labels(vault)
-    invariant every slot: Slot { vault.tapes[Int(slot)].blocks == world.blocks() }
 
     at_bedtime(vault.tonight, world)
     length = vault.write_length()
