@@ -35,6 +35,11 @@ pub fn Game.play(edit self, order: Command) -> Text {
     is_outcome(order, old @timeline, @timeline)
   }
 
+  // Trying a torn tape changes nothing either, not even where the player stands.
+  claim if order is :travel(slot) and (old @timeline).vault.day_on(slot) is none {
+    identical(self, Game { ..old self, warned_of: none })
+  }
+
   // The harm to avoid: losing the game by anything but a command that's repeated after a warning.
   claim if @is_hopeless() and not (old self).is_hopeless() { old @warned_of == order }
 

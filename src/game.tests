@@ -308,5 +308,9 @@ test "the game can be won when the only early day is on the tape that's reused m
   _ = game.enter("{sleeps(9)}, travel e, sleep, travel c, sleep")
   expect game.early_tapes() == [Slot.a]
   expect game.enter("sleep") == advice.warning
+
+  // Each longer-lived tape takes an early day as its turn comes.
+  _ = game.enter("travel a, {sleeps(4)}")
+  expect game.early_tapes().has(:b) and game.early_tapes().has(:c)
   game.expect_win()
 }
