@@ -23,13 +23,15 @@ recent days and few distant ones:
       E     day 16  night 16  every 16 nights  in 10 nights
 
 The drive counts the nights that you sleep, and not the calendar, so the rotation carries on after a
-jump, and a future that you've left can be visited until its tape is reused.
+jump, and a future that you've left can be visited until its tape is reused. Bad luck can cost
+you time but never the game, since the power holds for the few backups that your way back depends on.
 
 ## The tapes
-The world is one image of 257 blocks of 4 KiB: the story's state, and a 1024 by 1024 island whose
-waves and plants change every night. Each block goes to tape in a frame with a label and a CRC-32C.
-A write also begins and ends with a one-byte mark, chosen to differ from the tape's last byte, so a
-write that stops at any byte leaves the two ends unequal. src/tape.stet has the format.
+The world is one image of 257 blocks of 4 KiB: the story's state, a 1024 by 1024 island whose
+waves and plants change every night, and a survey of where they are. Each block goes to tape in a
+frame with a label and a CRC-32C. A write also begins and ends with a one-byte mark, chosen to differ
+from the tape's last byte, so a write that stops at any byte leaves the two ends unequal.
+src/tape.stet has the format.
 
 The tapes are in memory, and nothing is saved when you quit.
 
@@ -42,23 +44,45 @@ tapes are 6.1 and the program's code 1.5. A hundred thousand days took no more m
 days of bench/load.sh took 2 seconds, or 7 on one core, which `STET_CORES=1` asks for.
 
 ## What's proved
-- A finished backup holds exactly the world that you went to sleep in, and a jump that succeeds
-  makes the world exactly what its tape holds.
-- A backup that's cut short at any byte leaves its tape torn, and a torn tape is refused. A refused
-  jump leaves the world as it was.
-- A night changes only its own tape, and a jump changes no tape and doesn't move the rotation.
-- Each night uses the tape whose turn it is, and no tape is reused before its period is up.
+These hold for every command, in any state of the game. The claims are on `Game.play` in
+src/game.stet, and on what it calls.
+- A sleep leaves its own tape either torn, or holding exactly the world that you went to sleep in,
+  listed under that day. The other four are untouched, and no other command touches any tape.
+- A backup that's cut short at any byte leaves its tape torn. A torn tape is refused, and trying it
+  changes nothing.
+- You can travel to any day that's on a tape, and you arrive on that day, in exactly the world that
+  was saved. No part of the world is left off the tape. Only a sleep or a jump changes the day.
+- A tape is accepted just if its marks agree and every frame has the right label, index and checksum.
+- Each night uses the tape whose turn it is, however you jump, and no tape is reused before its
+  period is up.
+- The game is lost when the ferry isn't saved and no day before the storm is left, live or on tape.
+  That only happens if you repeat a command after a warning, and luck has no say in whether it does.
+  You're warned only of a command that would lose, the warning changes nothing, and a sleep that's
+  warned of always has a safe alternative.
+- A sleep before the storm, with the lamp dark and the ferry not yet saved, leaves such a day on a
+  tape that's reused at least as seldom as that night's.
+- The game is won just by sleeping through the storm with the lamp lit, and then stays won.
+- On the tiles that it's given, the vector code grows each cell as a rule for one cell says. The
+  survey leaves out only tiles where nothing grows, and the gale fells just the tall pines.
 
-These cover the calls that return. It isn't proved that the program never panics.
+The proofs stop at the commands that return, and only restoring a tape is proved never to panic or
+hang. They take the standard library's CRC on trust, and assume that a parallel loop gives a plain
+loop's result. They don't cover reading a line as a command, or the words that are printed.
 
 ## What's only tested
-- A finished backup is accepted, and is listed under the right day.
-- Other damage, such as a flipped bit or a frame from another era, is refused.
-- The puzzle can be solved however often the power fails, and the game is never lost without a
-  warning.
-- The fast code makes and grows the same island as the plain version in src/plain_land.tests.
-- The story, the map, and the time that a thousand days take. Memory was measured by hand.
+- A game that isn't lost can still be won, however often the power fails. The tests stray at random,
+  and then have to win within 61 nights.
+- The power fails about as often as it's asked to.
+- The checksums catch a flipped bit, and the bytes lie on the tape in the documented order.
+- The whole island is made and grows as the plain version in src/plain_land.tests does. That's also
+  what checks the one-cell rule's luck and paces, and that each band gets its own part of the survey.
+- One, three and four cores print the same game.
+- The commands' wording, the story, the puzzle's steps, the hints and the map.
+- Time and memory, by test/time_and_memory.sh. A thousand days must take at most 2 seconds on one
+  core, and at most twice the processor time of an MD5 of 100 MiB. Beyond the program's code, even
+  20,000 days must take less than a spare world's memory on top of the world and its tapes.
 
-The automatic player also checks each of its jumps as it runs, against a hash that it took before
-the backup, and exits with 1 if any was wrong. It plans its jumps ahead, and only hashes the days
-that it will go back to.
+## What's checked as it runs
+Every jump checks all of its tape's frames before it changes the world. The automatic player also
+checks each of its jumps against a hash that it took before the backup, and exits with 1 if any was
+wrong. It plans its jumps ahead, and only hashes the days that it will go back to.
