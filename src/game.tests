@@ -205,6 +205,21 @@ test "the hints rescue a player who strays" {
   expect game.enter("hint").contains("Fetch it from the wreck again")
 }
 
+test "a hint doesn't send the player back to an empty wreck" {
+  var game = small()
+  game.reach_wreck()
+  _ = game.enter("open, take bulb, sleep, travel e, lighthouse, use bulb, travel 24")
+  expect game.enter("lagoon, take bulb") == "There's no bulb in reach."
+  expect game.enter("hint").contains("Travel")
+}
+
+test "a player who knew the combination isn't sent away from the open strongbox" {
+  var game = small(2)
+  _ = game.enter("beach, take crank, travel e, sluice, use crank, {sleeps(8)}, lagoon")
+  expect game.enter("open 4730").contains("The lid lifts")
+  expect game.enter("hint").contains("Take the bulb")
+}
+
 test "looking around changes nothing" {
   var game = small()
   before = game.timeline
