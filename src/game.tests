@@ -256,8 +256,9 @@ fn Game.early_tapes(self) -> List<Slot> {
   Slot.all.filter(slot => @timeline.vault.day_on(slot) is some(day) and day <= 20)
 }
 
-// Lives a day as the hints advise. Returns false if the game warned against any of it.
-fn Game.follow_hints(edit self) -> Bool {
+// Lives a day as a player who knows the puzzle would. Returns false if the game warned against any
+// of it.
+fn Game.work_a_day(edit self) -> Bool {
   errands = "beach, take crank, harbour, read, sluice, use crank, lagoon, open, take bulb, "
     + "lighthouse, take bulb"
   _ = @enter(errands)
@@ -275,7 +276,7 @@ fn Game.follow_hints(edit self) -> Bool {
   @play(:sleep) != advice.warning
 }
 
-type Stray = move(Move) | errand(traveller.Place, traveller.Item, is_used: Bool) | follow_hints(u8)
+type Stray = move(Move) | errand(traveller.Place, traveller.Item, is_used: Bool) | work_a_day(u8)
 
 // Does anything at all, except ignore a warning.
 fn Game.stray(edit self, stray: Stray) {
@@ -284,8 +285,8 @@ fn Game.stray(edit self, stray: Stray) {
     :move(:travel(slot)) => _ = @enter("travel {slot.letter}, look")
     :errand(place, item, is_used) =>
       _ = @enter("{place.name}, {if is_used { "use" } else { "take" }} {item.name}")
-    :follow_hints(days) => for _ in 0..Int(days) % 12 {
-      if not @traveller.has_saved_ferry { expect @follow_hints() }
+    :work_a_day(days) => for _ in 0..Int(days) % 12 {
+      if not @traveller.has_saved_ferry { expect @work_a_day() }
     }
   }
 }
@@ -296,7 +297,7 @@ const nights_to_win = 61
 
 fn Game.expect_win(edit self) {
   for _ in 0..nights_to_win {
-    if not @traveller.has_saved_ferry { expect @follow_hints() }
+    if not @traveller.has_saved_ferry { expect @work_a_day() }
   }
 
   expect @traveller.has_saved_ferry
@@ -328,4 +329,76 @@ test "the game can be won when the only early day is on the tape that's reused m
   _ = game.enter("travel a, {sleeps(4)}")
   expect game.early_tapes().has(:b) and game.early_tapes().has(:c)
   game.expect_win()
+}
+
+// What a player would type on reading this hint. A jump is to the longest-lived early day.
+fn Game.advised_commands(self, hint: Str) -> Text {
+  go_back = "travel {(@early_tapes().last() else Slot.e).letter}"
+  is_keeper_due = @timeline.vault.next_slot() is :d | :e and @timeline.world.day() > 20
+  readings: List<(Text, Text)> = [
+    ("Try the beach", "beach, take crank"),
+    ("Use the crank", "sluice, use crank"),
+    ("From day 15", if @timeline.world.day() < 15 { "sleep" } else { "harbour, read" }),
+    ("Use the bulb", "lighthouse, use bulb"),
+    ("Take the bulb out", "lighthouse, take bulb"),
+    ("Take the bulb to a day before", go_back),
+    ("Travel", go_back),
+    ("telegram was at the harbour, before", go_back),
+    ("Open the strongbox", "lagoon, open, take bulb"),
+    ("Fetch it from the wreck", "lagoon, take bulb"),
+    ("watch the tapes", if is_keeper_due { "{go_back}, sleep" } else { "sleep" }),
+    ("the storm will uncover", "sleep"),
+    ("let her sink", "sleep"),
+    ("Sleep until the storm", "sleep"),
+  ]
+
+  (readings.first_where(((words, _)) => hint.contains(words)) else panic("a new hint")).1
+}
+
+fn Game.can_get_bulb_today(self) -> Bool {
+  var trial = copy self
+  _ = trial.enter("lagoon, open, take bulb, lighthouse, take bulb")
+  trial.traveller.bag.has(:bulb)
+}
+
+// Does just what the hints say. Each has to change something, none may pass over a bulb that could
+// be had today, and together they have to win.
+fn Game.expect_win_by_hints(edit self) {
+  for _ in 0..200 {
+    if @traveller.has_saved_ferry { return }
+    before = copy self
+    hint = @enter("hint")
+    if @enter(@advised_commands(hint)) == advice.warning {
+      _ = @enter("travel {@timeline.vault.next_slot().letter}, sleep")
+    }
+
+    expect @timeline.world != before.timeline.world or @enter("bag") != before.traveller.inventory()
+    if before.timeline.world.day() > 20 and before.can_get_bulb_today() {
+      expect @traveller.bag.has(:bulb)
+    }
+  }
+
+  expect @traveller.has_saved_ferry
+}
+
+// Seed 2's combination is 4730. The sleeps at the wreck put each stage of its opening on a tape.
+const slow_solution = "beach, take crank, travel e, sluice, use crank, {sleeps(8)}, lagoon, "
+  + "open 4730, sleep, take bulb, sleep, travel e, lighthouse, use bulb, sleep"
+
+test "the hints lead to a win from any point of the solution, and any jump from there" {
+  var game = small(2)
+  if each(false, true) { _ = game.enter("travel e, harbour, read, travel a") }
+  steps = slow_solution.split(',').list()
+  for step in steps[..each(0..=steps.size)] { _ = game.enter(step) }
+  _ = game.enter(each("look", "travel a", "travel b", "travel c", "travel d", "travel e"))
+  game.expect_win_by_hints()
+}
+
+test "the hints lead to a win from wherever a player strays, whatever the luck" (
+  seed: u64,
+  strays: List<Stray>,
+) {
+  var game = small(seed, each(0, 50, 100))
+  for stray in strays { game.stray(stray) }
+  game.expect_win_by_hints()
 }
