@@ -44,12 +44,16 @@ fn hint_after_storm(traveller: Traveller, world: World) -> Text {
     return "The sluice has to be opened before the storm. Travel."
   }
 
-  if traveller.noted_code is none {
-    return "Ewan's telegram was at the harbour, before the storm."
+  if world.has(:bulb_taken) {
+    return "You left the bulb in another time, and this wreck is empty. Travel to before the storm."
   }
 
-  if world.has(:bulb_taken) {
-    return "You left the bulb in another time. Fetch it from the wreck again."
+  if world.has(:box_open) {
+    return "The strongbox is open. Take the bulb from the wreck."
+  }
+
+  if traveller.noted_code is none {
+    return "Ewan's telegram was at the harbour, before the storm."
   }
 
   if world.water() == 0 {

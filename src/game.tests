@@ -202,7 +202,7 @@ test "the hints rescue a player who strays" {
 
   // The emptied box goes on tape, and then the bulb is left in a past that's on no tape.
   _ = game.enter("take bulb, sleep, travel e, lighthouse, use bulb, travel 24")
-  expect game.enter("hint").contains("Fetch it from the wreck again")
+  expect game.enter("hint").contains("You left the bulb in another time")
 }
 
 test "a hint doesn't send the player back to an empty wreck" {
@@ -345,7 +345,7 @@ fn Game.advised_commands(self, hint: Str) -> Text {
     ("Travel", go_back),
     ("telegram was at the harbour, before", go_back),
     ("Open the strongbox", "lagoon, open, take bulb"),
-    ("Fetch it from the wreck", "lagoon, take bulb"),
+    ("Take the bulb from the wreck", "lagoon, take bulb"),
     ("watch the tapes", if is_keeper_due { "{go_back}, sleep" } else { "sleep" }),
     ("the storm will uncover", "sleep"),
     ("let her sink", "sleep"),
