@@ -118,6 +118,18 @@ test "a lamp that's lit after the storm saves nobody, and gives its bulb back" {
   expect game.traveller.bag.has(:bulb)
 }
 
+// Wins the game, on the morning of day 21.
+fn Game.save_ferry(edit self) {
+  @reach_wreck()
+  _ = @enter("open, take bulb, travel e, lighthouse, use bulb, {sleeps(5)}")
+}
+
+test "a lamp that's lit again after the rescue doesn't wait for the storm" {
+  var game = small()
+  game.save_ferry()
+  expect game.enter("take bulb, use bulb") == "The bulb clicks home, and the lamp blazes out again."
+}
+
 test "overwriting the last early day needs saying twice" {
   var game = small()
   _ = game.enter(sleeps(10))
