@@ -414,3 +414,36 @@ test "the hints lead to a win from wherever a player strays, whatever the luck" 
   for stray in strays { game.stray(stray) }
   game.expect_win_by_hints()
 }
+
+// What each command that takes no time would say, in every place, with these facts and a full bag.
+fn Game.replies_with(self, facts: [world.Fact]) -> List<Text> {
+  var game = copy self, replies = List<Text>()
+  for fact in facts { game.timeline.set(fact) }
+  for item in traveller.Item.all { game.traveller.bag.add(item) }
+  for place in traveller.Place.all {
+    for line in "look, talk, read, open, take crank, use crank, take bulb, use bulb".split(',') {
+      var trial = copy game
+      replies.push(trial.enter("{place.name}, {line}"))
+    }
+  }
+
+  replies
+}
+
+test "nothing is said of the storm or the ferry both before the storm and after it" {
+  var game = small()
+  _ = game.enter("travel e, {sleeps(4)}")
+  chosen = each(0..32)
+  facts = world.Fact.all.filter(fact => fact != :ferry_wrecked and (chosen >> Int(fact)) & 1 == 1)
+  before = game.replies_with(facts)
+
+  // The ferry is saved or wrecked, and either way the lamp can be lit or dark afterward.
+  game.timeline.set(:lamp_lit, each(false, true))
+  _ = game.enter("sleep")
+  game.timeline.set(:lamp_lit, false)
+  for reply in game.replies_with(facts) {
+    if ["storm", "ferry", "Petrel"].any(word => reply.contains(word)) {
+      expect not before.has(reply)
+    }
+  }
+}
