@@ -84,6 +84,8 @@ fn fit_bulb(edit traveller: Traveller, edit timeline: Timeline) -> Str {
   timeline.set(:lamp_lit)
   if timeline.world.has(:ferry_wrecked) {
     "The lamp blazes out over an empty sea, too late. You could take the bulb again."
+  } else if timeline.world.is_after_storm() {
+    "The bulb clicks home, and the lamp blazes out again."
   } else {
     "The bulb clicks home, and the lamp blazes out. Now there's only the storm to wait for."
   }
