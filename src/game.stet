@@ -40,6 +40,11 @@ pub fn Game.play(edit self, order: Command) -> Text {
     identical(self, Game { ..old self, warned_of: none })
   }
 
+  // The bag and its note come through every jump and every night.
+  claim if order is :sleep | :travel(_) | :travel_to_day(_) {
+    @traveller.bag == old @traveller.bag and @traveller.noted_code == old @traveller.noted_code
+  }
+
   // The harm to avoid: losing the game by anything but a command that's repeated after a warning.
   claim if @is_hopeless() and not (old self).is_hopeless() { old @warned_of == order }
 
@@ -85,7 +90,9 @@ spec fn is_outcome(order: Command, before: Timeline, after: Timeline) -> Bool {
     :travel_to_day(day) => if every slot: Slot { before.vault.day_on(slot) != day } {
       after.world == before.world
     } else {
-      after.world.day() == day and any slot: Slot { before.has_saved(after.world, slot) }
+      after.world.day() == day and any slot: Slot {
+        before.has_saved(after.world, slot) and before.vault.is_newest(slot)
+      }
     }
     :pick_up(_) | :use(_) | :open_box(_) => after.world.day() == before.world.day()
     else => after.world == before.world

@@ -75,18 +75,19 @@ pub fn Vault.day_on(self, slot: Slot) -> u64? {
   label.day
 }
 
+// Whether no other tape has a later backup of this tape's day.
+pub spec fn Vault.is_newest(self, slot: Slot) -> Bool {
+  @label(slot) returns chosen and every other: Slot {
+    if @label(other) returns label and label.day == chosen.day { label.night <= chosen.night }
+  }
+}
+
 // Finds the tape that holds this day. After a jump several can, and then it's the newest.
 pub fn Vault.find_day(self, day: u64) -> Slot? {
   claim if result is some(slot) {
-    @day_on(slot) == day
+    @day_on(slot) == day and @is_newest(slot)
   } else {
     every slot: Slot { @day_on(slot) != day }
-  }
-
-  claim if result is some(slot) and @label(slot) returns chosen {
-    every other: Slot {
-      if @label(other) returns label and label.day == day { label.night <= chosen.night }
-    }
   }
 
   var found: Slot? = none, newest = u64(0)
