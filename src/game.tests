@@ -264,6 +264,23 @@ test "the power is spared only when the way back depends on it" {
   expect finished == [32]
 }
 
+test "the power is never spared once the ferry is saved" {
+  var game = small(power_cuts: 100)
+  game.reach_wreck()
+  _ = game.enter(
+    "open, take bulb, travel e, sleep, sleep, sleep, lighthouse, use bulb, {sleeps(2)}"
+  )
+  expect game.traveller.has_saved_ferry
+
+  // Tape E has day 18, with the lamp dark, and its turn comes after 13 more nights.
+  expect game.early_tapes() == [Slot.e]
+  for _ in 0..14 {
+    expect game.enter("travel e, sleep").contains("The power fails!")
+  }
+
+  expect game.early_tapes().is_empty()
+}
+
 fn Game.early_tapes(self) -> List<Slot> {
   Slot.all.filter(slot => @timeline.vault.day_on(slot) is some(day) and day <= 20)
 }
