@@ -5,6 +5,10 @@
   last early tape's turn can't be avoided, and a warning then offers no choice. So the few backups
   that the way back depends on always finish (see "Other rules"). The alternative is to warn as soon
   as endless failures could lose the game, which would be on a wanderer's third sleep.
+- **What counts as typing a warned command again?** Any word for the same command does, so a player
+  who answers a warning about a sleep with `wait` sleeps, and loses. And a line that isn't understood
+  doesn't count as a command, so `sleep`, `no`, `sleep` loses after one warning. The alternative is to
+  obey only the same words, on the very next line.
 - **Do the tapes outlive a run?** SPEC.md calls them simulated, so they're kept in memory, and the
   program touches no file. A game lasts one sitting.
 - **How often is the fifth tape reused?** "And so on" would give every 32nd night, but then one night
@@ -31,7 +35,7 @@
   tape's turn, and the night still passes. Going back doesn't replay the same failures.
 - The power doesn't fail, even at `--power-cuts 100`, on a backup that the way back depends on. That's
   a backup of a day before the storm, with the lamp dark and the ferry not yet saved, when no other
-  tape that's reused as seldom holds such a day. The player isn't told.
+  tape that's reused as seldom holds a day before the storm. The player isn't told.
 - Every game opens with the same days on tape, whatever `--power-cuts` says.
 - `travel DAY` uses the newest tape if several hold that day.
 - A sleep or a jump that would lose the game, by leaving no day before the storm either live or on

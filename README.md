@@ -51,7 +51,8 @@ src/game.stet, and on what it calls.
 - A backup that's cut short at any byte leaves its tape torn. A torn tape is refused, and trying it
   changes nothing.
 - You can travel to any day that's on a tape, and you arrive on that day, in exactly the world that
-  was saved. No part of the world is left off the tape. Only a sleep or a jump changes the day.
+  was saved. If several tapes hold the day, it's the newest. No part of the world is left off the
+  tape. Only a sleep or a jump changes the day, and neither changes what's in your bag.
 - A tape is accepted just if its marks agree and every frame has the right label, index and checksum.
 - Each night uses the tape whose turn it is, however you jump, and no tape is reused before its
   period is up.
@@ -72,12 +73,13 @@ loop's result. They don't cover reading a line as a command, or the words that a
 ## What's only tested
 - A game that isn't lost can still be won, however often the power fails. The tests stray at random,
   and then have to win within 61 nights.
-- The power fails about as often as it's asked to.
+- A player who does just what the hints say wins, from any point of the solution or after straying.
+- The power fails about as often as it's asked to, and is spared only for the way back.
 - The checksums catch a flipped bit, and the bytes lie on the tape in the documented order.
 - The whole island is made and grows as the plain version in src/plain_land.tests does. That's also
   what checks the one-cell rule's luck and paces, and that each band gets its own part of the survey.
 - One, three and four cores print the same game.
-- The commands' wording, the story, the puzzle's steps, the hints and the map.
+- The commands' wording, the story, the puzzle's steps and the map.
 - Time and memory, by test/time_and_memory.sh. A thousand days must take at most 2 seconds on one
   core, and at most twice the processor time of an MD5 of 100 MiB. Beyond the program's code, even
   20,000 days must take less than a spare world's memory on top of the world and its tapes.
