@@ -464,3 +464,10 @@ test "nothing is said of the storm or the ferry both before the storm and after 
     }
   }
 }
+
+// This player's early day is day 15, which is nine nights from a dry lagoon.
+test "the hints don't send the player back for ever, just before the lagoon is dry" {
+  var game = small(2, 50)
+  _ = game.enter("travel d")
+  game.expect_win_by_hints()
+}
