@@ -423,6 +423,17 @@ test "the hints lead to a win from any point of the solution, and any jump from 
   game.expect_win_by_hints()
 }
 
+test "the hints lead to a win from each early day, wherever the rotation stands" {
+  var game = small()
+  _ = game.enter("beach, take crank, travel d")
+  for _ in 0..each(0..=12) { _ = game.enter("sleep") }
+
+  // Reliving one day moves the rotation on, and leaves that day on each tape that it passes.
+  day = game.timeline.world.day()
+  for _ in 0..each(0..16) { _ = game.enter("sleep, travel {day}") }
+  game.expect_win_by_hints()
+}
+
 test "the hints lead to a win from wherever a player strays, whatever the luck" (
   seed: u64,
   strays: List<Stray>,
