@@ -18,7 +18,7 @@ pub fn hint(traveller: Traveller, timeline: Timeline) -> Text {
 
   if not way_back.exists(timeline) { return no_way_back }
   if timeline.world.is_after_storm() {
-    hint_after_storm(traveller, timeline.world)
+    hint_after_storm(traveller, timeline)
   } else {
     hint_before_storm(traveller, timeline.world)
   }
@@ -36,7 +36,8 @@ fn hint_before_storm(traveller: Traveller, world: World) -> Str {
   "The only bulb is on the Petrel. It's a hard thing, but sleep, and let her sink once more."
 }
 
-fn hint_after_storm(traveller: Traveller, world: World) -> Text {
+fn hint_after_storm(traveller: Traveller, timeline: Timeline) -> Text {
+  world = timeline.world
   if traveller.bag.has(:bulb) { return "Take the bulb to a day before the storm." }
   if world.has(:lamp_lit) { return "The lamp is no use now. Take the bulb out again." }
   if not traveller.bag.has(:crank) { return "Storms uncover things. Try the beach." }
@@ -60,6 +61,9 @@ fn hint_after_storm(traveller: Traveller, world: World) -> Text {
     return "The lagoon is dry. Open the strongbox there, and take the bulb."
   }
 
-  "Sleep until the lagoon is dry, but watch the tapes. To keep an early day, travel to it and sleep "
-    + "there when D or E is due."
+  if not way_back.is_kept_elsewhere(timeline) {
+    return "Your way back needs tonight's tape. Travel to before the storm, and sleep there."
+  }
+
+  "Sleep until the lagoon is dry, but watch the tapes. If in doubt, ask again each night."
 }

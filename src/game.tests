@@ -363,7 +363,6 @@ test "the game can be won when the only early day is on the tape that's reused m
 // What a player would type on reading this hint. A jump is to the longest-lived early day.
 fn Game.advised_commands(self, hint: Str) -> Text {
   go_back = "travel {(@early_tapes().last() else Slot.e).letter}"
-  is_keeper_due = @timeline.vault.next_slot() is :d | :e and @timeline.world.day() > 20
   readings: List<(Text, Text)> = [
     ("Try the beach", "beach, take crank"),
     ("Use the crank", "sluice, use crank"),
@@ -375,7 +374,7 @@ fn Game.advised_commands(self, hint: Str) -> Text {
     ("telegram was at the harbour, before", go_back),
     ("Open the strongbox", "lagoon, open, take bulb"),
     ("Take the bulb from the wreck", "lagoon, take bulb"),
-    ("watch the tapes", if is_keeper_due { "{go_back}, sleep" } else { "sleep" }),
+    ("watch the tapes", "sleep"),
     ("the storm will uncover", "sleep"),
     ("let her sink", "sleep"),
     ("Sleep until the storm", "sleep"),
@@ -390,17 +389,14 @@ fn Game.can_get_bulb_today(self) -> Bool {
   trial.traveller.bag.has(:bulb)
 }
 
-// Does just what the hints say. Each has to change something, none may pass over a bulb that could
-// be had today, and together they have to win.
+// Does just what the hints say. Each has to change something, none may lead to a warning or pass
+// over a bulb that could be had today, and together they have to win.
 fn Game.expect_win_by_hints(edit self) {
   for _ in 0..200 {
     if @traveller.has_saved_ferry { return }
     before = copy self
     hint = @enter("hint")
-    if @enter(@advised_commands(hint)) == advice.warning {
-      _ = @enter("travel {@timeline.vault.next_slot().letter}, sleep")
-    }
-
+    expect @enter(@advised_commands(hint)) != advice.warning
     expect @timeline.world != before.timeline.world or @enter("bag") != before.traveller.inventory()
     if before.timeline.world.day() > 20 and before.can_get_bulb_today() {
       expect @traveller.bag.has(:bulb)

@@ -12,16 +12,21 @@ pub fn exists(timeline: Timeline) -> Bool {
   not timeline.world.is_after_storm() or Slot.all.any(slot => holds_early_day(timeline, slot))
 }
 
-// Whether tonight's backup mustn't fail. A warning would be no use here, since the rotation only
-// moves on by sleeping. An early day on a tape that's reused more often isn't enough, as it may not
-// last long enough to fetch the bulb.
-pub fn needs_tonights_backup(timeline: Timeline) -> Bool {
+// Whether an early day is on another tape that's reused as seldom as tonight's. One that's reused
+// more often isn't enough, as it may not last long enough to fetch the bulb.
+pub fn is_kept_elsewhere(timeline: Timeline) -> Bool {
   tonight = timeline.vault.next_slot()
+  Slot.all.any(slot => {
+    slot != tonight and slot.period >= tonight.period and holds_early_day(timeline, slot)
+  })
+}
+
+// Whether tonight's backup mustn't fail. A warning would be no use here, since the rotation only
+// moves on by sleeping.
+pub fn needs_tonights_backup(timeline: Timeline) -> Bool {
   not timeline.world.is_after_storm()
     and not timeline.world.has(:lamp_lit)
-    and not Slot.all.any(slot => {
-      slot != tonight and slot.period >= tonight.period and holds_early_day(timeline, slot)
-    })
+    and not is_kept_elsewhere(timeline)
 }
 
 pub fn is_lost_by_sleep(timeline: Timeline) -> Bool {
