@@ -1,4 +1,5 @@
-// These tests run the real main, with the full world, on a simulated machine.
+// Most of these tests run the real main, with the full world, on a simulated machine.
+import system { FakeStdin, FakeStdout }
 import server/scenarios { run_command }
 import ./advice
 
@@ -31,14 +32,21 @@ test "the automatic player reports on its run" with scenarios {
   })
 }
 
-// Plays the lines, which are separated by commas, and returns what's printed after each.
-fn replies_to(lines: Str, options: Str = "--seed 1 --power-cuts 0") -> List<Text> {
-  run = run_command(options, input: lines.replace(",", "\n") + "\n")
-  expect run.exit_code == 0 and run.stderr == ""
-  screens = run.stdout.split_text("\n[day ").list()
+fn input_of(lines: Str) -> Text { lines.replace(",", "\n") + "\n" }
+
+// Cuts a game's output at its prompts, which leaves what was printed in reply to each line.
+fn replies_in(output: Str) -> List<Text> {
+  screens = output.split_text("\n[day ").list()
   screens[1..screens.size - 1].map(screen => {
     screen.cut_text("] > ").1 else panic("every reply follows a prompt")
   })
+}
+
+// Plays lines that are separated by commas.
+fn replies_to(lines: Str, options: Str = "--seed 1 --power-cuts 0") -> List<Text> {
+  run = run_command(options, input: input_of(lines))
+  expect run.exit_code == 0 and run.stderr == ""
+  replies_in(run.stdout)
 }
 
 fn unwrapped(reply: Str) -> Text { reply.words().list().join(" ") }
@@ -60,4 +68,77 @@ test "a line that isn't understood ends a warning" with scenarios {
     expect unwrapped(replies[12]) == advice.warning
     expect replies[14].contains("\nDay 16 is safe on tape E. Its copy of day 16 is gone.\n")
   })
+}
+
+// Does as `replies_to` does, in a world that's small enough to play many games in.
+fn small_replies_to(lines: Str, seed: u64, power_cuts: Percent) -> List<Text> {
+  with Stdin = FakeStdin.new(input_of(lines)), Stdout, Console = FakeStdout.new() {
+    play(Setup { seed, power_cuts, side: 64 })
+    replies_in(Stdout.out.utf8_lossy())
+  }
+}
+
+// With seed 15 and 50% power cuts, this ends on day 19, with no early day left on tape.
+const to_unsaved_day = "go beach,take crank,travel E,go harbour,read,go sluice,use crank,"
+  + "sleep,".repeat(8)
+  + "go lagoon,open,take bulb,travel E,go lighthouse,use bulb,sleep,sleep,sleep,"
+
+// Each position is one command from losing, and has four wordings of it.
+table Brink   | seed: u64 | power_cuts: Percent | way_there: Str | wordings: Str {
+  last_tape   | 1         | 0                   | ten_sleeps     | "sleep,wait,z,the sleep"
+  unsaved_day | 15        | 50                  | to_unsaved_day | "travel c,restore c,travel tape c,travel 22"
+}
+
+type Wording = Int where 0 <= it < 4
+type Harmless = look | tapes | no | the
+type Typed = fatal(Wording, is_shouted: Bool, is_spaced: Bool) | harmless(Harmless) | blank
+
+fn Typed.text(self, brink: Brink) -> Text {
+  match self {
+    :fatal(wording, is_shouted, is_spaced) => {
+      words = brink.wordings.split(',').list()[wording]
+      spaced: Text = if is_spaced { " {words.replace(" ", " \t ")}  " } else { words }
+      if is_shouted { spaced.upper_ascii() } else { spaced }
+    }
+    :harmless(word) => word.name
+    :blank => " "
+  }
+}
+
+// Expects the game to be lost just by the same words twice running, with the warning between them.
+fn expect_only_a_repeat_to_lose(brink: Brink, lines: [Typed]) {
+  script = brink.way_there + (lines.map(line => line.text(brink)) + ["look"]).join(",")
+  replies = small_replies_to(script, brink.seed, brink.power_cuts)
+  var warned_of: Wording? = none
+  for index, line in lines {
+    reply = unwrapped(replies[brink.way_there.count(",") + index])
+    match line {
+      :fatal(wording, _, _) if warned_of == wording => {
+        expect reply.ends_with(advice.no_way_back)
+        return
+      }
+      :fatal(wording, _, _) => {
+        expect reply == advice.warning
+        warned_of = wording
+      }
+      :harmless(_) => {
+        expect reply != advice.warning and not reply.contains(advice.no_way_back)
+        warned_of = none
+      }
+      :blank => expect reply == ""
+    }
+  }
+}
+
+test "a warning is confirmed just by the same words, on the next line that isn't blank" {
+  var lines: List<Typed> = [:fatal(each(0..4), false, false)]
+  between: Typed? = each(none, :blank, :harmless(:look), :harmless(:no))
+  if between is some(line) { lines.push(line) }
+  second = each(0..4)
+  lines += [:fatal(second, true, true), :fatal(second, false, false)]
+  expect_only_a_repeat_to_lose(each(Brink.all), lines)
+}
+
+test "no other run of lines loses the game" (brink: Brink, lines: List<Typed>) {
+  expect_only_a_repeat_to_lose(brink, lines)
 }
