@@ -5,10 +5,6 @@
   last early tape's turn can't be avoided, and a warning then offers no choice. So the few backups
   that the way back depends on always finish (see "Other rules"). The alternative is to warn as soon
   as endless failures could lose the game, which would be on a wanderer's third sleep.
-- **What counts as typing a warned command again?** Any word for the same command does, so a player
-  who answers a warning about a sleep with `wait` sleeps, and loses. And a line that isn't understood
-  doesn't count as a command, so `sleep`, `no`, `sleep` loses after one warning. The alternative is to
-  obey only the same words, on the very next line.
 - **Do the tapes outlive a run?** SPEC.md calls them simulated, so they're kept in memory, and the
   program touches no file. A game lasts one sitting.
 - **How often is the fifth tape reused?** "And so on" would give every 32nd night, but then one night
@@ -25,6 +21,7 @@
 5. I can only travel to a day that's on a tape, and I can always travel to one that is.
 6. Bad luck alone never costs me the game, and I'm warned before I risk my last way back.
 7. A thousand days take seconds, and little more memory than the world and its five tapes.
+8. I never lose the game unless I've typed the same words twice running, with the warning between.
 
 ## Other rules
 - A backup saves the world as it stands at bedtime, before the night's events. A jump arrives at that
@@ -39,6 +36,9 @@
 - Every game opens with the same days on tape, whatever `--power-cuts` says.
 - `travel DAY` uses the newest tape if several hold that day.
 - A sleep or a jump that would lose the game, by leaving no day before the storm either live or on
-  tape, is refused once, and obeyed if the next command repeats it.
+  tape, is refused with a warning, and obeyed only if the very next line has the same words. Capitals
+  and spacing don't matter, and blank lines are passed over. Any other line ends the warning,
+  understood or not. Other words for the same command, even `travel tape c` for `travel c`, get the
+  warning afresh.
 - The game goes on after it's won or lost, until `quit` or the end of the input. Once it's won, it
   stays won.

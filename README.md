@@ -57,9 +57,9 @@ src/game.stet, and on what it calls.
 - Each night uses the tape whose turn it is, however you jump, and no tape is reused before its
   period is up.
 - The game is lost when the ferry isn't saved and no day before the storm is left, live or on tape.
-  That only happens if you repeat a command after a warning, and luck has no say in whether it does.
-  You're warned only of a command that would lose, the warning changes nothing, and a sleep that's
-  warned of always has a safe alternative.
+  That only happens if the line before had the same words and was answered with the warning, and luck
+  has no say in whether it does. You're warned only of a command that would lose, the warning changes
+  nothing, and a sleep that's warned of always has a safe alternative.
 - A sleep before the storm, with the lamp dark and the ferry not yet saved, leaves such a day on a
   tape that's reused at least as seldom as that night's.
 - The game is won just by sleeping through the storm with the lamp lit, and then stays won.
@@ -73,6 +73,7 @@ loop's result. They don't cover reading a line as a command, or the words that a
 ## What's only tested
 - A game that isn't lost can still be won, however often the power fails. The tests stray at random,
   and then have to win within 61 nights.
+- Which lines have the same words: capitals and spacing don't matter, and blank lines are passed over.
 - A player who does just what the hints say wins, from any point of the solution or after straying.
 - The power fails about as often as it's asked to, and is spared only for the way back.
 - The checksums catch a flipped bit, and the bytes lie on the tape in the documented order.

@@ -4,7 +4,7 @@
 import crc
 import random
 import splitmix
-import ./command { Command }
+import ./command { Line }
 import ./game { Game }
 import ./rack
 import ./rotation { Night, Slot }
@@ -12,14 +12,13 @@ import ./timeline { Setup, Timeline, opening_day }
 import ./traveller { Place }
 import ./world { storm_day }
 
-// A line that the player types, and what it means.
-type Move { line: Text, order: Command }
-
-fn typed(line: Str) -> Move {
-  Move { line, order: command.parse(line) else panic("the autoplayer only types real commands") }
+fn typed(text: Str) -> Line {
+  line = Line(text)
+  if line.order is none { panic("the autoplayer only types real commands") }
+  line
 }
 
-fn all_typed(lines: Str) -> List<Move> { lines.split(',').map(line => typed(line.trim())) }
+fn all_typed(lines: Str) -> List<Line> { lines.split(',').map(line => typed(line.trim())) }
 
 // This only needs tape E, which isn't due until after the last jump, so no power failure can stop
 // it.
@@ -55,7 +54,7 @@ type Expectation =
 pub type Autoplayer {
   game: Game,
   expected: [Expectation; 5],
-  plan: Deque<Move> = Deque(),
+  plan: Deque<Line> = Deque(),
   planned_night: Night,       // The first night that isn't in the plan.
   visited: Set<Int> = Set(),  // The coming nights whose backups the plan jumps to.
   choices: random.Rng,
@@ -97,16 +96,16 @@ fn hash(image: [u8]) -> u64 {
 }
 
 // Plays one command.
-pub fn Autoplayer.step(edit self) { _ = @play(@next_move().order) }
+pub fn Autoplayer.step(edit self) { _ = @play(@next_move()) }
 
 // Plays one command, and returns it and its reply as they'd look on the screen.
 pub fn Autoplayer.step_on_screen(edit self) -> Text {
   move = @next_move()
   prompt = @game.prompt()
-  "{prompt}{move.line}\n{@play(move.order)}"
+  "{prompt}{move.text}\n{@play(move)}"
 }
 
-fn Autoplayer.next_move(edit self) -> Move {
+fn Autoplayer.next_move(edit self) -> Line {
   // The plan has to last as long as tonight's backup could.
   while @planned_night <= @game.timeline.vault.tonight + Slot.e.period { @plan_day() }
   @plan.pop_front() else panic("every day's plan has a command")
@@ -119,13 +118,13 @@ fn Autoplayer.plan_day(edit self) {
   @add_to_plan(bedtime)
 }
 
-fn Autoplayer.plan_one_of(edit self, moves: [Move]) {
+fn Autoplayer.plan_one_of(edit self, moves: [Line]) {
   @add_to_plan(moves[@choices.below(moves.size)])
 }
 
-fn Autoplayer.add_to_plan(edit self, move: Move) {
-  if move.order is :sleep { @planned_night += 1 }
-  if move.order is :travel(slot) {
+fn Autoplayer.add_to_plan(edit self, move: Line) {
+  if move.order is some(:sleep) { @planned_night += 1 }
+  if move.order is some(:travel(slot)) {
     night = rotation.last_turn(slot, @planned_night)
     if night >= opening_day { @visited.add(night) }
   }
@@ -133,11 +132,11 @@ fn Autoplayer.add_to_plan(edit self, move: Move) {
   @plan.push_back(move)
 }
 
-fn Autoplayer.play(edit self, order: Command) -> Text {
-  match order {
-    :sleep => @sleep()
-    :travel(slot) => @travel(slot)
-    else => @game.play(order)
+fn Autoplayer.play(edit self, move: Line) -> Text {
+  match move.order {
+    some(:sleep) => @sleep()
+    some(:travel(slot)) => @travel(slot)
+    else => @game.play(move)
   }
 }
 
@@ -149,7 +148,7 @@ fn Autoplayer.sleep(edit self) -> Text {
     :no_visit
   }
 
-  reply = @game.play(:sleep)
+  reply = @game.play(bedtime)
   backup = @game.last_backup else panic("the autoplayer never risks its way back")
   @expected[Int(backup.slot)] = if backup.torn_at is none { if_saved } else { :refusal }
   @tally.nights += 1
@@ -166,7 +165,7 @@ fn Autoplayer.travel(edit self, slot: Slot) -> Text {
     :no_visit => panic("every jump is planned before its tape is written")
   }
 
-  reply = @game.play(:travel(slot))
+  reply = @game.play(jumps[Int(slot)])
   if hash(@game.timeline.world.image) != right_hash {
     @tally.wrong_jumps += 1
   } else if expected is :refusal {

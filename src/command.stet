@@ -36,7 +36,18 @@ pub const help = """
 // These can be left out, so that "travel to day 16" means the same as "travel 16".
 const filler_words: List<Text> = ["to", "the", "with", "day", "tape", "iron", "box", "strongbox"]
 
-pub fn parse(line: Str) -> Command? {
+// A line that the player typed, and what it means, if anything.
+pub type Line { pub readonly text: Text, pub readonly order: Command? }
+
+pub fn Line.new(take text: Text) -> Line {
+  order = parse(text)
+  Line { text, order }
+}
+
+// All of the line's words, even the filler, with no regard to capitals or spacing.
+pub fn Line.words(self) -> Text { @text.lower_ascii().words().list().join(" ") }
+
+fn parse(line: Str) -> Command? {
   lowered = line.lower_ascii()
   words = lowered.words().filter(word => not filler_words.any(filler => filler == word))
   match words {

@@ -1,7 +1,7 @@
 // Plays the player's commands, and says what came of each. It uses no ports.
 import ./advice
 import ./chart
-import ./command { Command }
+import ./command { Command, Line }
 import ./puzzle
 import ./rack
 import ./rotation { Slot }
@@ -15,7 +15,7 @@ pub type Game {
   pub readonly timeline: Timeline,
   pub readonly traveller: Traveller,
   pub readonly last_backup: Backup? = none,
-  warned_of: Command? = none,  // Repeating this at once overrides its warning.
+  warned_of: Text? = none,  // The last line's words, if it was refused with a warning.
 }
 
 pub fn Game.new(setup: Setup) -> Game { Game.on(Timeline.new(setup)) }
@@ -24,51 +24,59 @@ pub fn Game.on(take timeline: Timeline) -> Game { Game { timeline, traveller: Tr
 
 pub fn Game.prompt(self) -> Text { "[day {@timeline.world.day()}, {@traveller.place.name}] > " }
 
-pub fn Game.play(edit self, order: Command) -> Text {
-  // A warning changes nothing, and the same command is never refused twice running.
+// Answers a line that isn't blank.
+pub fn Game.play(edit self, line: Line) -> Text {
+  spec is_repeat = old @warned_of == line.words()
+
+  // A warning changes nothing, and the same words are never refused twice running. Any other
+  // answer ends the warning, even to a line that isn't understood.
   claim if @warned_of is some(refused) {
     result == advice.warning
-      and refused == order
-      and old @warned_of != order
+      and refused == line.words()
+      and not is_repeat
       and identical(self, Game { ..old self, warned_of: @warned_of })
-  } else {
+  } else if line.order is some(order) {
     is_outcome(order, old @timeline, @timeline)
+  } else {
+    identical(self, Game { ..old self, warned_of: none })
   }
 
   // Trying a torn tape changes nothing either, not even where the player stands.
-  claim if order is :travel(slot) and (old @timeline).vault.day_on(slot) is none {
+  claim if line.order is some(:travel(slot)) and (old @timeline).vault.day_on(slot) is none {
     identical(self, Game { ..old self, warned_of: none })
   }
 
   // The bag and its note come through every jump and every night.
-  claim if order is :sleep | :travel(_) | :travel_to_day(_) {
+  claim if line.order is some(:sleep | :travel(_) | :travel_to_day(_)) {
     @traveller.bag == old @traveller.bag and @traveller.noted_code == old @traveller.noted_code
   }
 
-  // The harm to avoid: losing the game by anything but a command that's repeated after a warning.
-  claim if @is_hopeless() and not (old self).is_hopeless() { old @warned_of == order }
+  // The harm to avoid: losing the game by anything but words that are repeated after a warning.
+  claim if @is_hopeless() and not (old self).is_hopeless() { is_repeat }
 
   // Luck has no say in it. Whether a command loses is settled beforehand, and no other is refused.
-  spec is_fatal = (old self).would_give_up(order)
-  claim (@warned_of is not none) == (is_fatal and old @warned_of != order)
+  spec is_fatal = line.order is some(order) and (old self).would_give_up(order)
+  claim (@warned_of is not none) == (is_fatal and not is_repeat)
   claim if @warned_of is none and not (old self).is_hopeless() { @is_hopeless() == is_fatal }
 
   // Sleeping in an early day, with the lamp dark, leaves one on a tape that's reused as seldom as
   // tonight's. So a player can always get one onto D or E.
-  claim if order is :sleep and (old self).is_before_rescue() {
+  claim if line.order is some(:sleep) and (old self).is_before_rescue() {
     any slot: Slot {
       @has_early_day(slot) and slot.period >= old @timeline.vault.next_slot().period
     }
   }
 
   // The game is won just by sleeping through the storm with the lamp lit, and then stays won.
-  spec is_rescue = order is :sleep
+  spec is_rescue = line.order is some(:sleep)
     and old @timeline.world.day() == storm_day
     and old @timeline.world.has(:lamp_lit)
   claim @traveller.has_saved_ferry == (old @traveller.has_saved_ferry or is_rescue)
 
-  if @warned_of.take() != order and @is_risky(order) {
-    @warned_of = order
+  last_refused = @warned_of.take()
+  order = line.order else return "That means nothing here. Type help for the commands."
+  if @is_risky(order) and last_refused != line.words() {
+    @warned_of = line.words()
     return advice.warning
   }
 

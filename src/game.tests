@@ -5,8 +5,10 @@ fn small(seed: u64 = 1, power_cuts: timeline.Percent = 0) -> Game {
 // Plays commands that are separated by commas, and returns the reply to the last.
 fn Game.enter(edit self, lines: Str) -> Text {
   var reply = ""
-  for line in lines.split(',') {
-    reply = @play(command.parse(line) else panic("no such command"))
+  for text in lines.split(',') {
+    line = Line(text)
+    if line.order is none { panic("no such command") }
+    reply = @play(line)
   }
 
   reply
@@ -161,16 +163,16 @@ test "a slow player can keep an early day by sleeping in it" {
 type Move = sleep(u8) | travel(Slot)
 
 test "the game is never lost without a warning" (seed: u64, moves: List<Move>) {
-  var game = small(seed, 50), orders = List<Command>(), previous = ""
+  var game = small(seed, 50), orders = List<Text>(), previous = ""
   for move in moves {
     match move {
-      :sleep(nights) => orders.grow_by(Int(nights) % 12, :sleep)
-      :travel(slot) => orders.push(:travel(slot))
+      :sleep(nights) => orders.grow_by(Int(nights) % 12, "sleep")
+      :travel(slot) => orders.push("travel {slot.letter}")
     }
   }
 
   for order in orders {
-    reply = game.play(order)
+    reply = game.enter(order)
     days =
       Slot.all.filter_map(slot => game.timeline.vault.day_on(slot)) + [game.timeline.world.day()]
     if days.all(day => day > 20) {
@@ -294,15 +296,13 @@ fn Game.work_a_day(edit self) -> Bool {
   tonight = @timeline.vault.next_slot()
   is_last = not @early_tapes().any(slot => slot != tonight and slot.period >= tonight.period)
   if @timeline.world.day() > 20 and (@traveller.bag.has(:bulb) or is_last) {
-    if @play(:travel(@early_tapes().last() else panic("the game is lost"))) == advice.warning {
-      return false
-    }
-
+    slot = @early_tapes().last() else panic("the game is lost")
+    if @enter("travel {slot.letter}") == advice.warning { return false }
     _ = @enter(errands)
   }
 
   if @timeline.world.day() <= 20 { _ = @enter("use bulb") }
-  @play(:sleep) != advice.warning
+  @enter("sleep") != advice.warning
 }
 
 type Stray = move(Move) | errand(traveller.Place, traveller.Item, is_used: Bool) | work_a_day(u8)

@@ -3,7 +3,7 @@ import cli
 import io
 import unicode/wrapping
 import ./autoplayer { Autoplayer }
-import ./command
+import ./command { Line }
 import ./game { Game }
 import ./scenes
 import ./timeline { Percent, Setup }
@@ -39,15 +39,10 @@ fn play(setup: Setup) {
   loop {
     io.write_stdout("\n{game.prompt()}")
     bytes = input.read_line() else return Console.print("")
-    line = bytes.utf8_lossy()
-    if line.is_blank() { continue }
-    order = command.parse(line) else {
-      show("That means nothing here. Type help for the commands.")
-      continue
-    }
-
-    show(game.play(order))
-    if order == :quit { return }
+    line = Line(bytes.utf8_lossy())
+    if line.text.is_blank() { continue }
+    show(game.play(line))
+    if line.order is some(:quit) { return }
   }
 }
 

@@ -70,6 +70,29 @@ test "a line that isn't understood ends a warning" with scenarios {
   })
 }
 
+test "other words for a sleep are warned of afresh, and can then be repeated" with scenarios {
+  with_tool(() => {
+    replies = replies_to("{ten_sleeps}sleep,wait,,  WAIT ")
+    expect unwrapped(replies[11]) == advice.warning and replies[12] == ""
+    expect replies[13].contains("\nDay 32 is safe on tape E. Its copy of day 16 is gone.\n")
+    expect unwrapped(replies[13]).ends_with(advice.no_way_back)
+  })
+}
+
+// With seed 15 and 50% power cuts, this ends on day 19, with no early day left on tape.
+const to_unsaved_day = "go beach,take crank,travel E,go harbour,read,go sluice,use crank,"
+  + "sleep,".repeat(8)
+  + "go lagoon,open,take bulb,travel E,go lighthouse,use bulb,sleep,sleep,sleep,"
+
+test "other words for a jump are warned of afresh, and can then be repeated" with scenarios {
+  with_tool(() => {
+    lines = "{to_unsaved_day}travel c,restore c,travel tape c,Travel  tape C"
+    replies = replies_to(lines, "--seed 15 --power-cuts 50").map(reply => unwrapped(reply))
+    expect replies[24..27].all(reply => reply == advice.warning)
+    expect replies[27].ends_with("the evening of day 22. {advice.no_way_back}")
+  })
+}
+
 // Does as `replies_to` does, in a world that's small enough to play many games in.
 fn small_replies_to(lines: Str, seed: u64, power_cuts: Percent) -> List<Text> {
   with Stdin = FakeStdin.new(input_of(lines)), Stdout, Console = FakeStdout.new() {
@@ -77,11 +100,6 @@ fn small_replies_to(lines: Str, seed: u64, power_cuts: Percent) -> List<Text> {
     replies_in(Stdout.out.utf8_lossy())
   }
 }
-
-// With seed 15 and 50% power cuts, this ends on day 19, with no early day left on tape.
-const to_unsaved_day = "go beach,take crank,travel E,go harbour,read,go sluice,use crank,"
-  + "sleep,".repeat(8)
-  + "go lagoon,open,take bulb,travel E,go lighthouse,use bulb,sleep,sleep,sleep,"
 
 // Each position is one command from losing, and has four wordings of it.
 table Brink   | seed: u64 | power_cuts: Percent | way_there: Str | wordings: Str {
