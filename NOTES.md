@@ -1,17 +1,7 @@
 # Notes
 
 ## Open questions
-- **May the power be kept from failing, to keep rule 6?** Only sleep moves the rotation on, so the
-  last early tape's turn can't be avoided, and a warning then offers no choice. So the few backups
-  that the way back depends on always finish (see "Other rules"). The alternative is to warn as soon
-  as endless failures could lose the game, which would be on a wanderer's third sleep.
-- **Do the tapes outlive a run?** SPEC.md calls them simulated, so they're kept in memory, and the
-  program touches no file. A game lasts one sitting.
-- **How often is the fifth tape reused?** "And so on" would give every 32nd night, but then one night
-  in 32 would have no tape. As in the usual Tower of Hanoi scheme, the last two tapes are both reused
-  every 16th night, eight nights apart.
-- **What are "a thousand days" to a time traveller?** A thousand nights slept, each with its backup.
-  Jumps set the calendar back, so it ends on an earlier day than that.
+There are none.
 
 ## What must always hold
 1. When I arrive on a day, the world is exactly as it was saved, to the last byte.
@@ -22,17 +12,26 @@
 6. Bad luck alone never costs me the game, and I'm warned before I risk my last way back.
 7. A thousand days take seconds, and little more memory than the world and its five tapes.
 8. I never lose the game unless I've typed the same words twice running, with the warning between.
+9. I'm told that I finished a backup by hand on just the nights when it was spared a power failure.
+10. Each step of the puzzle works only at the place and in the time that the story gives it.
 
 ## Other rules
 - A backup saves the world as it stands at bedtime, before the night's events. A jump arrives at that
   moment, in the vault, and takes no time. Whatever was done since the last backup is left behind.
 - The bag holds at most one of each thing. It can hold the crank, the bulb and a note of the
   strongbox's combination, which the seed decides.
+- The puzzle's steps, by place and time. The storm comes in the night after day 20.
+  - The telegram can be read at the harbour, from day 15 to day 20.
+  - The crank can be taken at the beach, after the storm.
+  - The crank opens the sluice, at the sluice, on no day after the storm.
+  - The strongbox can be opened, and its bulb taken, only at a wrecked ferry in a dry lagoon.
+  - The bulb can be fitted at the lighthouse, and taken out again, on any day.
 - A power failure always comes after the write's first byte and before its last. It uses up the
   tape's turn, and the night still passes. Going back doesn't replay the same failures.
 - The power doesn't fail, even at `--power-cuts 100`, on a backup that the way back depends on. That's
   a backup of a day before the storm, with the lamp dark and the ferry not yet saved, when no other
-  tape that's reused as seldom holds a day before the storm. The player isn't told.
+  tape that's reused as seldom holds a day before the storm. If the power would have failed, the
+  player is told that they finished the backup by hand. Sparing a backup changes no later night's luck.
 - Every game opens with the same days on tape, whatever `--power-cuts` says.
 - `travel DAY` uses the newest tape if several hold that day.
 - A sleep or a jump that would lose the game, by leaving no day before the storm either live or on
@@ -42,3 +41,8 @@
   warning afresh.
 - The game goes on after it's won or lost, until `quit` or the end of the input. Once it's won, it
   stays won.
+- Tapes D and E are each reused every 16th night, eight nights apart.
+- A thousand days are a thousand nights slept. Jumps set the calendar back, so it ends on an earlier
+  day than that.
+- The tapes stay in memory, so a game lasts one sitting.
+- An input line has no limit on its length.
