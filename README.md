@@ -24,7 +24,8 @@ recent days and few distant ones:
 
 The drive counts the nights that you sleep, and not the calendar, so the rotation carries on after a
 jump, and a future that you've left can be visited until its tape is reused. Bad luck can cost
-you time but never the game, since the power holds for the few backups that your way back depends on.
+you time but never the game, since the few backups that your way back depends on always finish. If the
+lights go out during one, you're told that you finish it by hand.
 
 ## The tapes
 The world is one image of 257 blocks of 4 KiB: the story's state, a 1024 by 1024 island whose

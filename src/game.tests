@@ -266,6 +266,25 @@ test "the power is spared only when the way back depends on it" {
   expect finished == [32]
 }
 
+// A copy of the timeline that's never spared shows on which nights the power would fail.
+test "a backup is finished by hand just when the power would have failed, and the luck is kept" {
+  (seed, power_cuts) = (u64(each(1..=4)), each(0, 50, 100))
+  var game = small(seed, power_cuts)
+  _ = game.enter(each("travel d", "{sleeps(10)}, travel e"))
+  var unspared = copy game.timeline
+  for _ in 0..32 {
+    if game.timeline.world.day() > 20 { _ = game.enter("travel {game.early_tapes()[0].letter}") }
+    tonight = game.timeline.vault.next_slot()
+    is_needed =
+      not game.early_tapes().any(slot => slot != tonight and slot.period >= tonight.period)
+    would_fail = unspared.sleep().torn_at is not none
+    reply = game.enter("sleep")
+    expect reply.contains("you finish it by hand") == (would_fail and is_needed)
+    expect reply.contains("The power fails!") == (would_fail and not is_needed)
+    expect reply.contains("is safe on tape") == (is_needed or not would_fail)
+  }
+}
+
 test "the power is never spared once the ferry is saved" {
   var game = small(power_cuts: 100)
   game.reach_wreck()

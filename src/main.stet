@@ -11,6 +11,7 @@ import ./timeline { Percent, Setup }
 const screen_width = 78.0
 
 // An adventure whose past is reachable only through five backup tapes.
+// A backup that your way back needs always finishes, even if the power fails.
 data Options {
   seed: u64?,                // repeat the same island and the same luck
   power_cuts: Percent = 12,  // the chance of a power failure each night

@@ -93,6 +93,24 @@ test "other words for a jump are warned of afresh, and can then be repeated" wit
   })
 }
 
+test "the player is told of a backup that's spared" with scenarios {
+  with_tool(() => {
+    replies = replies_to("{ten_sleeps}travel e,sleep,sleep,tapes", "--seed 1 --power-cuts 100")
+    expect replies[11] == """
+        E [################################] 257/257 blocks
+      The lights go out, but your way back needs this backup, so you finish it by
+      hand. Day 16 is safe on tape E. Its copy of day 16 is gone.
+
+      Day 17 breaks in a sea fog.
+
+      """
+
+    expect replies[12].starts_with("  A [###########/....................] 89/257 blocks\n")
+    expect replies[13].contains("E     day 16  night 32")
+    expect replies.count(reply => reply.contains("The lights go out")) == 1
+  })
+}
+
 // Does as `replies_to` does, in a world that's small enough to play many games in.
 fn small_replies_to(lines: Str, seed: u64, power_cuts: Percent) -> List<Text> {
   with Stdin = FakeStdin.new(input_of(lines)), Stdout, Console = FakeStdout.new() {

@@ -7,6 +7,9 @@ import ./vault { Vault }
 
 const bar_width = 32
 
+const finished_by_hand =
+  "The lights go out, but your way back needs this backup, so you finish it by hand."
+
 pub fn listing(vault: Vault) -> Text {
   var rows: List<List<Text>> = [["Tape", "Holds", "Written", "Reused", "Next overwritten"]]
   for slot in Slot.all {
@@ -31,9 +34,10 @@ fn contents(vault: Vault, slot: Slot) -> (Text, Text) {
 pub fn backup_report(backup: Backup, blocks: Size) -> Text {
   letter = backup.slot.letter
   lost = if backup.replaced is some(day) { " Its copy of day {day} is gone." } else { "" }
+  rescue = if backup.is_finished_by_hand { "{finished_by_hand} " } else { "" }
   done = backup.torn_at
     else return "  {letter} [{"#".repeat(bar_width)}] {blocks}/{blocks} blocks\n"
-      + "Day {backup.day} is safe on tape {letter}.{lost}"
+      + "{rescue}Day {backup.day} is safe on tape {letter}.{lost}"
 
   bar = ("#".repeat(done * bar_width / blocks) + "/").pad_end(bar_width, '.')
   "  {letter} [{bar}] {done}/{blocks} blocks\n"

@@ -18,6 +18,8 @@ pub data Backup {
   day: u64,
   replaced: u64?,  // The day that the tape held before.
   torn_at: Size?,  // About which block the drive had reached, if the power failed.
+  // Whether the power would have failed, had the backup not been spared.
+  is_finished_by_hand: Bool,
 }
 
 pub type Timeline {
@@ -93,7 +95,7 @@ pub fn Timeline.sleep(edit self, is_spared: Bool = false) -> Backup {
   written = if is_spared { length } else { powered }
   @world.back_up_and_pass_night(edit @vault, written)
   torn_at: Size? = if written < length { written * @world.blocks() / length } else { none }
-  Backup { slot, day, replaced, torn_at }
+  Backup { slot, day, replaced, torn_at, is_finished_by_hand: is_spared and powered < length }
 }
 
 pub fn Timeline.travel(edit self, slot: Slot) fails Refusal {
