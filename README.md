@@ -63,6 +63,9 @@ src/game.stet, and on what it calls.
   nothing, and a sleep that's warned of always has a safe alternative.
 - A sleep before the storm, with the lamp dark and the ferry not yet saved, leaves such a day on a
   tape that's reused at least as seldom as that night's.
+- A night's tape is torn just if the luck brings a power cut and the way back doesn't need the backup.
+  If it does need it, and on no other night, the backup is marked as finished by hand. Putting that
+  mark into words is only tested.
 - The game is won just by sleeping through the storm with the lamp lit, and then stays won.
 - On the tiles that it's given, the vector code grows each cell as a rule for one cell says. The
   survey leaves out only tiles where nothing grows, and the gale fells just the tall pines.
@@ -76,7 +79,7 @@ loop's result. They don't cover reading a line as a command, or the words that a
   and then have to win within 61 nights.
 - Which lines have the same words: capitals and spacing don't matter, and blank lines are passed over.
 - A player who does just what the hints say wins, from any point of the solution or after straying.
-- The power fails about as often as it's asked to, and is spared only for the way back.
+- The power fails about as often as it's asked to, and sparing a backup changes no later night's luck.
 - The checksums catch a flipped bit, and the bytes lie on the tape in the documented order.
 - The whole island is made and grows as the plain version in src/plain_land.tests does. That's also
   what checks the one-cell rule's luck and paces, and that each band gets its own part of the survey.

@@ -67,6 +67,16 @@ pub fn Game.play(edit self, line: Line) -> Text {
     }
   }
 
+  // A power cut tears the tape unless the way back needs it, and just then it's finished by hand.
+  claim if line.order is some(:sleep) and @warned_of is none {
+    is_cut = (old @timeline).is_power_cut_due()
+    is_needed = (old self).depends_on_tonight()
+    @last_backup is some(backup)
+      and backup.is_finished_by_hand == (is_cut and is_needed)
+      and @timeline.vault.tapes[Int(backup.slot)].is_torn() == (is_cut and not is_needed)
+      and backup.slot == old @timeline.vault.next_slot()
+  }
+
   // The game is won just by sleeping through the storm with the lamp lit, and then stays won.
   spec is_rescue = line.order is some(:sleep)
     and old @timeline.world.day() == storm_day
@@ -116,6 +126,13 @@ spec fn Game.has_early_day(self, slot: Slot) -> Bool {
 
 spec fn Game.is_before_rescue(self) -> Bool {
   not @traveller.has_saved_ferry and @is_early() and not @timeline.world.has(:lamp_lit)
+}
+
+spec fn Game.depends_on_tonight(self) -> Bool {
+  tonight = @timeline.vault.next_slot()
+  @is_before_rescue() and every slot: Slot {
+    if slot != tonight and slot.period >= tonight.period { not @has_early_day(slot) }
+  }
 }
 
 spec fn Game.is_hopeless(self) -> Bool {

@@ -76,6 +76,12 @@ pub spec fn Timeline.has_saved(self, saved: World, slot: Slot) -> Bool {
   @vault.tapes[Int(slot)].holds(saved.image) and @vault.day_on(slot) == saved.day()
 }
 
+// Whether the luck is against tonight's backup.
+pub spec fn Timeline.is_power_cut_due(self) -> Bool {
+  var power = @power
+  power.below(100) < @power_cuts
+}
+
 // Backs up the world as it stands, and then lets the night pass. If the backup `is_spared`, the
 // power doesn't fail.
 pub fn Timeline.sleep(edit self, is_spared: Bool = false) -> Backup {
@@ -86,7 +92,8 @@ pub fn Timeline.sleep(edit self, is_spared: Bool = false) -> Backup {
   claim result.slot == rotation.slot_for(old @vault.tonight)
   claim @vault.tapes[Int(result.slot)].is_torn() == (result.torn_at is not none)
 
-  claim if is_spared { result.torn_at is none }
+  claim (result.torn_at is not none) == ((old self).is_power_cut_due() and not is_spared)
+  claim result.is_finished_by_hand == ((old self).is_power_cut_due() and is_spared)
   claim result.day == old @world.day() and result.replaced == (old @vault).day_on(result.slot)
 
   (slot, day, length) = (@vault.next_slot(), @world.day(), @vault.write_length())
