@@ -66,6 +66,9 @@ src/game.stet, and on what it calls.
 - A night's tape is torn just if the luck brings a power cut and the way back doesn't need the backup.
   If it does need it, and on no other night, the backup is marked as finished by hand. Putting that
   mark into words is only tested.
+- Each step of the puzzle works just at its place and in its time, as NOTES.md lists them, and no
+  other waking command changes the bag, the note or the puzzle. src/story.stet has the steps. What a
+  night does to the puzzle, such as draining the lagoon, is only tested.
 - The game is won just by sleeping through the storm with the lamp lit, and then stays won.
 - On the tiles that it's given, the vector code grows each cell as a rule for one cell says. The
   survey leaves out only tiles where nothing grows, and the gale fells just the tall pines.
@@ -84,7 +87,7 @@ loop's result. They don't cover reading a line as a command, or the words that a
 - The whole island is made and grows as the plain version in src/plain_land.tests does. That's also
   what checks the one-cell rule's luck and paces, and that each band gets its own part of the survey.
 - One, three and four cores print the same game.
-- The commands' wording, the story, the puzzle's steps and the map.
+- The commands' wording, the story and the map.
 - Time and memory, by test/time_and_memory.sh. A thousand days must take at most 2 seconds on one
   core, and at most twice the processor time of an MD5 of 100 MiB. Beyond the program's code, even
   20,000 days must take less than a spare world's memory on top of the world and its tapes.

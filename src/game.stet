@@ -6,6 +6,7 @@ import ./puzzle
 import ./rack
 import ./rotation { Slot }
 import ./scenes
+import ./story { Scene }
 import ./timeline { Backup, Setup, Timeline }
 import ./traveller { Traveller }
 import ./way_back
@@ -49,6 +50,11 @@ pub fn Game.play(edit self, line: Line) -> Text {
   // The bag and its note come through every jump and every night.
   claim if line.order is some(:sleep | :travel(_) | :travel_to_day(_)) {
     @traveller.bag == old @traveller.bag and @traveller.noted_code == old @traveller.noted_code
+  }
+
+  // Any other command takes a step of the puzzle just where and when the story allows it.
+  claim if line.order is some(order) and order is not :sleep | :travel(_) | :travel_to_day(_) {
+    @scene().follows((old self).scene(), order)
   }
 
   // The harm to avoid: losing the game by anything but words that are repeated after a warning.
@@ -116,6 +122,8 @@ spec fn is_outcome(order: Command, before: Timeline, after: Timeline) -> Bool {
     else => after.world == before.world
   }
 }
+
+spec fn Game.scene(self) -> Scene { Scene { traveller: @traveller, world: @timeline.world } }
 
 // These state rule 6 without way_back.stet, so that a slip there can't change the claims too.
 spec fn Game.is_early(self) -> Bool { @timeline.world.day() <= storm_day }

@@ -8,7 +8,7 @@ import ./timeline { Timeline }
 import ./traveller { Item, Traveller }
 import ./world { World, storm_day }
 
-fn combination(world: World) -> u64 { 1000 + splitmix.mix(world.seed()) % 9000 }
+pub fn combination(world: World) -> u64 { 1000 + splitmix.mix(world.seed()) % 9000 }
 
 fn is_at_wreck(traveller: Traveller, world: World) -> Bool {
   traveller.place == :lagoon and world.has(:ferry_wrecked) and world.water() == 0
