@@ -109,6 +109,55 @@ test "the strongbox needs a dry lagoon and the telegram's number" {
   expect game.enter("travel 24, lagoon, open {code}").contains("The lid lifts")
 }
 
+test "a dry lagoon has no strongbox before the Petrel has sailed" {
+  var game = small()
+  _ = game.enter("go beach, take crank, travel e, go sluice, use crank, sleep, sleep")
+  expect game.enter("go lagoon") == "The lagoon. Shining mud, and a few surprised crabs."
+  expect game.enter("open") == "There's no strongbox in reach."
+}
+
+test "the sluice stays shut on the days after the storm" {
+  var game = small()
+  expect game.enter("go beach, take crank, sleep, go sluice, use crank")
+    == "The crank spins on the sheared gears. You're too late."
+  expect game.enter("look").contains("is shut for good")
+}
+
+test "the crank is still under the sand on the day of the storm" {
+  var game = small()
+  expect game.enter("travel 18, sleep, sleep, go beach, take crank") == "There's no crank in reach."
+}
+
+fn Game.reply_to(self, lines: Str) -> Text {
+  var trial = copy self
+  trial.enter(lines)
+}
+
+// The claims cover what a step changes. This covers what the player is told, as the days go by.
+test "each step is offered just at its place and in its time" {
+  (is_open, is_lit) = (each(false, true), each(false, true))
+  var game = small()
+  _ = game.enter("travel d")
+  game.timeline.set(:sluice_open, is_open)
+  game.timeline.set(:lamp_lit, is_lit)
+  for day in 8..=40 {
+    var with_crank = copy game
+    with_crank.traveller.bag.add(:crank)
+    for place in traveller.Place.all {
+      expect game.reply_to("{place.name}, read").contains("COMBINATION")
+        == (place == :harbour and 15 <= day <= 20)
+      expect game.reply_to("{place.name}, take crank").starts_with("You take")
+        == (place == :beach and day > 20)
+      expect with_crank.reply_to("{place.name}, use crank").starts_with("The gate grinds open")
+        == (place == :sluice and day <= 20 and not is_open)
+      expect (game.reply_to("{place.name}, open") != "There's no strongbox in reach.")
+        == (place == :lagoon and day >= 24 and is_open and not is_lit)
+    }
+
+    _ = game.timeline.sleep()
+  }
+}
+
 test "a lamp that's lit after the storm saves nobody, and gives its bulb back" {
   var game = small()
   game.reach_wreck()

@@ -48,6 +48,22 @@ test "the storm fills the lagoon, and an open sluice drains it in three nights" 
   }
 }
 
+test "a night changes no fact, except that the storm wrecks a ferry with no lamp to guide it" {
+  chosen = each(0..32)
+  facts = Fact.all.filter(fact => fact != :ferry_wrecked and (chosen >> Int(fact)) & 1 == 1)
+  var world = World.new(1, 64)
+  for fact in facts { world.set(fact) }
+  while world.day() < 40 {
+    pass_night(edit world)
+    is_wrecked = world.day() > 20 and not facts.has(:lamp_lit)
+    for fact in Fact.all {
+      expect world.has(fact) == if fact == :ferry_wrecked { is_wrecked } else { facts.has(fact) }
+    }
+
+    expect world.water() > 0 or facts.has(:sluice_open)
+  }
+}
+
 fn expect_plain_land(seed: u64, side: Side, last_day: u64) {
   var world = World.new(seed, side), plain = List.filled(side * side, u8(0))
   plain_land.generate(edit plain, side, seed)
