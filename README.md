@@ -64,11 +64,11 @@ src/game.stet, and on what it calls.
 - A sleep before the storm, with the lamp dark and the ferry not yet saved, leaves such a day on a
   tape that's reused at least as seldom as that night's.
 - A night's tape is torn just if the luck brings a power cut and the way back doesn't need the backup.
-  If it does need it, and on no other night, the backup is marked as finished by hand. Putting that
-  mark into words is only tested.
+  A backup is marked as finished by hand just if there's a power cut and the way back does need it.
+  Putting that mark into words is only tested.
 - Each step of the puzzle works just at its place and in its time, as NOTES.md lists them, and no
-  other waking command changes the bag, the note or the puzzle. src/story.stet has the steps. What a
-  night does to the puzzle, such as draining the lagoon, is only tested.
+  other command but a sleep or a jump changes the puzzle. src/story.stet has the steps. What a night
+  does to the puzzle, such as draining the lagoon, is only tested.
 - The game is won just by sleeping through the storm with the lamp lit, and then stays won.
 - On the tiles that it's given, the vector code grows each cell as a rule for one cell says. The
   survey leaves out only tiles where nothing grows, and the gale fells just the tall pines.
