@@ -1,7 +1,9 @@
 # Notes
 
 ## Open questions
-There are none.
+- Should a loss be undone by putting a tape's file back? Say that I give up my last way back, after the
+  warning, while another early day is on a damaged tape. For now the game resumes as lost while that
+  tape stays damaged, and can be won again once its file is put back, since "it's good again".
 
 ## What must always hold
 1. When I arrive on a day, the world is exactly as it was saved, to the last byte.
@@ -14,6 +16,9 @@ There are none.
 8. I never lose the game unless I've typed the same words twice running, with the warning between.
 9. I'm told that I finished a backup by hand on just the nights when it was spared a power failure.
 10. Each step of the puzzle works only at the place and in the time that the story gives it.
+11. With `--save`, however a sitting ends, I resume in exactly the game that I left, with every command
+    that was answered, and never part of one.
+12. A damaged tape file is never restored, and costs me no other tape.
 
 ## Other rules
 - A backup saves the world as it stands at bedtime, before the night's events. A jump arrives at that
@@ -44,5 +49,16 @@ There are none.
 - Tapes D and E are each reused every 16th night, eight nights apart.
 - A thousand days are a thousand nights slept. Jumps set the calendar back, so it ends on an earlier
   day than that.
-- The tapes stay in memory, so a game lasts one sitting.
+- Without `--save`, a game lasts one sitting, and no file is touched.
+- A saved game's other files are `game.state` and `game.world`. Names that start with
+  `.five-tapes-draft.` are the game's too. A folder that holds only the drafts of a first start that
+  was cut short counts as empty.
+- A command that changes nothing writes nothing, so it's answered even on a full disk.
+- Two games never share a tape, even if they have the same seed and the same moves.
+- A link, a pipe or a folder in place of a tape's file is damage. It's replaced on the tape's night,
+  except that a folder with something in it is left alone, and that night can't be saved.
+- A file that's there but can't be read isn't taken for damage. The resume is refused, with exit 1.
+- An older `game.state` or `game.world` is damage, unless the two are from the same moment. Then the
+  game resumes at that moment, and any tape that was written later is damaged.
+- A warning ends with its sitting, so the words have to be typed twice in the next one.
 - An input line has no limit on its length.
