@@ -1,6 +1,6 @@
 // A simulated tape, which holds one image and is only ever written from front to back:
 //
-//   1 byte        the opening mark: 1 or 2, or 0 if the tape is blank
+//   1 byte        the opening mark: 1 or 2, or 0 if the tape is blank, or 3 if it's damaged
 //   a frame for each block of the image:
 //     8 bytes     the night of the write
 //     8 bytes     the day that the image shows
@@ -21,6 +21,7 @@ const header_size = 20
 const checked_size = header_size + block_size
 const frame_size = checked_size + 4
 const blank_mark: u8 = 0
+const damaged_mark: u8 = 3
 
 // A frame has four bytes for its block's index.
 const max_blocks = 1 << 32
@@ -57,6 +58,15 @@ pub fn Tape.new(blocks: Size) -> Tape {
   }
 }
 
+// Stands in for a tape whose file was damaged. It has none of that file's bytes, and is refused
+// until it's overwritten.
+pub fn Tape.damaged(blocks: Size) -> Tape {
+  require 1 <= blocks <= max_blocks
+  claim result.blocks == blocks and result.is_damaged()
+
+  Tape { ..Tape.new(blocks), opening_mark: damaged_mark, closing_mark: damaged_mark }
+}
+
 // The number of bytes that a whole write puts on the tape.
 pub fn Tape.length(self) -> Size { @blocks * frame_size + 2 }
 
@@ -64,13 +74,18 @@ pub spec fn Tape.is_torn(self) -> Bool { @opening_mark != @closing_mark }
 
 pub spec fn Tape.is_blank(self) -> Bool { @opening_mark == blank_mark and not @is_torn() }
 
+pub spec fn Tape.is_damaged(self) -> Bool { @opening_mark == damaged_mark and not @is_torn() }
+
+// Whether the marks are those of a finished write.
+pub spec fn Tape.is_finished(self) -> Bool { not (@is_torn() or @is_blank() or @is_damaged()) }
+
 // Whether the tape is as a finished write with this label leaves it.
 pub spec fn Tape.is_sound(self, label: Label) -> Bool {
-  not @is_torn() and not @is_blank() and every index in 0..@blocks { @is_sealed(label, index) }
+  @is_finished() and every index in 0..@blocks { @is_sealed(label, index) }
 }
 
-// Whether nothing but the drive has touched the tape: it's blank, torn or sound.
-pub spec fn Tape.is_undamaged(self) -> Bool {
+// Whether the tape is as its marks say: it's blank, torn, damaged or sound.
+pub spec fn Tape.is_as_marked(self) -> Bool {
   if @label() returns label { @is_sound(label) }
 }
 
@@ -222,13 +237,15 @@ simd fn copy_block(edit to: [u8], from: [u8]) {
 // Says what the tape holds, from its marks and its first frame's header alone.
 pub fn Tape.label(self) -> Label fails Refusal {
   claim if @is_torn() { fails :torn }
-  claim fails == (@is_torn() or @is_blank())
+  claim if @is_damaged() { fails :damaged }
+  claim succeeds == @is_finished()
   claim every label: Label {
     if @is_sound(label) { succeeds and result == label }
   }
 
   if @opening_mark != @closing_mark { fail :torn }
   if @opening_mark == blank_mark { fail :blank }
+  if @opening_mark == damaged_mark { fail :damaged }
   header = @seals[0].header
   Label { night: header.load_le64(0), day: header.load_le64(8) }
 }
@@ -238,6 +255,7 @@ pub fn Tape.label(self) -> Label fails Refusal {
 pub fn Tape.restore(self, edit image: [u8]) fails Refusal {
   require image.size == @blocks * block_size
   claim if @is_torn() { fails :torn }
+  claim if @is_damaged() { fails :damaged }
   claim if fails { image == old image } else { @holds(image) }
   claim succeeds == (@label() returns label and @is_sound(label))
 

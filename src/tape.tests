@@ -73,6 +73,17 @@ test "a blank tape is refused" {
   expect image == noise(1)
 }
 
+test "a damaged tape is refused until it's overwritten" {
+  var tape = Tape.damaged(2), image = noise(1)
+  expect tape.label() fails :damaged
+  expect tape.restore(edit image) fails :damaged
+  expect image == noise(1)
+
+  tape.save(monday, noise(2), tape.length())
+  tape.restore(edit image)
+  expect image == noise(2)
+}
+
 test "a write that stops at any byte leaves the new era before it and the old one after" {
   (earlier, later) = (noise(1), noise(2))
   before = tape_with(monday, earlier)
@@ -89,7 +100,8 @@ test "a write that stops at any byte leaves the new era before it and the old on
 // The hardest case is the same image and label again, where only the marks can differ.
 test "a write that stops at any byte is refused" {
   (saved, live) = (noise(1), noise(2))
-  before = each(Tape.new(2), tape_with(monday, saved), tape_with(tuesday, noise(3)))
+  before =
+    each(Tape.new(2), Tape.damaged(2), tape_with(monday, saved), tape_with(tuesday, noise(3)))
   var image = copy live
   for written in 1..before.length() {
     var tape = copy before

@@ -4,7 +4,7 @@ import ./rotation { Night, Slot }
 import ./tape { Label, Refusal, Tape }
 
 pub type Vault { pub readonly tonight: Night, pub readonly tapes: [Tape; 5] }
-  claim every slot: Slot { @tapes[Int(slot)].is_undamaged() }
+  claim every slot: Slot { @tapes[Int(slot)].is_as_marked() }
 
 pub fn Vault.new(blocks: Size) -> Vault {
   require blocks >= 1
@@ -68,7 +68,7 @@ pub fn Vault.restore(self, slot: Slot, edit image: [u8]) fails Refusal {
 
 // Returns the day that survives on this tape, if one does.
 pub fn Vault.day_on(self, slot: Slot) -> u64? {
-  claim (result is none) == (@tapes[Int(slot)].is_torn() or @tapes[Int(slot)].is_blank())
+  claim (result is not none) == @tapes[Int(slot)].is_finished()
   claim if @label(slot) returns label { result == label.day }
 
   label = @label(slot) catch _ { return none }
