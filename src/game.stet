@@ -7,10 +7,11 @@ import ./rack
 import ./rotation { Slot }
 import ./scenes
 import ./story { Scene }
-import ./timeline { Backup, Setup, Timeline }
+import ./tape { Tape }
+import ./timeline { Backup, Drive, Setup, Timeline }
 import ./traveller { Traveller }
 import ./way_back
-import ./world { storm_day }
+import ./world { World, storm_day }
 
 pub type Game {
   pub readonly timeline: Timeline,
@@ -22,6 +23,18 @@ pub type Game {
 pub fn Game.new(setup: Setup) -> Game { Game.on(Timeline.new(setup)) }
 
 pub fn Game.on(take timeline: Timeline) -> Game { Game { timeline, traveller: Traveller {} } }
+
+// All that lasts from one sitting to the next, apart from the world and the tapes.
+pub data Progress { drive: Drive, traveller: Traveller }
+
+pub fn Game.progress(self) -> Progress {
+  Progress { drive: @timeline.drive(), traveller: @traveller }
+}
+
+// Takes up a game where it was left. Each tape that wasn't found is damaged.
+pub fn Game.resume(progress: Progress, take world: World, take found: [Tape?; 5]) -> Game {
+  Game { timeline: Timeline.resume(progress.drive, world, found), traveller: progress.traveller }
+}
 
 pub fn Game.prompt(self) -> Text { "[day {@timeline.world.day()}, {@traveller.place.name}] > " }
 

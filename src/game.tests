@@ -546,3 +546,85 @@ test "the hints don't send the player back for ever, just before the lagoon is d
   _ = game.enter("travel d")
   game.expect_win_by_hints()
 }
+
+// Takes the game apart, as a save does, and puts it together again without the `missing` tapes.
+fn Game.resumed(self, missing: [Slot] = []) -> Game {
+  var found: [Tape?; 5] = [none, none, none, none, none]
+  for slot in Slot.all {
+    kept = @timeline.vault.tapes[Int(slot)]
+    if not missing.has(slot) { found[Int(slot)] = Tape.of(kept.framing(), kept.image()) }
+  }
+
+  world = World.of(64, @timeline.world.image) else panic("the image is the right size")
+  Game.resume(@progress(), world, found)
+}
+
+test "a game that's resumed at each turn goes as one that never stopped" (
+  seed: u64,
+  strays: List<Stray>,
+) {
+  var steady = small(seed, 50), restarted = copy steady
+  for stray in strays {
+    steady.stray(stray)
+    restarted = restarted.resumed()
+    restarted.stray(stray)
+    expect restarted.timeline.world == steady.timeline.world
+    expect restarted.timeline.vault == steady.timeline.vault
+    expect restarted.traveller == steady.traveller
+  }
+}
+
+test "a warning ends with its sitting" {
+  var game = small()
+  expect game.enter(sleeps(11)) == advice.warning
+  expect game.resumed().reply_to("sleep") == advice.warning
+}
+
+test "a damaged tape's day is gone until its usual night" {
+  var game = small().resumed(missing: [:b])
+  expect game.enter("tapes").contains("  B     (damaged)            every 4 nights   TONIGHT")
+  expect game.enter("travel b")
+    == "Tape B fails its checks. The drive refuses it, and you stay where you are."
+  expect game.enter("travel 18").contains("on none of the tapes")
+  expect game.enter("sleep").contains("Day 22 is safe on tape B.\n")
+  expect game.enter("travel b").contains("evening of day 22")
+}
+
+test "a warning doesn't count on a damaged tape" {
+  expect small().resumed(missing: [:d]).reply_to("sleep").contains("Day 23 breaks")
+  expect small().resumed(missing: [:d, :e]).reply_to("sleep") == advice.warning
+}
+
+test "a backup is spared when the other ways back are damaged" {
+  var game = small(power_cuts: 100)
+  _ = game.enter("travel e")
+  expect game.resumed(missing: [:d]).reply_to("sleep").contains("The power fails!")
+  expect game.resumed(missing: [:d, :e]).reply_to("sleep").contains("you finish it by hand")
+}
+
+test "a hint doesn't count on a damaged tape" {
+  var game = small()
+  _ = game.enter("beach, take crank, travel e, harbour, read, sluice, use crank, {sleeps(6)}")
+  expect game.resumed(missing: [:d]).reply_to("hint").starts_with("Sleep until the lagoon is dry")
+  expect game.resumed(missing: [:d, :e]).reply_to("hint").starts_with("Your way back needs")
+}
+
+test "a tape that the drive couldn't have written is damaged" {
+  game = small()
+  whole = game.timeline.vault.tapes[Int(Slot.e)]
+  var changed = copy whole.image(), mislabeled = copy whole, short = Tape.new(1)
+  changed[5000] ^= 1
+  var image = copy whole.image(), one_block = copy whole.image()[..tape.block_size]
+  mislabeled.write(
+    tape.Label { night: 16, day: 17 },
+    edit image,
+    whole.length(),
+    (_, edit _block, _) => {},
+  )
+  short.write(whole.label(), edit one_block, short.length(), (_, edit _block, _) => {})
+
+  forged: Tape? = each(Tape.of(whole.framing(), changed), mislabeled, short)
+  resumed = Game.resume(game.progress(), game.timeline.world, [none, none, none, whole, forged])
+  expect resumed.timeline.vault.label(:e) fails :damaged
+  expect resumed.timeline.vault.day_on(:d) == 16
+}

@@ -36,7 +36,7 @@ const batch_size = 8
 const batch_bytes = batch_size * block_size
 
 // All of a frame but its block.
-type Seal { header: [u8; header_size] = [0; header_size], checksum: [u8; 4] = [0; 4] }
+data Seal { header: [u8; header_size] = [0; header_size], checksum: [u8; 4] = [0; 4] }
 
 // In memory the blocks lie together in `contents`, so that each one starts on a cache line.
 pub type Tape {
@@ -65,6 +65,21 @@ pub fn Tape.damaged(blocks: Size) -> Tape {
   claim result.blocks == blocks and result.is_damaged()
 
   Tape { ..Tape.new(blocks), opening_mark: damaged_mark, closing_mark: damaged_mark }
+}
+
+// All of a tape but its blocks.
+pub data Framing { opening_mark: u8, seals: List<Seal>, closing_mark: u8 }
+
+pub fn Tape.framing(self) -> Framing {
+  Framing { opening_mark: @opening_mark, seals: @seals, closing_mark: @closing_mark }
+}
+
+// Puts a tape together again from its `framing` and its `image`, if their sizes agree.
+pub fn Tape.of(take framing: Framing, take image: List<u8>) -> Tape? {
+  Framing { opening_mark, seals, closing_mark } = take framing
+  blocks = seals.size
+  if not 1 <= blocks <= max_blocks or image.size != blocks * block_size { return none }
+  Tape { blocks, opening_mark, seals, contents: image, closing_mark }
 }
 
 // The number of bytes that a whole write puts on the tape.
@@ -107,7 +122,7 @@ spec fn is_header(header: [u8; header_size], label: Label, index: Int) -> Bool {
 }
 
 // What the tape's frames carry.
-pub spec fn Tape.image(self) -> [u8] { @contents[..] }
+pub fn Tape.image(self) -> [u8] { @contents[..] }
 
 pub spec fn Tape.holds(self, image: [u8]) -> Bool { @image() == image }
 
@@ -265,6 +280,13 @@ pub fn Tape.restore(self, edit image: [u8]) fails Refusal {
   image.parallel_chunks(batch_bytes, (start, edit live) => {
     live.copy_from(@contents[start..start + live.size])
   })
+}
+
+pub fn Tape.passes_checks(self) -> Bool {
+  claim result == @is_as_marked()
+
+  label = @label() catch _ { return true }
+  @has_sound_frames(label)
 }
 
 fn Tape.has_sound_frames(self, label: Label) -> Bool {

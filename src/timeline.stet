@@ -1,7 +1,7 @@
 // The time machine: the live world, its five tapes and the unreliable power that writes them.
 import random
 import ./rotation { Night, Slot }
-import ./tape { Refusal, block_size }
+import ./tape { Refusal, Tape, block_size }
 import ./vault { Vault }
 import ./world { Side, World, full_side, storm_day }
 
@@ -58,6 +58,36 @@ pub fn Timeline.watched(setup: Setup, at_bedtime: fn(Night, World)) -> Timeline 
   }
 
   Timeline { world, vault, power_cuts: setup.power_cuts, power: random.new(setup.seed) }
+}
+
+// All of a timeline but its world and its tapes.
+pub data Drive { tonight: Night, power_cuts: Percent, power: random.Rng }
+
+pub fn Timeline.drive(self) -> Drive {
+  Drive { tonight: @vault.tonight, power_cuts: @power_cuts, power: @power }
+}
+
+// Puts a timeline together again. Each tape that wasn't found is damaged.
+pub fn Timeline.resume(drive: Drive, take world: World, take found: [Tape?; 5]) -> Timeline {
+  blocks = world.blocks()
+  tapes = [
+    or_damaged(found[0].take(), blocks),
+    or_damaged(found[1].take(), blocks),
+    or_damaged(found[2].take(), blocks),
+    or_damaged(found[3].take(), blocks),
+    or_damaged(found[4].take(), blocks),
+  ]
+
+  vault = Vault.of(drive.tonight, tapes)
+  Timeline { world, vault, power_cuts: drive.power_cuts, power: drive.power }
+}
+
+// A tape that the drive couldn't have written for a world of this size is damaged too.
+fn or_damaged(take found: Tape?, blocks: Size) -> Tape {
+  tape = take found else return Tape.damaged(blocks)
+  if tape.blocks != blocks or not tape.passes_checks() { return Tape.damaged(blocks) }
+  label = tape.label() catch _ { return tape }
+  if world.day_in(tape.image()) == label.day { tape } else { Tape.damaged(blocks) }
 }
 
 // Whether one night has passed since `before`. The tape whose turn it was is torn, or else holds

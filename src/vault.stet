@@ -22,6 +22,12 @@ pub fn Vault.new(blocks: Size) -> Vault {
   }
 }
 
+pub fn Vault.of(tonight: Night, take tapes: [Tape; 5]) -> Vault {
+  proved require every slot: Slot { tapes[Int(slot)].is_as_marked() }
+
+  Vault { tonight, tapes }
+}
+
 pub fn Vault.next_slot(self) -> Slot { rotation.slot_for(@tonight) }
 
 // The number of bytes in a whole write of tonight's tape.

@@ -50,11 +50,16 @@ pub fn World.new(seed: u64, side: Side) -> World {
   World { side, image }
 }
 
+// Returns the world whose image this is, if it's the right size.
+pub fn World.of(side: Side, take image: List<u8>) -> World? {
+  if image.size == land_at + side * side { World { side, image } } else { none }
+}
+
 pub fn World.blocks(self) -> Size { @image.size / block_size }
 
 pub fn World.day(self) -> u64 { @image.load_le64(day_at) }
 
-pub spec fn day_in(image: [u8]) -> u64? { image.le64(day_at) }
+pub fn day_in(image: [u8]) -> u64? { image.le64(day_at) }
 
 pub fn World.seed(self) -> u64 { @image.load_le64(seed_at) }
 
