@@ -50,9 +50,9 @@
 - A thousand days are a thousand nights slept. Jumps set the calendar back, so it ends on an earlier
   day than that.
 - Without `--save`, a game lasts one sitting, and no file is touched.
-- A saved game's other files are `game.state` and `game.world`. Names that start with
-  `.five-tapes-draft.` are the game's too. A folder that holds only the drafts of a first start that
-  was cut short counts as empty.
+- A saved game's other files are `game.state` and `game.world`. Each of its seven files is written as
+  a draft first, such as `.five-tapes-draft.A.tape`. A folder that holds only the drafts of a first
+  start that was cut short counts as empty.
 - A command that changes nothing writes nothing, so it's answered even on a full disk.
 - Two games never share a tape, even if they have the same seed and the same moves.
 - A link, a pipe or a folder in place of a tape's file is damage. It's replaced on the tape's night,

@@ -1,0 +1,163 @@
+// The folder that a game is kept in. A save changes all of its files or none, however it's stopped.
+//
+// Each tape has a file, and so has the world. These are the parts. The index, game.state, has a
+// fingerprint of each part, and a note with the rest of the game. A save takes three steps, and
+// each is on the disk before the next begins:
+//
+//   1. Each part that has changed is written to a draft, and so is the index.
+//   2. The index's draft is renamed into place. This is the moment at which the game moves on.
+//   3. The parts' drafts are renamed into place.
+//
+// So a part is whichever of its file and its draft the index vouches for. If neither, it's damaged.
+import bytes { Bytes }
+import crc
+import io
+import ./rotation { Slot }
+
+pub type Part = tape(Slot) | world
+
+const parts = Slot.all.map(slot => Part.tape(slot)) + [Part.world]
+
+pub fn Part.file_name(self) -> Text {
+  match self {
+    :tape(slot) => "{slot.letter}.tape"
+    :world => "game.world"
+  }
+}
+
+pub const index_name = "game.state"
+
+// No file of the player's is likely to have such a name.
+fn draft_of(name: Str) -> Text { ".five-tapes-draft.{name}" }
+
+const drafts = parts.map(part => draft_of(part.file_name())) + [draft_of(index_name)]
+
+// A part's file has a short head, and then a large image that's never copied in memory.
+pub data Contents { head: List<u8>, image: List<u8> }
+
+data Fingerprint { head_size: Size, image_size: Size, sum: u64 }
+
+// This mustn't be the tapes' own CRC, which would be the same for all sound frames.
+fn fingerprint(head: [u8], image: [u8]) -> Fingerprint {
+  sum = crc.crc64(crc.crc64(0, head), image)
+  Fingerprint { head_size: head.size, image_size: image.size, sum }
+}
+
+// Its file has a CRC-64 of its bytes, and then those.
+data Index { fingerprints: Map<Part, Fingerprint> = Map(), note: List<u8> = [] }
+Index is Bytes { is_saved = true }
+
+// An index takes a few hundred bytes, so a file that's larger than this isn't worth reading.
+const max_index_size = 65_536
+
+// Why the game can't be played in this folder. Nothing in it has been changed.
+pub type Refusal = in_use | no_game | damaged(file_name: Text)
+
+pub type SaveFolder {
+  folder: io.Folder,
+  lock: io.Lock,
+  index: Index,
+  drafted: List<Part> = [],  // The parts that are in their drafts, and not yet in their own files.
+}
+
+// Takes the folder for this run alone, and makes it if it's missing. It changes nothing inside.
+pub fn SaveFolder.open(path: Path) -> SaveFolder {
+  folder = io.Folder.open_or_create(path)
+  lock = folder.lock(wait: 0s) catch io.Error { reason: :busy, .. } { fail Refusal.in_use }
+  index = read_index(folder)
+  SaveFolder { folder, lock, index }
+}
+
+fn read_index(folder: io.Folder) -> Index {
+  stat = folder.stat(index_name) else return index_of_new_game(folder)
+  if stat.kind != :file or stat.size > max_index_size { fail Refusal.damaged(index_name) }
+  decode_index(folder.read(index_name)) else fail Refusal.damaged(index_name)
+}
+
+// A first start that was cut short leaves only drafts.
+fn index_of_new_game(folder: io.Folder) -> Index {
+  names = folder.list_names()
+  if parts.any(part => names.has(part.file_name())) { fail Refusal.damaged(index_name) }
+  if not names.all(name => drafts.has(name)) { fail Refusal.no_game }
+  Index {}
+}
+
+fn decode_index(saved: [u8]) -> Index? {
+  sum = try saved.le64(0)
+  if sum == crc.crc64(0, saved[8..]) { bytes.try_decode<Index>(saved[8..]) } else { none }
+}
+
+pub fn SaveFolder.has_game(self) -> Bool { not @index.fingerprints.is_empty() }
+
+// The note that came with the last save.
+pub fn SaveFolder.note(self) -> [u8] { @index.note[..] }
+
+// Returns what was last saved for this part, or none if it's damaged.
+pub fn SaveFolder.read(edit self, part: Part) -> Contents? {
+  expected = try @index.fingerprints.get(part)
+  if take read_matching(@folder, part.file_name(), expected) is some(contents) { return contents }
+  contents = try read_matching(@folder, draft_of(part.file_name()), expected)
+  @drafted.push_unique(part)
+  contents
+}
+
+fn read_matching(folder: io.Folder, name: Str, expected: Fingerprint) -> Contents? {
+  stat = try folder.stat(name)
+  if stat.kind != :file or stat.size != expected.head_size + expected.image_size { return none }
+  file = folder.open(name)
+  head = try file.read_exact(0, expected.head_size)
+  image = try file.read_exact(expected.head_size, expected.image_size)
+  if fingerprint(head, image) == expected { Contents { head, image } } else { none }
+}
+
+// Finishes or clears away a save that was cut short. Every part has to be read first, since that's
+// what finds the drafts that are worth keeping.
+pub fn SaveFolder.recover(edit self) {
+  @folder.sync()  // The last run may have been killed in step 2.
+  @rename_drafts()
+  for name in @folder.list_names() {
+    if drafts.has(name) { @folder.remove(name, durable: false) }
+  }
+}
+
+// Adds a part to the next save, unless it's as it was.
+pub fn SaveFolder.write(edit self, part: Part, head: [u8], image: [u8]) {
+  latest = fingerprint(head, image)
+  if @index.fingerprints.get(part) == latest { return }
+  write_draft(@folder, part.file_name(), head, image)
+  @index.fingerprints[part] = latest
+  @drafted.push_unique(part)
+}
+
+// Saves the note and the parts that were written, all together. It's on the disk when this returns.
+pub fn SaveFolder.commit(edit self, take note: List<u8>) {
+  if @drafted.is_empty() and note == @index.note { return }
+  @index.note = note
+  encoded = bytes.encode(@index)
+  write_draft(@folder, index_name, crc.crc64(0, encoded).le_bytes(), encoded)
+  if not @drafted.is_empty() { @folder.sync() }
+
+  @folder.rename(draft_of(index_name), index_name, durable: false)
+  @folder.sync()
+
+  @rename_drafts()
+}
+
+fn write_draft(folder: io.Folder, name: Str, head: [u8], body: [u8]) {
+  kind = folder.stat(name)?.kind
+  if kind == :folder { folder.remove(name) }  // Or the rename would fail, after the save was made.
+  file = folder.create_new(draft_of(name), replacing: if kind == :file { name } else { none })
+  file.add(head)
+  file.add(body)
+  file.sync()
+}
+
+fn SaveFolder.rename_drafts(edit self) {
+  if @drafted.is_empty() { return }
+  for part in @drafted {
+    @folder.rename(draft_of(part.file_name()), part.file_name(), durable: false)
+  }
+
+  @folder.sync()
+  @drafted.clear()
+}

@@ -1,0 +1,143 @@
+import system { FakeDisk }
+
+with Fs, Disk, FileInfo, FileControl = FakeDisk.new()
+
+// Opens the folder as a sitting does. Returns it with its note and its parts, on one line.
+fn take_up() -> (SaveFolder, Text) {
+  var folder = SaveFolder.open("game"), found: List<Text> = [folder.note().utf8_lossy()]
+  for part in parts {
+    found.push(if folder.read(part) is some(it) { (it.head + it.image).utf8_lossy() } else { "-" })
+  }
+
+  folder.recover()
+  (folder, found.join(" "))
+}
+
+fn found() -> Text { take_up().1 }
+
+// Saves this version of the note and of the parts that have `changed`.
+fn save(version: Int, changed: [Part]) {
+  (opened, _) = take_up()
+  var folder = opened
+  for part in changed { folder.write(part, part.file_name()[..1], "{version}") }
+  folder.commit("note{version}".into_bytes())
+}
+
+const night: List<Part> = [:tape(:b), :world]
+
+const nothing = " - - - - - -"
+const first = "note1 A1 B1 C1 D1 E1 g1"
+const second = "note2 A1 B2 C1 D1 E1 g2"
+
+const own_names: List<Text> = [
+  "A.tape", "B.tape", "C.tape", "D.tape", "E.tape", "game.state", "game.world",
+]
+
+test "what's saved is found again" {
+  expect found() == nothing and not SaveFolder.open("game").has_game()
+  save(1, parts)
+  expect found() == first and SaveFolder.open("game").has_game()
+  save(2, night)
+  expect found() == second and io.list_names("game") == own_names
+}
+
+test "a save that changes nothing writes nothing" {
+  save(1, parts)
+  Fs.free_bytes = 0
+  save(1, parts)
+  expect save(2, []) fails io.Error { reason: :full, .. }
+}
+
+test "a save is all or nothing, wherever it's stopped and wherever the recovery is" {
+  is_first = each(true, false)
+  if not is_first { save(1, parts) }
+  (before, after) = if is_first { (nothing, first) } else { (first, second) }
+
+  Disk.failing_changes = [each(0..most_changes)]
+  var is_done = true
+  (if is_first { save(1, parts) } else { save(2, night) }) catch _ { is_done = false }
+  Disk.failing_changes = []
+
+  Disk.power_loss_after = each(0..8)
+  seen: Text? = found() catch _ { none }
+  Disk.restart(each(0..4))
+
+  now = found()
+  expect now == after or (now == before and not is_done)
+  if seen is some(earlier) { expect now == earlier }
+  expect io.list_names("game") == if now == nothing { [] } else { own_names }
+}
+
+// The next test shows that no save makes more changes to the disk than this.
+const most_changes = 48
+
+test "a save is all or nothing, wherever the power fails" {
+  is_first = each(true, false)
+  if not is_first { save(1, parts) }
+  (before, after) = if is_first { (nothing, first) } else { (first, second) }
+
+  cut = each(0..=most_changes)
+  Disk.power_loss_after = cut
+  var is_done = true
+  (if is_first { save(1, parts) } else { save(2, night) }) catch _ { is_done = false }
+  Disk.restart(each(0..10))
+
+  expect found() == after or (found() == before and not is_done)
+  expect is_done or cut < most_changes
+}
+
+test "a part with any byte changed, added or taken away is damaged, and no other part is" {
+  save(1, parts)
+  io.save("game/B.tape", each("C1", "B0", "B", "B11", ""))
+  expect found() == "note1 A1 - C1 D1 E1 g1"
+  io.save("game/B.tape", "B1")
+  expect found() == first
+}
+
+test "an index with any byte changed, added or taken away is refused" {
+  save(1, parts)
+  whole = io.read("game/game.state")
+  for at in 0..whole.size {
+    var changed = copy whole
+    changed[at] ^= u8(1) << (at % 8)
+    for wrong in [changed, copy whole[..at], whole + [0]] {
+      Fs.files["game/game.state"] = wrong
+      expect found() fails Refusal.damaged("game.state")
+    }
+  }
+
+  io.remove("game/game.state")
+  expect found() fails Refusal.damaged("game.state")
+}
+
+test "a folder in a tape's place is damage, and is only replaced if it's empty" {
+  save(1, parts)
+  io.remove("game/B.tape")
+  io.make_folders("game/B.tape/inside")
+  expect save(2, night) fails io.Error { reason: :not_empty, .. }
+  expect found() == "note1 A1 - C1 D1 E1 g1"
+
+  io.remove("game/B.tape/inside")
+  save(2, night)
+  expect found() == second
+}
+
+test "other files are refused with no game, and left alone beside one" {
+  io.make_folders("game")
+  name = each("letter.txt", "B.tape.new", ".hidden", ".five-tapes-draft.letter")
+  io.save("game/{name}", "Dear Maud")
+  expect found() fails Refusal.no_game
+
+  io.remove("game/{name}")
+  save(1, parts)
+  io.save("game/{name}", "Dear Maud")
+  save(2, night)
+  expect found() == second and io.read_text("game/{name}") == "Dear Maud"
+}
+
+test "a folder that's open is in use" {
+  held = SaveFolder.open("game")
+  expect found() fails Refusal.in_use
+  _ = take held
+  expect found() == nothing
+}
