@@ -1,10 +1,13 @@
-// The command line and the terminal. Only this module uses ports.
+// The command line and the terminal. Only this module and those that save the game use ports.
 import cli
 import io
+import system
 import unicode/wrapping
 import ./autoplayer { Autoplayer }
 import ./command { Line }
 import ./game { Game }
+import ./save { Save }
+import ./save_folder { Refusal, SaveFolder }
 import ./scenes
 import ./timeline { Percent, Setup }
 
@@ -13,13 +16,18 @@ const screen_width = 78.0
 // An adventure whose past is reachable only through five backup tapes.
 // A backup that your way back needs always finishes, even if the power fails.
 data Options {
-  seed: u64?,                // repeat the same island and the same luck
+  seed: u64?,  // repeat the same island and the same luck
   power_cuts: Percent = 12,  // the chance of a power failure each night
-  auto: Size?,               // let the automatic player live this many days
-  watch: Bool,               // with --auto, show its whole game
-} where not watch or auto is not none, "--watch needs --auto"
+  auto: Size?,  // let the automatic player live this many days
+  watch: Bool,  // with --auto, show its whole game
+  save: cli.File?,  // keep the game and its tapes in this folder, or resume the one that's there
+}
+  where not watch or auto is not none, "--watch needs --auto",
+    save is none or auto is none, "--save can't be used with --auto"
 
-Options is cli.Cli { power_cuts as "--power-cuts PERCENT", auto as "--auto DAYS" }
+Options is cli.Cli {
+  power_cuts as "--power-cuts PERCENT", auto as "--auto DAYS", save as "--save FOLDER"
+}
 
 // Wraps prose to the screen. A line that's indented is a table or a picture, and is left alone.
 fn show(text: Str) {
@@ -34,16 +42,39 @@ fn show(text: Str) {
   }
 }
 
-fn play(setup: Setup) {
-  var game = Game.new(setup), input = io.stdin()
-  show(scenes.opening)
+// Calls `keep` before the opening, and between each command and its reply.
+fn play<E>(take game: Game, opening: Str, keep: fn(Game) fails E) {
+  var input = io.stdin()
+  keep(game)
+  show(opening)
   loop {
     io.write_stdout("\n{game.prompt()}")
     bytes = input.read_line() else return Console.print("")
     line = Line(bytes.utf8_lossy())
     if line.text.is_blank() { continue }
-    show(game.play(line))
+    reply = game.play(line)
+    keep(game)
+    show(reply)
     if line.order is some(:quit) { return }
+  }
+}
+
+fn play_saved(path: Path, setup: Setup) {
+  folder = SaveFolder.open(path)
+  if folder.has_game() {
+    var (save, game) = Save.resume(folder)
+    play(game, scenes.resumption, latest => save.record(latest))
+  } else {
+    var save = Save.start(folder)
+    play(Game.new(setup), scenes.opening, latest => save.record(latest))
+  }
+}
+
+fn refusal_report(folder: Str, refusal: Refusal) -> Text {
+  match refusal {
+    :in_use => "{folder} is in use by another run"
+    :no_game => "{folder} has files in it, but no game"
+    :damaged(name) => "{folder}/{name} is damaged or missing, so the game can't resume"
   }
 }
 
@@ -66,6 +97,20 @@ fn main() -> u8 {
     return if play_automatically(setup, days, options.watch) { 0 } else { 1 }
   }
 
-  play(setup) catch e { return io.report(1, "five-tapes: {e}") }
+  {
+    if options.save is some(folder) {
+      play_saved(folder.path(), setup) catch Refusal(refusal) {
+        return io.report(
+          1,
+          "five-tapes: {system.unquoted_line(refusal_report(folder.text(), refusal))}",
+        )
+      }
+    } else {
+      play(Game.new(setup), scenes.opening, _ => {})
+    }
+  } catch e {
+    return io.report(1, "five-tapes: {e}")
+  }
+
   0
 }

@@ -1,6 +1,8 @@
 // Most of these tests run the real main, with the full world, on a simulated machine.
 import system { FakeStdin, FakeStdout }
-import server/scenarios { run_command }
+import server/scenarios {
+  CommandResult, main_host, read_file_bytes, run_command, start_command, write_file,
+}
 import ./advice
 
 fn with_tool(scene: fn()) { scenarios.run(main, autostart: false, scene) }
@@ -114,7 +116,7 @@ test "the player is told of a backup that's spared" with scenarios {
 // Does as `replies_to` does, in a world that's small enough to play many games in.
 fn small_replies_to(lines: Str, seed: u64, power_cuts: Percent) -> List<Text> {
   with Stdin = FakeStdin.new(input_of(lines)), Stdout, Console = FakeStdout.new() {
-    play(Setup { seed, power_cuts, side: 64 })
+    play(Game.new(Setup { seed, power_cuts, side: 64 }), scenes.opening, _ => {})
     replies_in(Stdout.out.utf8_lossy())
   }
 }
@@ -177,4 +179,115 @@ test "a warning is confirmed just by the same words, on the next line that isn't
 
 test "no other run of lines loses the game" (brink: Brink, lines: List<Typed>) {
   expect_only_a_repeat_to_lose(brink, lines)
+}
+
+// Plays lines that are separated by commas, in the folder `game`.
+fn sitting(lines: Str, options: Str = "") -> CommandResult {
+  run_command("--save game {options}", input: input_of(lines))
+}
+
+fn printed(output: [u8]) -> CommandResult { CommandResult { stdout: output.utf8_lossy() } }
+
+fn files() -> Map<Text, List<u8>> { main_host().edit_disk((edit disk) => disk.files) }
+
+// Expects a sitting to print nothing and change nothing, and to give this reason.
+fn expect_refusal(reason: Str, options: Str = "--save game", exit_code: Int = 1) {
+  before = files()
+  run = run_command(options, input: "sleep\n")
+  expect run.exit_code == exit_code and run.stdout == ""
+  expect run.stderr.contains(reason)
+  expect files() == before
+}
+
+const first_half: [u8] = embed "sittings/first_half.txt"
+const second_half: [u8] = embed "sittings/second_half.txt"
+
+test "the ferry is saved in two sittings" with scenarios {
+  with_tool(() => {
+    lines = "go beach,take crank,travel E,go harbour,read,go sluice,use crank,"
+      + "sleep,sleep,sleep,go harbour,quit"
+    expect sitting(lines, "--seed 3 --power-cuts 50") == printed(first_half)
+
+    more = "bag,tapes,sleep,sleep,sleep,sleep,sleep,go lagoon,open,take bulb,travel E,"
+      + "go lighthouse,use bulb,sleep,sleep,sleep,sleep,sleep"
+    expect sitting(more) == printed(second_half)
+    expect sitting("hint").stdout.contains("You've saved the Petrel.")
+  })
+}
+
+const to_the_warning: [u8] = embed "sittings/to_the_warning.txt"
+
+test "a warning ends with its sitting, and a loss doesn't" with scenarios {
+  with_tool(() => {
+    expect sitting("{ten_sleeps}sleep", "--seed 1 --power-cuts 0") == printed(to_the_warning)
+    replies = replies_in(sitting("sleep,sleep").stdout).map(reply => unwrapped(reply))
+    expect replies[0] == advice.warning and replies[1].ends_with(advice.no_way_back)
+    expect unwrapped(sitting("hint").stdout).contains(advice.no_way_back)
+  })
+}
+
+test "a night changes only its own tape's file, and nothing else changes any" with scenarios {
+  with_tool(() => {
+    _ = sitting("look", "--seed 1 --power-cuts 50")
+    for (lines, changed) in [("sleep", "B"), ("travel e,beach,map", ""), ("sleep,travel d", "A")] {
+      before = files()
+      expect sitting(lines).exit_code == 0
+      for letter in ["A", "B", "C", "D", "E"] {
+        name = "game/{letter}.tape"
+        expect (read_file_bytes(name) != before[name]) == (letter == changed)
+      }
+    }
+  })
+}
+
+test "without --save, no file is made" with scenarios {
+  with_tool(() => {
+    expect run_command("", input: "sleep\n").exit_code == 0 and files().is_empty()
+  })
+}
+
+test "a folder that can't be played in is refused" with scenarios {
+  with_tool(() => {
+    write_file("game/letter.txt", "Dear Maud,\n")
+    expect_refusal("game has files in it, but no game")
+    expect_refusal("game/letter.txt", "--save game/letter.txt")
+    expect_refusal("--auto", "--save other --auto 3", exit_code: 2)
+  })
+}
+
+test "a game whose state or world is damaged, missing or older is refused" with scenarios {
+  with_tool(() => {
+    name = each("game/game.state", "game/game.world")
+    _ = sitting("look", "--seed 1 --power-cuts 0")
+    older = files()[name]
+
+    // This ends in the very world that it began in.
+    _ = sitting("sleep,travel b")
+    right = files()[name]
+    var changed = copy right
+    changed[right.size / 2] ^= 1
+
+    write_file(name, changed)
+    expect_refusal(name)
+    write_file(name, older)
+    expect_refusal("the game can't resume")
+    scenarios.remove_file(name)
+    expect_refusal(name)
+
+    write_file(name, right)
+    expect sitting("travel b").stdout.contains("the evening of day 22")
+  })
+}
+
+test "a folder is in use until its run ends or is killed" with scenarios {
+  with_tool(() => {
+    first = start_command("--save game --seed 1")
+    first.type_text("go beach\n")
+    expect scenarios.becomes_true(10s, () => first.stdout().contains("The beach."))
+    expect_refusal("in use")
+
+    first.signal(:kill)
+    _ = first.wait_for_exit(1s)
+    expect sitting("look").stdout.contains("[day 22, beach] > The beach.")
+  })
 }

@@ -5,7 +5,9 @@ import ./world { World, storm_day }
 // The telegram is on the harbour's board from this day until the storm.
 const telegram_day = 15
 
-pub const opening = "TIME TRAVEL ON FIVE TAPES\n\n"
+const title = "TIME TRAVEL ON FIVE TAPES"
+
+pub const opening = "{title}\n\n"
   + "You work nights in the records vault on the island of Skerrow. Each evening you thread one of "
   + "five tapes, and the old drive backs up the island: every wave, every sprig of heather. Nobody "
   + "has ever tried a restore.\n\n"
@@ -14,6 +16,8 @@ pub const opening = "TIME TRAVEL ON FIVE TAPES\n\n"
   + "But there are four others. Walking and travelling take no time. Only sleep does, and every "
   + "sleep overwrites a tape.\n\n"
   + "Type tapes to see them, or help for the commands. Maud, at the lighthouse, could use a visit."
+
+pub const resumption = "{title}\n\nYou take up where you left off."
 
 pub const ending =
   "The storm comes at midnight, as it always has. But this time a white beam swings "

@@ -36,7 +36,7 @@ const batch_size = 8
 const batch_bytes = batch_size * block_size
 
 // All of a frame but its block.
-data Seal { header: [u8; header_size] = [0; header_size], checksum: [u8; 4] = [0; 4] }
+pub data Seal { header: [u8; header_size] = [0; header_size], checksum: [u8; 4] = [0; 4] }
 
 // In memory the blocks lie together in `contents`, so that each one starts on a cache line.
 pub type Tape {

@@ -1,0 +1,77 @@
+// Keeps a game in its folder: what goes in each file, and when it's written.
+import bytes { Bytes }
+import ./game { Game, Progress }
+import ./rotation { Night, Slot }
+import ./save_folder { Part, Refusal, SaveFolder, index_name }
+import ./tape { Framing, Tape }
+import ./world { Side, World }
+
+// What's in the folder's index.
+data Note { game_id: u64, side: Side, progress: Progress }
+Note is Bytes { is_saved = true }
+
+// What comes before the image in a tape's file, or the world's, which has no framing. The id and
+// the night make it differ from another game's file, or an older one, even if the image is the
+// same.
+data Head { game_id: u64, tonight: Night, framing: Framing? }
+Head is Bytes { is_saved = true }
+
+pub type Save {
+  folder: SaveFolder,
+  game_id: u64,
+  tonight: Night,  // The tapes of the nights before this one are in their files.
+}
+
+// Begins a save in a folder that has no game.
+pub fn Save.start(take folder: SaveFolder) -> Save {
+  folder.recover()
+  Save { folder, game_id: Random.bytes(8).load_le64(0), tonight: 1 }
+}
+
+// Returns the game that's in the folder, and its save.
+pub fn Save.resume(take folder: SaveFolder) -> (Save, Game) {
+  note = bytes.try_decode<Note>(folder.note()) else fail Refusal.damaged(index_name)
+  live = take read_world(edit folder, note.side) else fail Refusal.damaged(Part.world.file_name())
+  var tapes: [Tape?; 5] = [none, none, none, none, none]
+  for slot in Slot.all { tapes[Int(slot)] = read_tape(edit folder, slot) }
+  game = Game.resume(note.progress, live, tapes)
+
+  folder.recover()
+  (Save { folder, game_id: note.game_id, tonight: note.progress.drive.tonight }, game)
+}
+
+fn read_world(edit folder: SaveFolder, side: Side) -> World? {
+  contents = try folder.read(:world)
+  World.of(side, take contents.image)
+}
+
+fn read_tape(edit folder: SaveFolder, slot: Slot) -> Tape? {
+  contents = try folder.read(:tape(slot))
+  head = try bytes.try_decode<Head>(contents.head)
+  Tape.of(try head.framing, take contents.image)
+}
+
+// Puts whatever has changed in the game on the disk. A tape's file is only written on its night, so
+// a damaged one can still be put back until then.
+pub fn Save.record(edit self, game: Game) {
+  (live, vault) = (game.timeline.world, game.timeline.vault)
+  for slot in Slot.all {
+    if rotation.last_turn(slot, vault.tonight) >= @tonight {
+      written = vault.tapes[Int(slot)]
+      @folder.write(:tape(slot), @head(vault.tonight, written.framing()), written.image())
+    }
+  }
+
+  @folder.write(:world, @head(vault.tonight, none), live.image)
+  @folder.commit(bytes.encode(Note {
+    game_id: @game_id,
+    side: live.side,
+    progress: game.progress(),
+  }))
+
+  @tonight = vault.tonight
+}
+
+fn Save.head(self, tonight: Night, take framing: Framing?) -> List<u8> {
+  bytes.encode(Head { game_id: @game_id, tonight, framing })
+}
