@@ -25,15 +25,28 @@ pub fn Game.new(setup: Setup) -> Game { Game.on(Timeline.new(setup)) }
 pub fn Game.on(take timeline: Timeline) -> Game { Game { timeline, traveller: Traveller {} } }
 
 // All that lasts from one sitting to the next, apart from the world and the tapes.
-pub data Progress { drive: Drive, traveller: Traveller }
+pub data Progress {
+  drive: Drive,
+  traveller: Traveller,
+  is_lost: Bool,  // The tapes can't tell us this, if some have been damaged since.
+}
 
 pub fn Game.progress(self) -> Progress {
-  Progress { drive: @timeline.drive(), traveller: @traveller }
+  Progress { drive: @timeline.drive(), traveller: @traveller, is_lost: @is_lost() }
 }
+
+// Resuming without these tapes would lose the game.
+pub data Stranded { damaged: List<Slot> }
 
 // Takes up a game where it was left. Each tape that wasn't found is damaged.
 pub fn Game.resume(progress: Progress, take world: World, take found: [Tape?; 5]) -> Game {
-  Game { timeline: Timeline.resume(progress.drive, world, found), traveller: progress.traveller }
+  timeline = Timeline.resume(progress.drive, world, found)
+  game = Game { timeline, traveller: progress.traveller }
+  if game.is_lost() and not progress.is_lost {
+    fail Stranded { damaged: game.timeline.vault.damaged_slots() }
+  }
+
+  game
 }
 
 pub fn Game.prompt(self) -> Text { "[day {@timeline.world.day()}, {@traveller.place.name}] > " }

@@ -628,3 +628,16 @@ test "a tape that the drive couldn't have written is damaged" {
   expect resumed.timeline.vault.label(:e) fails :damaged
   expect resumed.timeline.vault.day_on(:d) == 16
 }
+
+test "damage that would lose the game is refused, unless it's won or lost already" {
+  early = [Slot.b, Slot.d, Slot.e]
+  expect small().resumed(missing: early) fails Stranded { damaged: [:b, :d, :e] }
+
+  var in_early_day = small(), won = small(), lost = small()
+  _ = in_early_day.enter("travel e")
+  won.save_ferry()
+  _ = lost.enter(sleeps(12))
+  for game in [in_early_day, won, lost] {
+    expect game.resumed(missing: Slot.all).is_lost() == game.is_lost()
+  }
+}

@@ -5,9 +5,9 @@ import system
 import unicode/wrapping
 import ./autoplayer { Autoplayer }
 import ./command { Line }
-import ./game { Game }
+import ./game { Game, Stranded }
 import ./save { Save }
-import ./save_folder { Refusal, SaveFolder }
+import ./save_folder { Part, Refusal, SaveFolder }
 import ./scenes
 import ./timeline { Percent, Setup }
 
@@ -63,7 +63,8 @@ fn play_saved(path: Path, setup: Setup) {
   folder = SaveFolder.open(path)
   if folder.has_game() {
     var (save, game) = Save.resume(folder)
-    play(game, scenes.resumption, latest => save.record(latest))
+    opening = scenes.resumption(game.timeline.vault.damaged_slots())
+    play(game, opening, latest => save.record(latest))
   } else {
     var save = Save.start(folder)
     play(Game.new(setup), scenes.opening, latest => save.record(latest))
@@ -77,6 +78,14 @@ fn refusal_report(folder: Str, refusal: Refusal) -> Text {
     :damaged(name) => "{folder}/{name} is damaged or missing, so the game can't resume"
   }
 }
+
+fn stranded_report(folder: Str, stranded: Stranded) -> Text {
+  files = stranded.damaged.map(slot => "{folder}/{Part.tape(slot).file_name()}").join(", ")
+  "your last way back is on a damaged tape. To resume, put back a good copy. Damaged: {files}"
+}
+
+// Says why the game can't go on, and returns the exit code.
+fn stop(reason: Str) -> u8 { io.report(1, "five-tapes: {system.unquoted_line(reason)}") }
 
 // Returns whether every jump was right.
 fn play_automatically(setup: Setup, days: Size, is_watched: Bool) -> Bool {
@@ -97,19 +106,18 @@ fn main() -> u8 {
     return if play_automatically(setup, days, options.watch) { 0 } else { 1 }
   }
 
-  {
-    if options.save is some(folder) {
-      play_saved(folder.path(), setup) catch Refusal(refusal) {
-        return io.report(
-          1,
-          "five-tapes: {system.unquoted_line(refusal_report(folder.text(), refusal))}",
-        )
+  if options.save is some(folder) {
+    play_saved(folder.path(), setup) catch e {
+      return match e {
+        Refusal(refusal) => stop(refusal_report(folder.text(), refusal))
+        Stranded(stranded) => stop(stranded_report(folder.text(), stranded))
+        io.Error(reason) => io.report(1, "five-tapes: {reason}")
       }
-    } else {
-      play(Game.new(setup), scenes.opening, _ => {})
     }
-  } catch e {
-    return io.report(1, "five-tapes: {e}")
+  } else {
+    play(Game.new(setup), scenes.opening, _ => {}) catch e {
+      return io.report(1, "five-tapes: {e}")
+    }
   }
 
   0

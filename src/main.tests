@@ -190,6 +190,11 @@ fn printed(output: [u8]) -> CommandResult { CommandResult { stdout: output.utf8_
 
 fn files() -> Map<Text, List<u8>> { main_host().edit_disk((edit disk) => disk.files) }
 
+fn flipped(take contents: List<u8>, at: Size) -> List<u8> {
+  contents[at] ^= 1
+  contents
+}
+
 // Expects a sitting to print nothing and change nothing, and to give this reason.
 fn expect_refusal(reason: Str, options: Str = "--save game", exit_code: Int = 1) {
   before = files()
@@ -264,10 +269,7 @@ test "a game whose state or world is damaged, missing or older is refused" with 
     // This ends in the very world that it began in.
     _ = sitting("sleep,travel b")
     right = files()[name]
-    var changed = copy right
-    changed[right.size / 2] ^= 1
-
-    write_file(name, changed)
+    write_file(name, flipped(right, right.size / 2))
     expect_refusal(name)
     write_file(name, older)
     expect_refusal("the game can't resume")
@@ -289,5 +291,91 @@ test "a folder is in use until its run ends or is killed" with scenarios {
     first.signal(:kill)
     _ = first.wait_for_exit(1s)
     expect sitting("look").stdout.contains("[day 22, beach] > The beach.")
+  })
+}
+
+const damaged_tape: [u8] = embed "sittings/damaged_tape.txt"
+const damaged_tape_reused: [u8] = embed "sittings/damaged_tape_reused.txt"
+
+test "a damaged tape is refused until its night, and may not cost the game" with scenarios {
+  with_tool(() => {
+    _ = sitting("{ten_sleeps}sleep", "--seed 1 --power-cuts 0")
+    write_file("game/B.tape", "not a tape\n")
+    expect sitting("sleep,tapes,travel b,travel 30", "--seed 1") == printed(damaged_tape)
+    expect sitting("travel e,sleep,sleep,sleep,tapes,travel b,travel 28")
+      == printed(damaged_tape_reused)
+
+    write_file("game/A.tape", "")
+    write_file("game/B.tape", "x")
+    write_file("game/E.tape", "not a tape\n")
+    expect_refusal("game/A.tape, game/B.tape, game/E.tape")
+  })
+}
+
+// The lines of a sitting's opening that come after "You take up where you left off."
+fn damage_in(run: CommandResult) -> List<Text> {
+  expect run.exit_code == 0
+  run.stdout.cut_text("\n[day ").0.lines()[3..].map(line => "{line}")
+}
+
+type Damage = missing | first_byte | middle_byte | last_byte | longer | older | other_tape | twin
+
+test "each kind of damage costs only that tape, until its file is put back" with scenarios {
+  with_tool(() => {
+    // Both backups on tape A are of day 21, and the twin has the same seed and the same moves.
+    moves = "sleep,travel a,sleep"
+    _ = run_command("--save twin --seed 1 --power-cuts 0", input: input_of(moves))
+    _ = sitting("look", "--seed 1 --power-cuts 0")
+    older = files()["game/A.tape"]
+    _ = sitting(moves)
+
+    right = files()["game/A.tape"]
+    match each(Damage.all) {
+      :missing => scenarios.remove_file("game/A.tape")
+      :first_byte => write_file("game/A.tape", flipped(right, 0))
+      :middle_byte => write_file("game/A.tape", flipped(right, right.size / 2))
+      :last_byte => write_file("game/A.tape", flipped(right, right.size - 1))
+      :longer => write_file("game/A.tape", right + [0])
+      :older => write_file("game/A.tape", older)
+      :other_tape => write_file("game/A.tape", files()["game/B.tape"])
+      :twin => write_file("game/A.tape", files()["twin/A.tape"])
+    }
+
+    run = sitting("travel a,travel b,travel c,travel d,travel e,sleep")
+    expect damage_in(run) == ["Tape A is damaged."]
+    for at, words in ["A fails its checks", "day 22", "C is torn", "day 8", "day 16"] {
+      expect replies_in(run.stdout)[at].contains(words)
+    }
+
+    expect damage_in(sitting("look")) == ["Tape A is damaged."]
+    write_file("game/A.tape", right)
+    mended = sitting("travel a")
+    expect damage_in(mended).is_empty() and mended.stdout.contains("the evening of day 21")
+  })
+}
+
+test "damaged tapes are listed in order, even one that was torn" with scenarios {
+  with_tool(() => {
+    _ = sitting("look")
+    for letter in ["E", "A", "C"] { scenarios.remove_file("game/{letter}.tape") }
+    run = sitting("tapes")
+    expect damage_in(run) == ["Tape A is damaged.", "Tape C is damaged.", "Tape E is damaged."]
+    expect run.stdout.count("(damaged)") == 3
+  })
+}
+
+test "a game that was given up while a tape was damaged is lost until that's put back"
+    with scenarios {
+  with_tool(() => {
+    _ = sitting("sleep", "--seed 1 --power-cuts 0")
+    right = files()["game/E.tape"]
+    scenarios.remove_file("game/E.tape")
+    expect unwrapped(sitting("sleep,sleep,sleep").stdout).contains(advice.no_way_back)
+    expect unwrapped(sitting("hint").stdout).contains(advice.no_way_back)
+
+    write_file("game/E.tape", right)
+    expect sitting("").exit_code == 0
+    scenarios.remove_file("game/E.tape")
+    expect_refusal("game/E.tape")
   })
 }

@@ -1,4 +1,5 @@
 // What the player sees and hears, in each era. Nothing here changes anything.
+import ./rotation { Slot }
 import ./traveller { Place }
 import ./world { World, storm_day }
 
@@ -17,7 +18,10 @@ pub const opening = "{title}\n\n"
   + "sleep overwrites a tape.\n\n"
   + "Type tapes to see them, or help for the commands. Maud, at the lighthouse, could use a visit."
 
-pub const resumption = "{title}\n\nYou take up where you left off."
+pub fn resumption(damaged: [Slot]) -> Text {
+  losses = damaged.map(slot => "\nTape {slot.letter} is damaged.").join("")
+  "{title}\n\nYou take up where you left off.{losses}"
+}
 
 pub const ending =
   "The storm comes at midnight, as it always has. But this time a white beam swings "

@@ -89,7 +89,9 @@ pub spec fn Tape.is_torn(self) -> Bool { @opening_mark != @closing_mark }
 
 pub spec fn Tape.is_blank(self) -> Bool { @opening_mark == blank_mark and not @is_torn() }
 
-pub spec fn Tape.is_damaged(self) -> Bool { @opening_mark == damaged_mark and not @is_torn() }
+pub fn Tape.is_damaged(self) -> Bool {
+  @opening_mark == damaged_mark and @closing_mark == damaged_mark
+}
 
 // Whether the marks are those of a finished write.
 pub spec fn Tape.is_finished(self) -> Bool { not (@is_torn() or @is_blank() or @is_damaged()) }

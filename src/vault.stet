@@ -81,6 +81,10 @@ pub fn Vault.day_on(self, slot: Slot) -> u64? {
   label.day
 }
 
+pub fn Vault.damaged_slots(self) -> List<Slot> {
+  Slot.all.filter(slot => @tapes[Int(slot)].is_damaged())
+}
+
 // Whether no other tape has a later backup of this tape's day.
 pub spec fn Vault.is_newest(self, slot: Slot) -> Bool {
   @label(slot) returns chosen and every other: Slot {
