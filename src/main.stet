@@ -6,18 +6,19 @@ import unicode/wrapping
 import ./autoplayer { Autoplayer }
 import ./command { Line }
 import ./game { Game, Stranded }
-import ./save { Save }
+import ./save { Given, Mismatch, Save }
 import ./save_folder { Part, Refusal, SaveFolder }
 import ./scenes
 import ./timeline { Percent, Setup }
 
 const screen_width = 78.0
+const usual_power_cuts = 12
 
 // An adventure whose past is reachable only through five backup tapes.
 // A backup that your way back needs always finishes, even if the power fails.
 data Options {
   seed: u64?,  // repeat the same island and the same luck
-  power_cuts: Percent = 12,  // the chance of a power failure each night
+  power_cuts: Percent?,  // the chance of a power failure each night, 12 by default
   auto: Size?,  // let the automatic player live this many days
   watch: Bool,  // with --auto, show its whole game
   save: cli.File?,  // keep the game and its tapes in this folder, or resume the one that's there
@@ -59,10 +60,11 @@ fn play<E>(take game: Game, opening: Str, keep: fn(Game) fails E) {
   }
 }
 
-fn play_saved(path: Path, setup: Setup) {
+// A new game gets the `setup`, and one that's resumed has to agree with what was `given`.
+fn play_saved(path: Path, setup: Setup, given: Given) {
   folder = SaveFolder.open(path)
   if folder.has_game() {
-    var (save, game) = Save.resume(folder)
+    var (save, game) = Save.resume(folder, given)
     opening = scenes.resumption(game.timeline.vault.damaged_slots())
     play(game, opening, latest => save.record(latest))
   } else {
@@ -101,14 +103,19 @@ fn play_automatically(setup: Setup, days: Size, is_watched: Bool) -> Bool {
 fn main() -> u8 {
   options = cli.read<Options>("five-tapes") catch e { return cli.report(e) }
   seed = options.seed else u64(Random.below(1_000_000))
-  setup = Setup { seed, power_cuts: options.power_cuts }
+  setup = Setup { seed, power_cuts: options.power_cuts else usual_power_cuts }
   if options.auto is some(days) {
     return if play_automatically(setup, days, options.watch) { 0 } else { 1 }
   }
 
   if options.save is some(folder) {
-    play_saved(folder.path(), setup) catch e {
+    given = Given { seed: options.seed, power_cuts: options.power_cuts }
+    play_saved(folder.path(), setup, given) catch e {
       return match e {
+        Mismatch(:seed(kept)) =>
+          io.report(2, "five-tapes: this game's --seed is {kept}, and can't be changed")
+        Mismatch(:power_cuts(kept)) =>
+          io.report(2, "five-tapes: this game's --power-cuts is {kept}, and can't be changed")
         Refusal(refusal) => stop(refusal_report(folder.text(), refusal))
         Stranded(stranded) => stop(stranded_report(folder.text(), stranded))
         io.Error(reason) => io.report(1, "five-tapes: {reason}")

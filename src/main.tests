@@ -379,3 +379,16 @@ test "a game that was given up while a tape was damaged is lost until that's put
     expect_refusal("game/E.tape")
   })
 }
+
+test "a game keeps its seed and its chance of power cuts" with scenarios {
+  with_tool(() => {
+    _ = sitting("look", "--seed 3 --power-cuts 50")
+    expect_refusal("--seed", "--save game --seed 4", exit_code: 2)
+    expect_refusal("--power-cuts", "--save game --seed 3 --power-cuts 12", exit_code: 2)
+    expect sitting("look", "--seed 3 --power-cuts 50").exit_code == 0
+
+    _ = run_command("--save usual")
+    expect run_command("--save usual --power-cuts 12").exit_code == 0
+    expect_refusal("--power-cuts", "--save usual --power-cuts 50", exit_code: 2)
+  })
+}

@@ -4,6 +4,7 @@ import ./game { Game, Progress }
 import ./rotation { Night, Slot }
 import ./save_folder { Part, Refusal, SaveFolder, index_name }
 import ./tape { Framing, Tape }
+import ./timeline { Percent }
 import ./world { Side, World }
 
 // What's in the folder's index.
@@ -28,10 +29,22 @@ pub fn Save.start(take folder: SaveFolder) -> Save {
   Save { folder, game_id: Random.bytes(8).load_le64(0), tonight: 1 }
 }
 
-// Returns the game that's in the folder, and its save.
-pub fn Save.resume(take folder: SaveFolder) -> (Save, Game) {
+// The options that a game keeps, if they were given again.
+pub data Given { seed: u64?, power_cuts: Percent? }
+
+// An option that was given differently, and the game's own value for it.
+pub type Mismatch = seed(u64) | power_cuts(Percent)
+
+// Returns the game that's in the folder, and its save. A refusal comes before any change there.
+pub fn Save.resume(take folder: SaveFolder, given: Given) -> (Save, Game) {
   note = bytes.try_decode<Note>(folder.note()) else fail Refusal.damaged(index_name)
   live = take read_world(edit folder, note.side) else fail Refusal.damaged(Part.world.file_name())
+  (seed, power_cuts) = (live.seed(), note.progress.drive.power_cuts)
+  if given.seed is some(asked) and asked != seed { fail Mismatch.seed(seed) }
+  if given.power_cuts is some(asked) and asked != power_cuts {
+    fail Mismatch.power_cuts(power_cuts)
+  }
+
   var tapes: [Tape?; 5] = [none, none, none, none, none]
   for slot in Slot.all { tapes[Int(slot)] = read_tape(edit folder, slot) }
   game = Game.resume(note.progress, live, tapes)
