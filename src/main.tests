@@ -318,8 +318,6 @@ fn damage_in(run: CommandResult) -> List<Text> {
   run.stdout.cut_text("\n[day ").0.lines()[3..].map(line => "{line}")
 }
 
-type Damage = missing | first_byte | middle_byte | last_byte | longer | older | other_tape | twin
-
 test "each kind of damage costs only that tape, until its file is put back" with scenarios {
   with_tool(() => {
     // Both backups on tape A are of day 21, and the twin has the same seed and the same moves.
@@ -330,28 +328,28 @@ test "each kind of damage costs only that tape, until its file is put back" with
     _ = sitting(moves)
 
     right = files()["game/A.tape"]
-    match each(Damage.all) {
-      :missing => scenarios.remove_file("game/A.tape")
-      :first_byte => write_file("game/A.tape", flipped(right, 0))
-      :middle_byte => write_file("game/A.tape", flipped(right, right.size / 2))
-      :last_byte => write_file("game/A.tape", flipped(right, right.size - 1))
-      :longer => write_file("game/A.tape", right + [0])
-      :older => write_file("game/A.tape", older)
-      :other_tape => write_file("game/A.tape", files()["game/B.tape"])
-      :twin => write_file("game/A.tape", files()["twin/A.tape"])
+    changed = [0, right.size / 2, right.size - 1].map(at => flipped(right, at))
+    for wrong in changed + [right + [0], older, files()["game/B.tape"], files()["twin/A.tape"]] {
+      write_file("game/A.tape", wrong)
+      expect_only_tape_a_to_be_damaged()
     }
 
-    run = sitting("travel a,travel b,travel c,travel d,travel e,sleep")
-    expect damage_in(run) == ["Tape A is damaged."]
-    for at, words in ["A fails its checks", "day 22", "C is torn", "day 8", "day 16"] {
-      expect replies_in(run.stdout)[at].contains(words)
-    }
+    scenarios.remove_file("game/A.tape")
+    expect_only_tape_a_to_be_damaged()
 
-    expect damage_in(sitting("look")) == ["Tape A is damaged."]
+    expect damage_in(sitting("sleep")) == ["Tape A is damaged."]
     write_file("game/A.tape", right)
     mended = sitting("travel a")
     expect damage_in(mended).is_empty() and mended.stdout.contains("the evening of day 21")
   })
+}
+
+fn expect_only_tape_a_to_be_damaged() {
+  run = sitting("travel a,travel b,travel c,travel d,travel e")
+  expect damage_in(run) == ["Tape A is damaged."]
+  for at, words in ["A fails its checks", "day 22", "C is torn", "day 8", "day 16"] {
+    expect replies_in(run.stdout)[at].contains(words)
+  }
 }
 
 test "damaged tapes are listed in order, even one that was torn" with scenarios {
