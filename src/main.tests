@@ -1,5 +1,6 @@
 // Most of these tests run the real main, with the full world, on a simulated machine.
 import system { FakeStdin, FakeStdout }
+import tasks
 import server/scenarios {
   CommandResult, main_host, read_file_bytes, run_command, start_command, write_file,
 }
@@ -388,5 +389,83 @@ test "a game keeps its seed and its chance of power cuts" with scenarios {
     _ = run_command("--save usual")
     expect run_command("--save usual --power-cuts 12").exit_code == 0
     expect_refusal("--power-cuts", "--save usual --power-cuts 50", exit_code: 2)
+  })
+}
+
+// Faults are tried in a small world, where there's time for many more of them.
+const small_setup = Setup { seed: 5, power_cuts: 50, side: 64 }
+
+fn small_main() -> u8 {
+  play_saved("game", small_setup, Given { seed: none, power_cuts: none }) catch _ {
+    return io.report(1, "it stopped")
+  }
+
+  0
+}
+
+// These show the player's place and bag, the tapes, the world and the luck.
+const probe = "bag,tapes,beach,map,sleep,sleep,sleep,travel b,map"
+
+// What the probe gets from a game that has made these moves, and never stopped.
+fn probe_after(moves: [Str]) -> Text {
+  var game = Game.new(small_setup)
+  for move in moves { _ = game.play(Line(move)) }
+  with Stdin = FakeStdin.new(input_of(probe)), Stdout, Console = FakeStdout.new() {
+    play(game, "", _ => {})
+    Stdout.out.utf8_lossy()
+  }
+}
+
+// Expects the game to have every move that the run answered, and the next wholly or not at all.
+fn expect_to_resume_after(run: CommandResult, earlier: [Str], moves: [Str]) {
+  answered = run.stdout.split_text("] > ").list()[1..].count(reply => not reply.is_empty())
+  made = min(answered, moves.size)  // The end of the input is answered too.
+
+  resumed = run_command("", input: input_of(probe))
+  expect resumed.exit_code == 0 and not resumed.stdout.contains("damaged")
+  expect resumed.stdout.contains("You take up") or (earlier.is_empty() and run.stdout.is_empty())
+  expect [made, min(made + 1, moves.size)].any(count => {
+    resumed.stdout.ends_with(probe_after(earlier + moves[..count]))
+  })
+}
+
+test "whatever stops the first sitting, it's resumed with every answered command" with scenarios {
+  scenarios.run(small_main, autostart: false, () => {
+    run = simulate(() => run_command("", input: "sleep\n"))
+    if each(false, true) { scenarios.power_loss() }
+    expect_to_resume_after(run, [], ["sleep"])
+  })
+}
+
+test "whatever stops a later sitting, it's resumed with every answered command" with scenarios {
+  scenarios.run(small_main, autostart: false, () => {
+    _ = run_command("", input: "beach\n")
+    moves = ["take crank", "sleep", "travel e", "sleep"]
+    run = simulate(() => run_command("", input: moves.join("\n")))
+    if each(false, true) { scenarios.power_loss() }
+    expect_to_resume_after(run, ["beach"], moves)
+  })
+}
+
+test "of two runs that start at once, each plays in full or is refused" with scenarios {
+  scenarios.run(small_main, autostart: false, () => {
+    runs = simulate(only: [], () => tasks.map_index(2, _ => run_command("", input: "sleep\n")))
+    played = runs.count(run => run.exit_code == 0)
+    expect played >= 1 and runs.all(run => run.exit_code == 0 or run.stdout.is_empty())
+    expect run_command("", input: input_of(probe)).stdout
+      .ends_with(probe_after(["sleep", "sleep"][..played]))
+  })
+}
+
+test "a command that can't be saved isn't answered" with scenarios {
+  with_tool(() => {
+    _ = sitting("beach", "--seed 1")
+    main_host().edit_disk((edit disk) => disk.free_bytes = 0)
+    run = sitting("look,{each("take crank", "sleep", "travel e")},look")
+    expect run.exit_code == 1 and run.stderr.contains("the disk is full")
+    expect run.stdout.ends_with("an iron crank.\n\n[day 22, beach] > ")
+
+    main_host().edit_disk((edit disk) => disk.free_bytes = 10_000_000)
+    expect sitting("take crank").stdout.contains("[day 22, beach] > You take an iron crank")
   })
 }
