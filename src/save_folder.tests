@@ -82,6 +82,7 @@ test "a save is all or nothing, wherever the power fails" {
   (if is_first { save(1, parts) } else { save(2, night) }) catch _ { is_done = false }
   Disk.restart(each(0..10))
 
+  if is_done { expect io.list_names("game") == own_names }
   expect found() == after or (found() == before and not is_done)
   expect is_done or cut < most_changes
 }

@@ -13,4 +13,5 @@ expect_text 'Day 16 is safe on tape B'
 
 "$PROGRAM" --help > out
 expect_text usage
+expect_text '--save FOLDER'
 expect_text 'A backup that your way back needs always finishes'

@@ -55,3 +55,10 @@ for options in '--auto 1000' '--auto 20000' '--auto 1000 --watch' '--power-cuts 
   peak=$(measure %M ./five-tapes --seed 1 $options)
   expect_at_most "KiB with $options" "$peak" $((code + world_and_tapes + margin))
 done
+
+# A saved game takes no more, whether it's new or resumed.
+printf 'sleep\nmap\ntravel e\nbeach\nsleep\n' > commands
+peak=$(measure %M sh -c 'rm -rf game && exec ./five-tapes --save game')
+expect_at_most 'KiB for a new saved game' "$peak" $((code + world_and_tapes + margin))
+peak=$(measure %M ./five-tapes --save game)
+expect_at_most 'KiB for a resumed game' "$peak" $((code + world_and_tapes + margin))
