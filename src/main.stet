@@ -62,6 +62,11 @@ fn play<E>(take game: Game, opening: Str, keep: fn(Game) fails E) {
 
 // A new game gets the `setup`, and one that's resumed has to agree with what was `given`.
 fn play_saved(path: Path, setup: Setup, given: Given) {
+  // Nothing is shown until the game is saved, with every command that has been played.
+  claim before show(_) {
+    Save.record returned _ and after Game.play returned _ { Save.record returned _ }
+  }
+
   folder = SaveFolder.open(path)
   if folder.has_game() {
     var (save, game) = Save.resume(folder, given)
@@ -101,6 +106,8 @@ fn play_automatically(setup: Setup, days: Size, is_watched: Bool) -> Bool {
 }
 
 fn main() -> u8 {
+  claim never uses files except [files.read, play_saved]
+
   options = cli.read<Options>("five-tapes") catch e { return cli.report(e) }
   seed = options.seed else u64(Random.below(1_000_000))
   setup = Setup { seed, power_cuts: options.power_cuts else usual_power_cuts }

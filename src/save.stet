@@ -1,5 +1,6 @@
 // Keeps a game in its folder: what goes in each file, and when it's written.
 import bytes { Bytes }
+import io
 import ./game { Game, Progress }
 import ./rotation { Night, Slot }
 import ./save_folder { Part, Refusal, SaveFolder, index_name }
@@ -37,6 +38,10 @@ pub type Mismatch = seed(u64) | power_cuts(Percent)
 
 // Returns the game that's in the folder, and its save. A refusal comes before any change there.
 pub fn Save.resume(take folder: SaveFolder, given: Given) -> (Save, Game) {
+  claim never uses files except [files.read, SaveFolder.recover]
+  claim before SaveFolder.recover(_) { Game.resume returned _ }
+  claim if SaveFolder.recover called { succeeds or fails io.Error }
+
   note = bytes.try_decode<Note>(folder.note()) else fail Refusal.damaged(index_name)
   live = take read_world(edit folder, note.side) else fail Refusal.damaged(Part.world.file_name())
   (seed, power_cuts) = (live.seed(), note.progress.drive.power_cuts)

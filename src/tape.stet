@@ -70,6 +70,12 @@ pub fn Tape.damaged(blocks: Size) -> Tape {
 // All of a tape but its blocks.
 pub data Framing { opening_mark: u8, seals: List<Seal>, closing_mark: u8 }
 
+// The harm to avoid: some part of a tape that its file leaves out.
+pub proof fn framing_and_image_are_whole_tape(tape: Tape, image: List<u8>) {
+  require tape.holds(image)
+  claim Tape.of(tape.framing(), image) == tape
+}
+
 pub fn Tape.framing(self) -> Framing {
   Framing { opening_mark: @opening_mark, seals: @seals, closing_mark: @closing_mark }
 }

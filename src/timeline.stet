@@ -69,6 +69,10 @@ pub fn Timeline.drive(self) -> Drive {
 
 // Puts a timeline together again. Each tape that wasn't found is damaged.
 pub fn Timeline.resume(drive: Drive, take world: World, take found: [Tape?; 5]) -> Timeline {
+  claim every slot: Slot {
+    is_resumed(result.vault.tapes[Int(slot)], old found[Int(slot)], world.blocks())
+  }
+
   blocks = world.blocks()
   tapes = [
     or_damaged(found[0].take(), blocks),
@@ -82,8 +86,26 @@ pub fn Timeline.resume(drive: Drive, take world: World, take found: [Tape?; 5]) 
   Timeline { world, vault, power_cuts: drive.power_cuts, power: drive.power }
 }
 
-// A tape that the drive couldn't have written for a world of this size is damaged too.
+// A tape comes back just as it was found, unless the drive couldn't have written it for a world of
+// this size. Then it's damaged, like one that wasn't found. No other tape has a say.
+pub spec fn is_resumed(tape: Tape, found: Tape?, blocks: Int) -> Bool {
+  if found is some(given)
+      and given.blocks == blocks
+      and given.is_as_marked()
+      and is_true_to_label(given) {
+    tape == given
+  } else {
+    tape.is_damaged() and tape.blocks == blocks
+  }
+}
+
+spec fn is_true_to_label(tape: Tape) -> Bool {
+  if tape.label() returns label { world.day_in(tape.image()) == label.day }
+}
+
 fn or_damaged(take found: Tape?, blocks: Size) -> Tape {
+  claim is_resumed(result, old found, blocks)
+
   tape = take found else return Tape.damaged(blocks)
   if tape.blocks != blocks or not tape.passes_checks() { return Tape.damaged(blocks) }
   label = tape.label() catch _ { return tape }
