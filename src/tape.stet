@@ -164,8 +164,10 @@ pub fn Tape.write(
   edit seals = @seals[..]
   edit contents = @contents[..]
   parallel.each_index(seals.size.ceil_div(batch_size), batch => {
-    // Later batches are as they were at bedtime, and earlier ones are on the tape.
+    // Later batches are as they were at bedtime.
     invariant every at in batch * batch_bytes..image.size { image[at] == old image[at] }
+
+    // Earlier ones are on the tape.
     invariant if written == length {
       every at in 0..min(batch * batch_bytes, image.size) { contents[at] == old image[at] }
     }
