@@ -641,3 +641,20 @@ test "damage that would lose the game is refused, unless it's won or lost alread
     expect game.resumed(missing: Slot.all).is_lost() == game.is_lost()
   }
 }
+
+test "a game that resumes with damaged tapes can still be won, whatever the luck" (
+  seed: u64,
+  strays: List<Stray>,
+  missing: List<Slot>,
+) {
+  var game = small(seed, each(50, 100))
+  for stray in strays { game.stray(stray) }
+  has_way_back =
+    game.timeline.world.day() <= 20 or game.early_tapes().any(slot => not missing.has(slot))
+  if has_way_back or game.traveller.has_saved_ferry {
+    game = game.resumed(missing)
+    game.expect_win()
+  } else {
+    expect game.resumed(missing) fails Stranded { .. }
+  }
+}
