@@ -49,7 +49,7 @@
 - Tapes D and E are each reused every 16th night, eight nights apart.
 - A thousand days are a thousand nights slept. Jumps set the calendar back, so it ends on an earlier
   day than that.
-- Without `--save`, a game lasts one sitting, and no file is touched.
+- Without `--save`, no file is touched.
 - A saved game's other files are `game.state` and `game.world`. Each of its seven files is written as
   a draft first, such as `.five-tapes-draft.A.tape`. A folder that holds only the drafts of a first
   start that was cut short counts as empty.
@@ -60,5 +60,4 @@
 - A file that's there but can't be read isn't taken for damage. The resume is refused, with exit 1.
 - An older `game.state` or `game.world` is damage, unless the two are from the same moment. Then the
   game resumes at that moment, and any tape that was written later is damaged.
-- A warning ends with its sitting, so the words have to be typed twice in the next one.
 - An input line has no limit on its length.

@@ -8,6 +8,7 @@ the power fails halfway.
     stet build -o five-tapes
     ./five-tapes                            # play. Type help for the commands, or hint
     ./five-tapes --seed 7 --power-cuts 50   # a repeatable game, with worse luck than the usual 12%
+    ./five-tapes --save game                # keep the game in the folder game, or resume it
     ./five-tapes --auto 1000                # the automatic player lives a thousand days
     ./five-tapes --auto 13 --watch          # watch it solve the puzzle, which spoils it
 
@@ -34,15 +35,41 @@ frame with a label and a CRC-32C. A write also begins and ends with a one-byte m
 from the tape's last byte, so a write that stops at any byte leaves the two ends unequal.
 src/tape.stet has the format.
 
-The tapes are in memory, and nothing is saved when you quit.
+## Keeping a game
+Without `--save`, the tapes are only in memory, and nothing is saved when you quit.
+
+With `--save FOLDER`, a new game starts there if the folder is missing or empty, and otherwise the game
+that's there resumes. There's no save command: each command is on the disk before its reply is printed.
+If the program is killed or the real power fails, you resume just before the command in hand, or just
+after it. Everything carries on, even the luck, except that a warning ends with its sitting. If a save
+can't be written, there's no reply, and the program says why and exits with 1.
+
+A game keeps its seed and its chance of power cuts. Giving a different value for either is refused with
+exit 2, and so is `--save` with `--auto`.
+
+The folder takes 6.4 MB, and 8.5 while a night is being saved. It has `A.tape` to `E.tape`, the live
+world in `game.world`, and the rest in `game.state`, along with a CRC-64 of each other file. Files of
+your own beside them are left alone. src/save_folder.stet says how they're changed together.
+
+A tape is damaged if its file is missing, or isn't what this game last wrote there. You're told at each
+resume, the drive refuses it, and its day counts as gone. It's overwritten on its usual night. If you
+put the right file back between sittings before then, it's good again.
+
+These are refused with exit 1, and change nothing in the folder:
+- Damage that would lose a game that's neither won nor lost. The message names the tapes' files.
+- A `game.state` or `game.world` that's damaged or missing.
+- A FOLDER that isn't a folder, or has files but no game.
+- A folder that another run is playing in.
 
 ## Speed
 A night is one pass over the blocks, shared among the cores. Each block is copied to the tape,
 checksummed and then grown while it's still in the cache, by the vector code in src/land.stet.
 
-On four cores with AVX-512, a thousand days took 0.05 seconds and 8 MiB, of which the world and the
-tapes are 6.1 and the program's code 1.5. A hundred thousand days took no more memory. The 40,000
+On four cores with AVX-512, a thousand days took 0.05 seconds and 8.5 MiB, of which the world and the
+tapes are 6.1 and the program's code 2. A hundred thousand days took no more memory. The 40,000
 days of bench/load.sh took 2 seconds, or 7 on one core, which `STET_CORES=1` asks for.
+
+With `--save`, a command that changes something took about 4 ms, and the memory was the same.
 
 ## What's proved
 These hold for every command, in any state of the game. The claims are on `Game.play` in
@@ -73,6 +100,16 @@ src/game.stet, and on what it calls.
 - On the tiles that it's given, the vector code grows each cell as a rule for one cell says. The
   survey leaves out only tiles where nothing grows, and the gale fells just the tall pines.
 
+These are about `--save`. The claims are on `Game.resume` and beside it, and in src/save.stet and
+src/main.stet. Writing the files and reading them back are only tested.
+- A game that's put together from what a save is given is exactly the game that was left, but for a
+  warning and the report of the last backup.
+- Each tape comes back just as it was read, or as damaged if it wasn't found or fails the drive's
+  checks, whatever has happened to the others. A damaged tape is refused, and holds no day.
+- A game resumes as lost only if it was saved as lost. Damaged tapes stop a resume only if the game
+  wasn't over, and no day before the storm is left.
+- The opening and each reply are printed only after the call that saves the game has succeeded.
+
 The proofs stop at the commands that return, and only restoring a tape is proved never to panic or
 hang. They take the standard library's CRC on trust, and assume that a parallel loop gives a plain
 loop's result. They don't cover reading a line as a command, or the words that are printed.
@@ -88,11 +125,20 @@ loop's result. They don't cover reading a line as a command, or the words that a
   what checks the one-cell rule's luck and paces, and that each band gets its own part of the survey.
 - One, three and four cores print the same game.
 - The commands' wording, the story and the map.
+- A saved game resumes with every command that was answered, and never part of one, after a kill, a
+  power cut or a failing disk. The faults are simulated at each write, in a small world, and
+  test/saved_game.sh kills the real program.
+- Each kind of damage to a tape's file is noticed, a night changes only its own tape's file, a refusal
+  changes nothing in the folder, and two runs never play in one folder.
+- A game that resumes with damaged tapes can still be won.
 - Time and memory, by test/time_and_memory.sh. A thousand days must take at most 2 seconds on one
   core, and at most twice the processor time of an MD5 of 100 MiB. Beyond the program's code, even
-  20,000 days must take less than a spare world's memory on top of the world and its tapes.
+  20,000 days must take less than a spare world's memory on top of the world and its tapes. So must
+  a saved game.
 
 ## What's checked as it runs
+Every resume checks each file against its size and CRC-64. That's meant for accidents, and not forgery.
+
 Every jump checks all of its tape's frames before it changes the world. The automatic player also
 checks each of its jumps against a hash that it took before the backup, and exits with 1 if any was
 wrong. It plans its jumps ahead, and only hashes the days that it will go back to.
