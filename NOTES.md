@@ -1,9 +1,10 @@
 # Notes
 
 ## Open questions
-- Should a loss be undone by putting a tape's file back? Say that I give up my last way back, after the
-  warning, while another early day is on a damaged tape. For now the game resumes as lost while that
-  tape stays damaged, and can be won again once its file is put back, since "it's good again".
+- What should a long sleep do when one of its nights would lose the game? The ticket doesn't say, and
+  rules 6 and 8 forbid sleeping through. For now it sleeps the nights before that one, and stops with
+  the usual warning. Typed again, it's a new sleep of all N nights, and not just those that were left.
+  So in a new game `sleep 12` takes 10 nights, and `sleep 12` again takes 12 more.
 
 ## What must always hold
 1. When I arrive on a day, the world is exactly as it was saved, to the last byte.
@@ -19,6 +20,9 @@
 11. With `--save`, however a sitting ends, I resume in exactly the game that I left, with every command
     that was answered, and never part of one.
 12. A damaged tape file is never restored, and costs me no other tape.
+13. Each night of a long sleep is just what a single sleep would have made it, with the same tape, the
+    same luck and the same world.
+14. A long sleep never takes more nights than I asked for.
 
 ## Other rules
 - A backup saves the world as it stands at bedtime, before the night's events. A jump arrives at that
@@ -44,6 +48,10 @@
   and spacing don't matter, and blank lines are passed over. Any other line ends the warning,
   understood or not. Other words for the same command, even `travel tape c` for `travel c`, get the
   warning afresh.
+- A long sleep is cut short only by that warning, which takes the place of the night that would lose
+  the game. If it's typed again, the loss is told after that night, and the other nights follow.
+- A long sleep is just two words, so `the sleep 3` and `sleep 3 day` aren't understood. Its number may
+  begin with zeros, but not with a sign.
 - The game goes on after it's won or lost, until `quit` or the end of the input. Once it's won, it
   stays won.
 - Tapes D and E are each reused every 16th night, eight nights apart.
@@ -54,6 +62,9 @@
   a draft first, such as `.five-tapes-draft.A.tape`. A folder that holds only the drafts of a first
   start that was cut short counts as empty.
 - A command that changes nothing writes nothing, so it's answered even on a full disk.
+- A long sleep is saved once, with all of its nights. The folder may go over 10 MB meanwhile, but not
+  afterwards, even if the save fails. Drafts that a kill leaves are cleared at the next resume.
+- A tape whose right file is put back is good again, even if that undoes a loss.
 - Two games never share a tape, even if they have the same seed and the same moves.
 - A link, a pipe or a folder in place of a tape's file is damage. It's replaced on the tape's night,
   except that a folder with something in it is left alone, and that night can't be saved.
