@@ -123,7 +123,7 @@ fn Autoplayer.plan_one_of(edit self, moves: [Line]) {
 }
 
 fn Autoplayer.add_to_plan(edit self, move: Line) {
-  if move.order is some(:sleep) { @planned_night += 1 }
+  if move.order is some(:sleep(1)) { @planned_night += 1 }
   if move.order is some(:travel(slot)) {
     night = rotation.last_turn(slot, @planned_night)
     if night >= opening_day { @visited.add(night) }
@@ -134,7 +134,7 @@ fn Autoplayer.add_to_plan(edit self, move: Line) {
 
 fn Autoplayer.play(edit self, move: Line) -> Text {
   match move.order {
-    some(:sleep) => @sleep()
+    some(:sleep(1)) => @sleep()
     some(:travel(slot)) => @travel(slot)
     else => @game.play(move)
   }

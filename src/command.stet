@@ -2,6 +2,9 @@
 import ./rotation { Slot }
 import ./traveller { Item, Place }
 
+pub const max_nights = 100
+pub type Nights = Int where 1 <= it <= max_nights
+
 pub type Command =
   | look
   | go(Place)
@@ -13,7 +16,8 @@ pub type Command =
   | bag
   | map
   | tapes
-  | sleep
+  | sleep(Nights)
+  | sleep_out_of_range
   | travel(Slot)
   | travel_to_day(u64)
   | hint
@@ -30,6 +34,7 @@ pub const help = """
     tapes           list the days that survive on tape
     travel E        restore a tape, by its letter or its day
     sleep           back up today, and wake tomorrow
+    sleep 8         sleep several nights in a row, up to {max_nights}
     hint, help, quit
   """
 
@@ -49,6 +54,12 @@ pub fn Line.words(self) -> Text { @text.lower_ascii().words().list().join(" ") }
 
 fn parse(line: Str) -> Command? {
   lowered = line.lower_ascii()
+
+  // This allows no filler, since "sleep to day 25" doesn't mean 25 nights.
+  if lowered.words().list() is ["sleep" | "wait" | "z", count] and is_number(count) {
+    return sleep_for(count)
+  }
+
   words = lowered.words().filter(word => not filler_words.any(filler => filler == word))
   match words {
     ["look" | "l" | "examine" | "x", ..] => :look
@@ -64,7 +75,7 @@ fn parse(line: Str) -> Command? {
     ["bag" | "inventory" | "i"] => :bag
     ["map" | "m"] => :map
     ["tapes" | "t"] => :tapes
-    ["sleep" | "wait" | "z"] => :sleep
+    ["sleep" | "wait" | "z"] => :sleep(1)
     ["travel" | "restore", where_to] => if where_to.to_u64() is some(day) {
       :travel_to_day(day)
     } else {
@@ -78,12 +89,19 @@ fn parse(line: Str) -> Command? {
   }
 }
 
+fn is_number(word: Str) -> Bool { word.bytes.all(byte => byte.is_digit()) }
+
+fn sleep_for(digits: Str) -> Command {
+  nights = digits.parse_digits_max(10, max_nights) else return :sleep_out_of_range
+  if nights == 0 { :sleep_out_of_range } else { :sleep(nights) }
+}
+
 fn place_named(name: Str) -> Place? {
   if name == "harbor" { :harbour } else { Place.from_name(name) }
 }
 
 test parse {
-  "  SLEEP "            => :sleep
+  "  SLEEP "            => :sleep(1)
   "travel to tape E"    => :travel(:e)
   "travel to day 16"    => :travel_to_day(16)
   "go to the beach"     => :go(:beach)

@@ -88,8 +88,21 @@ pub proof fn resumes_exactly(game: Game, found: [Tape?; 5]) {
 
 pub fn Game.prompt(self) -> Text { "[day {@timeline.world.day()}, {@traveller.place.name}] > " }
 
-// Answers a line that isn't blank.
+// Answers a line that isn't blank. A sleep takes a turn for each night, and only a warning cuts it
+// short.
 pub fn Game.play(edit self, line: Line) -> Text {
+  var reply = @take_turn(line)
+  some(:sleep(nights)) = line.order else return reply
+  for _ in 1..nights {
+    if @warned_of is not none { break }
+    reply.add("\n\n{@take_turn(line)}")
+  }
+
+  reply
+}
+
+// Plays one night of a sleep, or the whole of any other line.
+fn Game.take_turn(edit self, line: Line) -> Text {
   spec is_repeat = old @warned_of == line.words()
 
   // A warning changes nothing, and the same words are never refused twice running. Any other
@@ -111,12 +124,12 @@ pub fn Game.play(edit self, line: Line) -> Text {
   }
 
   // The bag and its note come through every jump and every night.
-  claim if line.order is some(:sleep | :travel(_) | :travel_to_day(_)) {
+  claim if line.order is some(:sleep(_) | :travel(_) | :travel_to_day(_)) {
     @traveller.bag == old @traveller.bag and @traveller.noted_code == old @traveller.noted_code
   }
 
   // Any other command takes a step of the puzzle just where and when the story allows it.
-  claim if line.order is some(order) and order is not :sleep | :travel(_) | :travel_to_day(_) {
+  claim if line.order is some(order) and order is not :sleep(_) | :travel(_) | :travel_to_day(_) {
     @scene().follows((old self).scene(), order)
   }
 
@@ -130,14 +143,14 @@ pub fn Game.play(edit self, line: Line) -> Text {
 
   // Sleeping in an early day, with the lamp dark, leaves one on a tape that's reused as seldom as
   // tonight's. So a player can always get one onto D or E.
-  claim if line.order is some(:sleep) and (old self).is_before_rescue() {
+  claim if line.order is some(:sleep(_)) and (old self).is_before_rescue() {
     any slot: Slot {
       @has_early_day(slot) and slot.period >= old @timeline.vault.next_slot().period
     }
   }
 
   // A power cut tears the tape unless the way back needs it, and just then it's finished by hand.
-  claim if line.order is some(:sleep) and @warned_of is none {
+  claim if line.order is some(:sleep(_)) and @warned_of is none {
     is_cut = (old @timeline).is_power_cut_due()
     is_needed = (old self).depends_on_tonight()
     @last_backup is some(backup)
@@ -147,7 +160,7 @@ pub fn Game.play(edit self, line: Line) -> Text {
   }
 
   // The game is won just by sleeping through the storm with the lamp lit, and then stays won.
-  spec is_rescue = line.order is some(:sleep)
+  spec is_rescue = line.order is some(:sleep(_))
     and old @timeline.world.day() == storm_day
     and old @timeline.world.has(:lamp_lit)
   claim @traveller.has_saved_ferry == (old @traveller.has_saved_ferry or is_rescue)
@@ -164,10 +177,10 @@ pub fn Game.play(edit self, line: Line) -> Text {
   if @is_lost() and not was_lost { "{reply}\n\n{advice.no_way_back}" } else { reply }
 }
 
-// What each command that's obeyed does to the tapes and the calendar. Only a sleep touches a tape,
+// What each turn that's obeyed does to the tapes and the calendar. Only a sleep touches a tape,
 // and only a sleep or a jump changes the day.
 spec fn is_outcome(order: Command, before: Timeline, after: Timeline) -> Bool {
-  if order is :sleep { return after.follows_night(before) }
+  if order is :sleep(_) { return after.follows_night(before) }
   after.vault == before.vault and match order {
     :travel(slot) => if before.vault.day_on(slot) is none {
       after.world == before.world
@@ -212,12 +225,13 @@ spec fn Game.is_hopeless(self) -> Bool {
     and every slot: Slot { not @has_early_day(slot) }
 }
 
-// Whether the command overwrites the last early day with a later one, or leaves it unsaved.
+// Whether the command's next turn overwrites the last early day with a later one, or leaves it
+// unsaved.
 spec fn Game.would_give_up(self, order: Command) -> Bool {
   vault = @timeline.vault
   is_unsaved = @is_early() and every slot: Slot { not @has_early_day(slot) }
   not @traveller.has_saved_ferry and match order {
-    :sleep => not @is_early()
+    :sleep(_) => not @is_early()
       and every slot: Slot { @has_early_day(slot) == (slot == vault.next_slot()) }
     :travel(slot) => is_unsaved and vault.day_on(slot) is not none
     :travel_to_day(day) => is_unsaved and any slot: Slot { vault.day_on(slot) == day }
@@ -229,11 +243,11 @@ spec fn Game.would_give_up(self, order: Command) -> Bool {
 // or else jump safely to the early day on tonight's tape, where a sleep is always safe.
 pub proof fn there_is_a_safe_way_on(game: Game) {
   spec tonight = game.timeline.vault.next_slot()
-  claim if game.would_give_up(:sleep) {
+  claim if game.would_give_up(:sleep(1)) {
     game.has_early_day(tonight) and not game.would_give_up(:travel(tonight))
   }
 
-  claim if game.is_early() { not game.would_give_up(:sleep) }
+  claim if game.is_early() { not game.would_give_up(:sleep(1)) }
 }
 
 fn Game.is_lost(self) -> Bool {
@@ -247,7 +261,7 @@ fn Game.is_risky(self, order: Command) -> Bool {
 
   if @traveller.has_saved_ferry { return false }
   match order {
-    :sleep => way_back.is_lost_by_sleep(@timeline)
+    :sleep(_) => way_back.is_lost_by_sleep(@timeline)
     :travel(slot) => way_back.is_lost_by_travel(@timeline, slot)
     :travel_to_day(day) =>
       @timeline.vault.find_day(day) is some(slot) and way_back.is_lost_by_travel(@timeline, slot)
@@ -276,7 +290,8 @@ fn Game.carry_out(edit self, order: Command) -> Text {
     :bag => @traveller.inventory()
     :map => chart.draw(@timeline.world, @traveller.place)
     :tapes => rack.listing(@timeline.vault)
-    :sleep => @sleep()
+    :sleep(_) => @sleep()
+    :sleep_out_of_range => "You can sleep from 1 to {command.max_nights} nights at a time."
     :travel(slot) => @travel(slot)
     :travel_to_day(day) => if @timeline.vault.find_day(day) is some(slot) {
       @travel(slot)
@@ -292,7 +307,7 @@ fn Game.carry_out(edit self, order: Command) -> Text {
 fn Game.look(self) -> Text { scenes.describe(@traveller.place, @timeline.world) }
 
 fn Game.sleep(edit self) -> Text {
-  claim @is_hopeless() == ((old self).is_hopeless() or (old self).would_give_up(:sleep))
+  claim @is_hopeless() == ((old self).is_hopeless() or (old self).would_give_up(:sleep(1)))
 
   is_spared = not @traveller.has_saved_ferry and way_back.needs_tonights_backup(@timeline)
   backup = @timeline.sleep(is_spared)

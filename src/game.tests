@@ -658,3 +658,38 @@ test "a game that resumes with damaged tapes can still be won, whatever the luck
     expect game.resumed(missing) fails Stranded { .. }
   }
 }
+
+test "a long sleep stops with a warning before the night that would lose the game" {
+  var game = small()
+  expect game.reply_to("sleep 10").ends_with("Day 32 breaks with the wind in the west.")
+  reply = game.enter("sleep {each(11, 12, 100)}")
+  expect reply == "{small().reply_to("sleep 10")}\n\n{advice.warning}"
+  expect game.timeline.vault.tonight == 32 and not game.is_lost()
+  expect game.enter("travel e").contains("evening of day 16")
+}
+
+test "a long sleep that's typed again after its warning loses the game, and sleeps on" {
+  var game = small()
+  _ = game.enter("sleep 12")
+  reply = game.enter(" SLEEP  12")
+  expect reply.count(advice.no_way_back) == 1 and not reply.contains(advice.warning)
+  expect reply.contains("Day 33 breaks on a flat, bright sea.\n\n{advice.no_way_back}\n\n  A [")
+  expect game.timeline.vault.tonight == 44 and game.is_lost()
+}
+
+test "a long sleep's warning is confirmed by no other words, and by no earlier line" {
+  var game = small()
+  _ = game.enter("sleep 12")
+  lines = each("sleep", "sleep 2", "wait 12", "sleep 012", "sleep 0, sleep 12", "look, sleep 12")
+  expect game.enter(lines) == advice.warning
+
+  // The same words twice running aren't enough, without the warning between.
+  expect small().reply_to(each("sleep 6, sleep 6", "sleep 10, sleep 10")).ends_with(advice.warning)
+  expect small().reply_to("{sleeps(11)}, sleep 1") == advice.warning
+}
+
+test "help has the long sleep" {
+  expect small()
+    .reply_to("help")
+    .contains("sleep 8         sleep several nights in a row, up to 100")
+}
