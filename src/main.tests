@@ -469,3 +469,75 @@ test "a command that can't be saved isn't answered" with scenarios {
     expect sitting("take crank").stdout.contains("[day 22, beach] > You take an iron crank")
   })
 }
+
+const three_nights: [u8] = embed "sittings/three_nights.txt"
+const six_torn_nights: [u8] = embed "sittings/six_torn_nights.txt"
+const no_such_sleep: [u8] = embed "sittings/no_such_sleep.txt"
+
+test "a long sleep reports each night, whatever the power does" with scenarios {
+  with_tool(() => {
+    expect run_command("--seed 1 --power-cuts 0", input: input_of("sleep 3,tapes,travel 23"))
+      == printed(three_nights)
+    expect run_command(
+      "--seed 2 --power-cuts 100",
+      input: input_of("wait 2,Z 1,  SLEEP   3 ,tapes"),
+    ) == printed(six_torn_nights)
+  })
+}
+
+test "a count that's out of range, or isn't a count, sleeps no night" with scenarios {
+  with_tool(() => {
+    lines = "sleep 0,wait 101,sleep 99999999999999999999999,sleep -1,sleep soon,sleep 2 3,"
+      + "sleep day 25,sleep to day 25,tapes,sleep 1"
+    expect run_command("--seed 1 --power-cuts 0", input: input_of(lines)) == printed(no_such_sleep)
+  })
+}
+
+// Ends with the lamp lit on day 16, five nights from the rescue.
+const to_lit_lamp = "go beach,take crank,travel E,go harbour,read,go sluice,use crank,sleep 8,"
+  + "go lagoon,open,take bulb,travel E,go lighthouse,use bulb,"
+
+// What the same game prints for `nights` single sleeps, with a blank line between them.
+fn single_nights(before: Str, nights: Size, options: Str) -> Text {
+  replies_to("{before}{"sleep,".repeat(nights)}look", options)
+    .last_items(nights + 1)[..nights]
+    .join("\n")
+}
+
+test "the ferry is saved with two long sleeps" with scenarios {
+  with_tool(() => {
+    options = "--seed 3 --power-cuts 50"
+    replies = replies_to("{to_lit_lamp}sleep 5,tapes", options)
+    expect replies[7] == single_nights(to_lit_lamp.cut_text("sleep 8").0, 8, options)
+    expect replies[14] == single_nights(to_lit_lamp, 5, options)
+    expect replies[14].contains("You have saved the Petrel.")
+    expect replies[15] == """
+        Tape  Holds   Written   Reused           Next overwritten
+        A     (torn)            every 2 nights   TONIGHT
+        B     (torn)            every 4 nights   in 3 nights
+        C     (torn)            every 8 nights   tomorrow night
+        D     (torn)            every 16 nights  in 5 nights
+        E     day 18  night 32  every 16 nights  in 13 nights
+
+      """
+  })
+}
+
+const after_a_hundred_nights: [u8] = embed "sittings/after_a_hundred_nights.txt"
+const damaged_tape_slept_over: [u8] = embed "sittings/damaged_tape_slept_over.txt"
+const damaged_tape_good_again: [u8] = embed "sittings/damaged_tape_good_again.txt"
+
+test "a long sleep goes on past the rescue, and every tape that it wrote is saved" with scenarios {
+  set_time_limit(120s)
+  with_tool(() => {
+    options = "--seed 5 --power-cuts 12"
+    replies = replies_to("{to_lit_lamp}sleep 100,tapes", "--save game {options}")
+    expect replies[14] == single_nights(to_lit_lamp, 100, options)
+    expect sitting("tapes,travel e,map,sleep 2") == printed(after_a_hundred_nights)
+    expect after_a_hundred_nights.contains(replies[15])
+
+    write_file("game/B.tape", "not a tape\n")
+    expect sitting("tapes,sleep 4,tapes") == printed(damaged_tape_slept_over)
+    expect sitting("tapes,travel b") == printed(damaged_tape_good_again)
+  })
+}
