@@ -693,3 +693,46 @@ test "help has the long sleep" {
     .reply_to("help")
     .contains("sleep 8         sleep several nights in a row, up to 100")
 }
+
+// Types sleep for each night, as a player who stops at a warning would. Returns all the replies.
+fn Game.sleep_singly(edit self, nights: Size) -> Text {
+  var replies = List<Text>()
+  while replies.size < nights and replies.last() != advice.warning { replies.push(@enter("sleep")) }
+  replies.join("\n\n")
+}
+
+fn expect_as_single_sleeps(game: Game, nights: command.Nights) {
+  var long = copy game, singly = copy game
+  reply = long.enter("sleep {nights}")
+  expect reply == singly.sleep_singly(nights) and not long.is_lost()
+  expect_same_game(long, singly)
+  if reply.ends_with(advice.warning) {
+    expect long.enter("sleep {nights}") == singly.sleep_singly(nights) and long.is_lost()
+    expect_same_game(long, singly)
+  }
+}
+
+fn expect_same_game(game: Game, other: Game) {
+  expect game.timeline.world == other.timeline.world and game.timeline.vault == other.timeline.vault
+  expect game.traveller == other.traveller
+  var luck = copy game.timeline.drive().power, other_luck = copy other.timeline.drive().power
+  expect luck.float() == other_luck.float()
+}
+
+test "a long sleep is as many single sleeps, from wherever a player strays" (
+  seed: u64,
+  strays: List<Stray>,
+  nights: command.Nights,
+) {
+  var game = small(seed, each(0, 50, 100))
+  for stray in strays { game.stray(stray) }
+  expect_as_single_sleeps(game, nights)
+}
+
+// From day 8, the luck decides which backups are spared, and on which night the warning comes.
+test "a long sleep is as many single sleeps, from each early day and whatever is damaged" {
+  var game = small(u64(each(1..=3)), each(0, 50, 100))
+  _ = game.enter(each("travel b", "travel d", "travel e"))
+  if each(false, true) { game = game.resumed(missing: Slot.all) }
+  expect_as_single_sleeps(game, each(1, 12, 100))
+}
