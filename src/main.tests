@@ -447,6 +447,15 @@ test "whatever stops a later sitting, it's resumed with every answered command" 
   })
 }
 
+test "whatever stops a long sleep, it's resumed with all of its nights or none" with scenarios {
+  scenarios.run(small_main, autostart: false, () => {
+    _ = run_command("", input: "travel e\n")
+    run = simulate(() => run_command("", input: "sleep 11\n"))  // This writes all five tapes.
+    if each(false, true) { scenarios.power_loss() }
+    expect_to_resume_after(run, ["travel e"], ["sleep 11"])
+  })
+}
+
 test "of two runs that start at once, each plays in full or is refused" with scenarios {
   scenarios.run(small_main, autostart: false, () => {
     runs = simulate(only: [], () => tasks.map_index(2, _ => run_command("", input: "sleep\n")))
@@ -539,5 +548,27 @@ test "a long sleep goes on past the rescue, and every tape that it wrote is save
     write_file("game/B.tape", "not a tape\n")
     expect sitting("tapes,sleep 4,tapes") == printed(damaged_tape_slept_over)
     expect sitting("tapes,travel b") == printed(damaged_tape_good_again)
+  })
+}
+
+test "a long sleep leaves the very files that single sleeps would" with scenarios {
+  scenarios.run(small_main, autostart: false, () => {
+    _ = run_command("", input: "travel e\n")
+    before = files()
+    nights = each(1, 2, 3, 11)
+    _ = run_command("", input: "sleep\n".repeat(nights))
+    singly = files()
+
+    for name, contents in before { write_file(name, contents) }
+    _ = run_command("", input: "sleep {nights}\n")
+    expect files() == singly and singly != before
+  })
+}
+
+test "the nights before a long sleep's warning are saved, and the warning isn't" with scenarios {
+  with_tool(() => {
+    expect unwrapped(sitting("sleep 12", "--seed 1").stdout).contains(advice.warning)
+    run = sitting("sleep 12")
+    expect unwrapped(run.stdout).ends_with("[day 32, vault] > {advice.warning} [day 32, vault] >")
   })
 }

@@ -74,9 +74,11 @@ fn read_tape(edit folder: SaveFolder, slot: Slot) -> Tape? {
 pub fn Save.record(edit self, game: Game) {
   (live, vault) = (game.timeline.world, game.timeline.vault)
   for slot in Slot.all {
-    if rotation.last_turn(slot, vault.tonight) >= @tonight {
+    turn = rotation.last_turn(slot, vault.tonight)
+    if turn >= @tonight {
+      // The head is as it would be if the game had been saved just after the tape's own night.
       written = vault.tapes[Int(slot)]
-      @folder.write(:tape(slot), @head(vault.tonight, written.framing()), written.image())
+      @folder.write(:tape(slot), @head(turn + 1, written.framing()), written.image())
     }
   }
 
