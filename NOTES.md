@@ -63,7 +63,8 @@
   start that was cut short counts as empty.
 - A command that changes nothing writes nothing, so it's answered even on a full disk.
 - A long sleep is saved once, with all of its nights. The folder may go over 10 MB meanwhile, but not
-  afterwards, even if the save fails. Drafts that a kill leaves are cleared at the next resume.
+  afterwards. A save that can't write all its drafts removes them. Any that a kill or a failing disk
+  leaves are cleared at the next resume.
 - A tape whose right file is put back is good again, even if that undoes a loss.
 - Two games never share a tape, even if they have the same seed and the same moves.
 - A link, a pipe or a folder in place of a tape's file is damage. It's replaced on the tape's night,

@@ -572,3 +572,16 @@ test "the nights before a long sleep's warning are saved, and the warning isn't"
     expect unwrapped(run.stdout).ends_with("[day 32, vault] > {advice.warning} [day 32, vault] >")
   })
 }
+
+test "a long sleep that the disk has no room for isn't answered, and leaves nothing"
+    with scenarios {
+  with_tool(() => {
+    _ = sitting("travel e", "--seed 1")
+    before = files()
+    main_host().edit_disk((edit disk) => disk.free_bytes = 6_000_000)  // The five tapes fit.
+    run = sitting("sleep 11")
+    expect run.exit_code == 1 and run.stderr.contains("the disk is full")
+    expect run.stdout.ends_with("left off.\n\n[day 16, vault] > ")
+    expect files() == before
+  })
+}

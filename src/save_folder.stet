@@ -115,6 +115,10 @@ fn read_matching(folder: io.Folder, name: Str, expected: Fingerprint) -> Content
 pub fn SaveFolder.recover(edit self) {
   @folder.sync()  // The last run may have been killed in step 2.
   @rename_drafts()
+  @remove_drafts()
+}
+
+fn SaveFolder.remove_drafts(self) {
   for name in @folder.list_names() {
     if drafts.has(name) { @folder.remove(name, durable: false) }
   }
@@ -124,7 +128,7 @@ pub fn SaveFolder.recover(edit self) {
 pub fn SaveFolder.write(edit self, part: Part, head: [u8], image: [u8]) {
   latest = fingerprint(head, image)
   if @index.fingerprints.get(part) == latest { return }
-  write_draft(@folder, part.file_name(), head, image)
+  @draft(part.file_name(), head, image)
   @index.fingerprints[part] = latest
   @drafted.push_unique(part)
 }
@@ -134,13 +138,23 @@ pub fn SaveFolder.commit(edit self, take note: List<u8>) {
   if @drafted.is_empty() and note == @index.note { return }
   @index.note = note
   encoded = bytes.encode(@index)
-  write_draft(@folder, index_name, crc.crc64(0, encoded).le_bytes(), encoded)
+  @draft(index_name, crc.crc64(0, encoded).le_bytes(), encoded)
   if not @drafted.is_empty() { @folder.sync() }
 
   @folder.rename(draft_of(index_name), index_name, durable: false)
   @folder.sync()
 
   @rename_drafts()
+}
+
+// A failure here ends the save in step 1, so its drafts are no use. They may be as large as the
+// game.
+fn SaveFolder.draft(self, name: Str, head: [u8], body: [u8]) {
+  write_draft(@folder, name, head, body) catch e {
+    // The first failure is the one to report, and a resume tries again.
+    @remove_drafts() catch _ {}
+    fail e
+  }
 }
 
 fn write_draft(folder: io.Folder, name: Str, head: [u8], body: [u8]) {

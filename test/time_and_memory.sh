@@ -62,3 +62,10 @@ peak=$(measure %M sh -c 'rm -rf game && exec ./five-tapes --save game')
 expect_at_most 'KiB for a new saved game' "$peak" $((code + world_and_tapes + margin))
 peak=$(measure %M ./five-tapes --save game)
 expect_at_most 'KiB for a resumed game' "$peak" $((code + world_and_tapes + margin))
+
+# So does the longest sleep, which has to feel instant. A disk's own waits are left out of that.
+printf 'sleep 100\nsleep 100\n' > commands
+peak=$(measure %M ./five-tapes --save game)
+expect_at_most 'KiB for the longest sleep' "$peak" $((code + world_and_tapes + margin))
+seconds=$(STET_CORES=1 measure '%U %S' ./five-tapes --save game)
+expect_at_most 'processor seconds for a resume and two of the longest sleeps' "$seconds" 0.5
