@@ -91,9 +91,36 @@ pub fn Game.prompt(self) -> Text { "[day {@timeline.world.day()}, {@traveller.pl
 // Answers a line that isn't blank. A sleep takes a turn for each night, and only a warning cuts it
 // short.
 pub fn Game.play(edit self, line: Line) -> Text {
+  spec first_night = old @timeline.vault.tonight
+
+  // A sleep takes the nights that were asked for, or fewer if it ends with a warning. Never more.
+  claim if line.order is some(:sleep(asked)) {
+    slept = @timeline.vault.tonight - first_night
+    if @warned_of is none { slept == asked } else { 0 <= slept < asked }
+  } else {
+    @timeline.vault.tonight == first_night
+  }
+
+  // The harm to avoid: sleeping through the loss of the game, with no warning beforehand.
+  claim if @is_hopeless() and not (old self).is_hopeless() { old @warned_of == line.words() }
+
+  // A warning comes last in its reply, and only if the very next turn would lose the game.
+  claim if @warned_of is some(refused) {
+    result.ends_with(advice.warning)
+      and refused == line.words()
+      and line.order is some(order)
+      and @would_give_up(order)
+  }
+
+  // No number of nights touches a tape out of its turn, or undoes a win.
+  claim @timeline.vault.keeps_idle_tapes(old @timeline.vault)
+  claim if old @traveller.has_saved_ferry { @traveller.has_saved_ferry }
+
   var reply = @take_turn(line)
   some(:sleep(nights)) = line.order else return reply
   for _ in 1..nights {
+    invariant @timeline.vault.keeps_idle_tapes(old @timeline.vault)
+
     if @warned_of is not none { break }
     reply.add("\n\n{@take_turn(line)}")
   }

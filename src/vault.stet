@@ -62,6 +62,15 @@ pub fn Vault.back_up(
   @tonight += 1
 }
 
+// Whether each tape whose turn hasn't come since `before` is untouched.
+pub spec fn Vault.keeps_idle_tapes(self, before: Vault) -> Bool {
+  @tonight >= before.tonight and every slot: Slot {
+    if @tonight <= before.tonight + rotation.nights_until(slot, before.tonight) {
+      @tapes[Int(slot)] == before.tapes[Int(slot)]
+    }
+  }
+}
+
 pub fn Vault.label(self, slot: Slot) -> Label fails Refusal { @tapes[Int(slot)].label() }
 
 pub fn Vault.restore(self, slot: Slot, edit image: [u8]) fails Refusal {
