@@ -101,6 +101,9 @@ pub fn Game.play(edit self, line: Line) -> Text {
     @timeline.vault.tonight == first_night
   }
 
+  // Each of those nights is just what a single sleep would have made it.
+  claim if line.order is some(:sleep(_)) { @follows_single_sleeps(old self) }
+
   // The harm to avoid: sleeping through the loss of the game, with no warning beforehand.
   claim if @is_hopeless() and not (old self).is_hopeless() { old @warned_of == line.words() }
 
@@ -120,12 +123,43 @@ pub fn Game.play(edit self, line: Line) -> Text {
   some(:sleep(nights)) = line.order else return reply
   for _ in 1..nights {
     invariant @timeline.vault.keeps_idle_tapes(old @timeline.vault)
+    invariant @follows_single_sleeps(old self)
 
     if @warned_of is not none { break }
+    spec evening = self
     reply.add("\n\n{@take_turn(line)}")
+    proof one_more_night(old self, evening, self)
   }
 
   reply
+}
+
+// Whether this is the very game, down to its luck, that a single sleep for each night since
+// `before` would leave. Only the warning may differ.
+spec fn Game.follows_single_sleeps(self, before: Game) -> Bool {
+  opaque
+  nights = @timeline.vault.tonight - before.timeline.vault.tonight
+  nights >= 0
+    and before.after_nights(nights) is some(singly)
+    and identical(Game { ..self, warned_of: none }, singly)
+}
+
+spec fn Game.after_nights(self, nights: Int) -> Game? {
+  if nights <= 0 { return Game { ..self, warned_of: none } }
+  (try @after_nights(nights - 1)).after_night()
+}
+
+// This is only for claims, where the result is none if the night never ends.
+fn Game.after_night(self) -> Game? {
+  var game = self
+  _ = game.sleep()
+  game
+}
+
+proof fn one_more_night(start: Game, evening: Game, morning: Game) {
+  require evening.follows_single_sleeps(start), morning.follows_single_sleeps(evening)
+  require morning.timeline.vault.tonight <= evening.timeline.vault.tonight + 1
+  claim morning.follows_single_sleeps(start)
 }
 
 // Plays one night of a sleep, or the whole of any other line.
@@ -144,6 +178,9 @@ fn Game.take_turn(edit self, line: Line) -> Text {
   } else {
     identical(self, Game { ..old self, warned_of: none })
   }
+
+  // A night is the same whatever the count, and whether or not it was warned of.
+  claim if line.order is some(:sleep(_)) { @follows_single_sleeps(old self) }
 
   // Trying a torn tape changes nothing either, not even where the player stands.
   claim if line.order is some(:travel(slot)) and (old @timeline).vault.day_on(slot) is none {
