@@ -93,6 +93,11 @@ pub fn Game.prompt(self) -> Text { "[day {@timeline.world.day()}, {@traveller.pl
 pub fn Game.play(edit self, line: Line) -> Text {
   spec first_night = old @timeline.vault.tonight
 
+  // Any line but a long sleep is just one turn, so all that's claimed of a turn holds for it.
+  claim if line.order is not some(:sleep(2..=command.max_nights)) {
+    @follows_turn(old self, line, result)
+  }
+
   // A sleep takes the nights that were asked for, or fewer if it ends with a warning. Never more.
   claim if line.order is some(:sleep(asked)) {
     slept = @timeline.vault.tonight - first_night
@@ -132,6 +137,18 @@ pub fn Game.play(edit self, line: Line) -> Text {
   }
 
   reply
+}
+
+spec fn Game.follows_turn(self, before: Game, line: Line, reply: Str) -> Bool {
+  opaque
+  before.after_turn(line) is some((turned, told)) and identical(self, turned) and reply == told
+}
+
+// This is only for claims, where the result is none if the turn never ends.
+fn Game.after_turn(self, line: Line) -> (Game, Text)? {
+  var game = self
+  reply = game.take_turn(line)
+  (game, reply)
 }
 
 // Whether this is the very game, down to its luck, that a single sleep for each night since
