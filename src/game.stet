@@ -128,6 +128,8 @@ pub fn Game.play(edit self, line: Line) -> Text {
   some(:sleep(nights)) = line.order else return reply
   for _ in 1..nights {
     invariant @timeline.vault.keeps_idle_tapes(old @timeline.vault)
+
+    // This holds after every night, and not just the last.
     invariant @follows_single_sleeps(old self)
 
     if @warned_of is not none { break }
