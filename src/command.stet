@@ -54,12 +54,6 @@ pub fn Line.words(self) -> Text { @text.lower_ascii().words().list().join(" ") }
 
 fn parse(line: Str) -> Command? {
   lowered = line.lower_ascii()
-
-  // This allows no filler, since "sleep to day 25" doesn't mean 25 nights.
-  if lowered.words().list() is ["sleep" | "wait" | "z", count] and is_number(count) {
-    return sleep_for(count)
-  }
-
   words = lowered.words().filter(word => not filler_words.any(filler => filler == word))
   match words {
     ["look" | "l" | "examine" | "x", ..] => :look
@@ -76,6 +70,9 @@ fn parse(line: Str) -> Command? {
     ["map" | "m"] => :map
     ["tapes" | "t"] => :tapes
     ["sleep" | "wait" | "z"] => :sleep(1)
+    // This allows no filler, since "sleep to day 25" doesn't mean 25 nights.
+    ["sleep" | "wait" | "z", count] if is_number(count) and lowered.words().count() == 2 =>
+      sleep_for(count)
     ["travel" | "restore", where_to] => if where_to.to_u64() is some(day) {
       :travel_to_day(day)
     } else {
