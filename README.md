@@ -28,6 +28,14 @@ jump, and a future that you've left can be visited until its tape is reused. Bad
 you time but never the game, since the few backups that your way back depends on always finish. If the
 lights go out during one, you're told that you finish it by hand.
 
+## Sleeping several nights
+`sleep 8` sleeps eight nights in a row, and so do `wait 8` and `z 8`. The number is in digits, from 1
+to 100, and any other sleeps no night. You get each night's usual report and morning, in order.
+
+A power failure, the storm or the rescue doesn't cut it short. But it does stop, with the usual warning,
+just before a night that would cost you your last way back. If you then type the same words again, you
+give up the Petrel, and sleep that many nights from there.
+
 ## The tapes
 The world is one image of 257 blocks of 4 KiB: the story's state, a 1024 by 1024 island whose
 waves and plants change every night, and a survey of where they are. Each block goes to tape in a
@@ -47,13 +55,16 @@ can't be written, there's no reply, and the program says why and exits with 1.
 A game keeps its seed and its chance of power cuts. Giving a different value for either is refused with
 exit 2, and so is `--save` with `--auto`.
 
-The folder takes 6.4 MB, and 8.5 while a night is being saved. It has `A.tape` to `E.tape`, the live
-world in `game.world`, and the rest in `game.state`, along with a CRC-64 of each other file. Files of
-your own beside them are left alone. src/save_folder.stet says how they're changed together.
+The folder takes 6.4 MB, and 8.5 while a night is being saved. A long sleep is one command, so all of
+its nights are saved together, and the folder can take 12.7 MB meanwhile.
+
+It has `A.tape` to `E.tape`, the live world in `game.world`, and the rest in `game.state`, along with a
+CRC-64 of each other file. Files of your own beside them are left alone. src/save_folder.stet says how
+they're changed together.
 
 A tape is damaged if its file is missing, or isn't what this game last wrote there. You're told at each
 resume, the drive refuses it, and its day counts as gone. It's overwritten on its usual night. If you
-put the right file back between sittings before then, it's good again.
+put the right file back between sittings before then, it's good again, even if that undoes a loss.
 
 These are refused with exit 1, and change nothing in the folder:
 - Damage that would lose a game that's neither won nor lost. The message names the tapes' files.
@@ -69,12 +80,13 @@ On four cores with AVX-512, a thousand days took 0.05 seconds and 8.5 MiB, of wh
 tapes are 6.1 and the program's code 2. A hundred thousand days took no more memory. The 40,000
 days of bench/load.sh took 2 seconds, or 7 on one core, which `STET_CORES=1` asks for.
 
-With `--save`, a command that changes something took about 4 ms, and the memory was the same.
+With `--save`, a command that changes something took about 4 ms, and `sleep 100` about 15 ms. The
+memory was the same.
 
 ## What's proved
-These hold for every command, in any state of the game. The claims are on `Game.play` in
-src/game.stet, and on what it calls.
-- A sleep leaves its own tape either torn, or holding exactly the world that you went to sleep in,
+These hold for every turn, in any state of the game. A turn is one night of a sleep, or the whole of any
+other command. The claims are on `Game.take_turn` in src/game.stet, and on what it calls.
+- A night leaves its own tape either torn, or holding exactly the world that you went to sleep in,
   listed under that day. The other four are untouched, and no other command touches any tape.
 - A backup that's cut short at any byte leaves its tape torn. A torn tape is refused, and trying it
   changes nothing.
@@ -86,10 +98,10 @@ src/game.stet, and on what it calls.
   period is up.
 - The game is lost when the ferry isn't saved and no day before the storm is left, live or on tape.
   That only happens if the line before had the same words and was answered with the warning, and luck
-  has no say in whether it does. You're warned only of a command that would lose, the warning changes
+  has no say in whether it does. You're warned only of a turn that would lose, the warning changes
   nothing, and a sleep that's warned of always has a safe alternative.
-- A sleep before the storm, with the lamp dark and the ferry not yet saved, leaves such a day on a
-  tape that's reused at least as seldom as that night's.
+- Sleeping one night on a day before the storm, with the lamp dark and the ferry not yet saved, leaves
+  such a day on a tape that's reused at least as seldom as that night's.
 - A night's tape is torn just if the luck brings a power cut and the way back doesn't need the backup.
   A backup is marked as finished by hand just if there's a power cut and the way back does need it.
   Putting that mark into words is only tested.
@@ -99,6 +111,14 @@ src/game.stet, and on what it calls.
 - The game is won just by sleeping through the storm with the lamp lit, and then stays won.
 - On the tiles that it's given, the vector code grows each cell as a rule for one cell says. The
   survey leaves out only tiles where nothing grows, and the gale fells just the tall pines.
+
+These are about a long sleep as a whole. The claims are on `Game.play`. Reading its number from the
+line, and the reports that it prints, are only tested.
+- It takes just the nights that you asked for, or fewer if it ends with the warning, and never more.
+- It leaves exactly the game that a single sleep for each of those nights would, with the same tapes,
+  the same luck and the same world. A tape whose turn didn't come is untouched.
+- It stops early only if the very next night would lose the game. It never loses the game unless the
+  line before had the same words, and its reply ended with the warning.
 
 These are about `--save`. The claims are on `Game.resume` and beside it, and in src/save.stet and
 src/main.stet. Writing the files and reading them back are only tested.
@@ -118,6 +138,8 @@ loop's result. They don't cover reading a line as a command, or the words that a
 - A game that isn't lost can still be won, however often the power fails. The tests stray at random,
   and then have to win within 61 nights.
 - Which lines have the same words: capitals and spacing don't matter, and blank lines are passed over.
+- Which lines are long sleeps, and that one prints what the single sleeps would, with a blank line
+  between nights. With `--save` it leaves the very same files, and the folder is under 10 MB afterwards.
 - A player who does just what the hints say wins, from any point of the solution or after straying.
 - The power fails about as often as it's asked to, and sparing a backup changes no later night's luck.
 - The checksums catch a flipped bit, and the bytes lie on the tape in the documented order.
@@ -134,7 +156,8 @@ loop's result. They don't cover reading a line as a command, or the words that a
 - Time and memory, by test/time_and_memory.sh. A thousand days must take at most 2 seconds on one
   core, and at most twice the processor time of an MD5 of 100 MiB. Beyond the program's code, even
   20,000 days must take less than a spare world's memory on top of the world and its tapes. So must
-  a saved game.
+  a saved game, even with `sleep 100`. A resume and two of those must take at most half a second of
+  processor time.
 
 ## What's checked as it runs
 Every resume checks each file against its size and CRC-64. That's meant for accidents, and not forgery.
