@@ -84,6 +84,12 @@ With `--save`, a command that changes something took about 4 ms, and `sleep 100`
 memory was the same.
 
 ## What's proved
+The proofs are about what a command does to the game. Reading your line as a command, including a
+sleep's number, and the words that are printed are only tested.
+
+An *early day* is one before the storm, so day 20 or earlier. The game is *lost* when the ferry isn't
+saved and no early day is left, either the one that you're in or one on a tape.
+
 These hold for every turn, in any state of the game. A turn is one night of a sleep, or the whole of any
 other command. The claims are on `Game.take_turn` in src/game.stet, and on what it calls.
 - A night leaves its own tape either torn, or holding exactly the world that you went to sleep in,
@@ -91,48 +97,47 @@ other command. The claims are on `Game.take_turn` in src/game.stet, and on what 
 - A backup that's cut short at any byte leaves its tape torn. A torn tape is refused, and trying it
   changes nothing.
 - You can travel to any day that's on a tape, and you arrive on that day, in exactly the world that
-  was saved. If several tapes hold the day, it's the newest. No part of the world is left off the
+  was saved. If several tapes hold the day, you get the newest. No part of the world is left off the
   tape. Only a sleep or a jump changes the day, and neither changes what's in your bag.
-- A tape is accepted just if its marks agree and every frame has the right label, index and checksum.
-- Each night uses the tape whose turn it is, however you jump, and no tape is reused before its
-  period is up.
-- The game is lost when the ferry isn't saved and no day before the storm is left, live or on tape.
-  That only happens if the line before had the same words and was answered with the warning, and luck
-  has no say in whether it does. You're warned only of a turn that would lose, the warning changes
-  nothing, and a sleep that's warned of always has a safe alternative.
-- Sleeping one night on a day before the storm, with the lamp dark and the ferry not yet saved, leaves
-  such a day on a tape that's reused at least as seldom as that night's.
-- A night's tape is torn just if the luck brings a power cut and the way back doesn't need the backup.
-  A backup is marked as finished by hand just if there's a power cut and the way back does need it.
-  Putting that mark into words is only tested.
-- Each step of the puzzle works just at its place and in its time, as NOTES.md lists them, and no
-  other command but a sleep or a jump changes the puzzle. src/story.stet has the steps. What a night
+- A tape is accepted if its two marks show a finished write, and every frame has the right label, index
+  and checksum. Any other tape is refused.
+- Each night uses the tape whose turn it is, however you jump, and no tape is reused early.
+- A turn that would lose the game is refused with a warning, and changes nothing. It's obeyed only if
+  your next line has the same words. No other turn is warned of, and no other can lose the game,
+  whether or not the power fails in it.
+- When a night is warned of, you can still jump to an early day, and sleep there, without losing.
+- Your way back needs a backup if it's of an early day, with the lamp dark and the ferry not yet saved,
+  and no other tape that's reused at least as seldom holds an early day. If the power fails during such
+  a backup, it's finished by hand. Any other backup is torn if the power fails. With no power failure,
+  neither happens.
+- Each step of the puzzle works at its place and in its time, as NOTES.md lists them, and nowhere else.
+  Only those steps, a sleep or a jump can change the puzzle. src/story.stet has the steps. What a night
   does to the puzzle, such as draining the lagoon, is only tested.
-- The game is won just by sleeping through the storm with the lamp lit, and then stays won.
+- Sleeping through the storm with the lamp lit wins the game. Nothing else does, and it then stays won.
 - On the tiles that it's given, the vector code grows each cell as a rule for one cell says. The
   survey leaves out only tiles where nothing grows, and the gale fells just the tall pines.
 
-These are about a long sleep as a whole. The claims are on `Game.play`. Reading its number from the
-line, and the reports that it prints, are only tested.
-- It takes just the nights that you asked for, or fewer if it ends with the warning, and never more.
+These are about a long sleep as a whole. The claims are on `Game.play`.
+- It takes exactly the nights that you asked for, or fewer if it ends with the warning, and never more.
 - It leaves exactly the game that a single sleep for each of those nights would, with the same tapes,
   the same luck and the same world. A tape whose turn didn't come is untouched.
-- It stops early only if the very next night would lose the game. It never loses the game unless the
-  line before had the same words, and its reply ended with the warning.
+- It stops early only if the very next night would lose the game. It loses the game only if you type
+  the same words again, straight after the warning. That's a new sleep, whose nights are counted afresh.
 
 These are about `--save`. The claims are on `Game.resume` and beside it, and in src/save.stet and
-src/main.stet. Writing the files and reading them back are only tested.
-- A game that's put together from what a save is given is exactly the game that was left, but for a
+src/main.stet. Choosing which files to write, writing them and reading them back are only tested.
+- If what was saved is read back unchanged, you resume in exactly the game that you left, but for a
   warning and the report of the last backup.
 - Each tape comes back just as it was read, or as damaged if it wasn't found or fails the drive's
   checks, whatever has happened to the others. A damaged tape is refused, and holds no day.
-- A game resumes as lost only if it was saved as lost. Damaged tapes stop a resume only if the game
-  wasn't over, and no day before the storm is left.
+- A game resumes as lost only if its save says that it was already lost. That a save never says so
+  wrongly is only tested.
+- Damaged tapes stop a resume only if the game was neither won nor lost, and no early day is left.
 - The opening and each reply are printed only after the call that saves the game has succeeded.
 
-The proofs stop at the commands that return, and only restoring a tape is proved never to panic or
-hang. They take the standard library's CRC on trust, and assume that a parallel loop gives a plain
-loop's result. They don't cover reading a line as a command, or the words that are printed.
+The proofs cover the commands that finish, and only restoring a tape is proved never to panic or hang.
+They take the standard library's CRC on trust, and assume that a parallel loop gives a plain loop's
+result.
 
 ## What's only tested
 - A game that isn't lost can still be won, however often the power fails. The tests stray at random,
