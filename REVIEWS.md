@@ -40,3 +40,37 @@ Each of these follows from a rule in README.md or NOTES.md, but could hurt a pla
 One sentence said more than its claims: "A game resumes as lost only if it was saved as lost." They take
 the save's word that the game was lost. In a scratch copy that marked every save as lost, so that a damaged
 tape could lose the game with no refusal, all 100 claims were still proved. The tests did catch it.
+
+## 2027-01-07, at a648067
+No bug found. This review looked where the one above didn't, and that one's four questions still stand.
+
+### What was tried
+All of this was on the built program.
+- A kill, or one of three errors, at each call on a file, reads included: 3,288 runs in all. They covered a
+  first start, a night, a jump, a plain resume, and resumes that had drafts to finish or to clear. The game
+  always resumed just before or just after the command, and no unreadable file was called damaged.
+- 400 saved games of 15 sittings each, against a separate model of the tapes' files. Between sittings,
+  files were removed, emptied, lengthened, swapped for other copies, changed by one bit, or put back. Every
+  list of damage, jump and loss was as predicted, including 456 refusals and 42 losses that were undone.
+- 5,000 games that strayed and then followed the hints, at 0 to 100% power cuts. Where a hint leaves the
+  tape open, they took the oldest day, the newest, the first, the last or any. All won within 39 nights.
+- The map from all six places on 20,400 seeds, including the largest. No marker was missing or hidden.
+- A real terminal: Ctrl-C, Ctrl-D, a hang-up with half a line typed, a stop and continue, and pasted lines.
+  Also pipes that don't block, a slow reader, a full disk under standard output, and low limits on files.
+- A game saved by the build from before long sleeps (e82adf1), which resumed and was won.
+- Odd values for each option, folders such as `.`, `..` and missing parents, a copy made with hard links,
+  and 200,000 other files beside a game. A saved game of 55,000 nights kept to 6.4 MB and 8.6 MiB of memory.
+
+### For the owner to decide
+Each of these follows from a rule in README.md or NOTES.md, but could hurt a player. The worst is first.
+1. **A line that's typed ahead confirms a warning that nobody has read.** In a new game, paste three lines
+   of `sleep 8`. The second is warned of, and the third gives up the Petrel at once. With `--save`, that's
+   for good. Should a terminal's waiting input be dropped at a warning?
+2. **An older `game.state` alone can take back moves without a word.** After `travel e`, copy that file.
+   Then play `travel a`, `go beach`, `take crank`, `travel e`, `go harbour` and `read`, quit, and put the
+   copy back. The game resumes as usual, but in the vault with an empty bag. `game.world` has the same bytes
+   at both moments, so the two count as "from the same moment". NOTES.md reads as if this would be refused.
+3. **After a kill, a copy of the visible files may be useless.** If the kill comes among a save's last
+   renames, the good world is in a hidden draft until the next resume. The folder itself resumes, but a
+   copy by `cp game/* backup/` is refused: "game.world is damaged or missing". README.md doesn't say to
+   copy the whole folder.
