@@ -2,7 +2,7 @@
 import system { FakeStdin, FakeStdout }
 import tasks
 import server/scenarios {
-  CommandResult, main_host, read_file_bytes, run_command, start_command, write_file,
+  CommandResult, HostProcess, main_host, read_file_bytes, run_command, start_command, write_file,
 }
 import ./advice
 
@@ -180,6 +180,28 @@ test "a warning is confirmed just by the same words, on the next line that isn't
 
 test "no other run of lines loses the game" (brink: Brink, lines: List<Typed>) {
   expect_only_a_repeat_to_lose(brink, lines)
+}
+
+// Types the text, and waits until the game has shown this many prompts in all.
+fn type_until_prompt(run: HostProcess, text: Str, prompts: Size) {
+  run.type_text(text)
+  expect scenarios.becomes_true(10s, () => run.stdout().count("] > ") >= prompts)
+}
+
+test "a pasted line doesn't confirm a warning, and one that's entered afterwards does"
+    with scenarios {
+  with_tool(() => {
+    run = start_command("--seed 1 --power-cuts 0", has_terminal: true)
+    type_until_prompt(run, "sleep 8\n".repeat(3), 3)
+    expect scenarios.consistently(1s, () => {
+      unwrapped(run.stdout()).ends_with("{advice.warning} [day 32, vault] >")
+    })
+
+    type_until_prompt(run, "sleep 8\n", 4)
+    expect unwrapped(run.stdout()).contains(advice.no_way_back)
+    run.close_input()
+    expect run.wait_for_exit(1s) == 0
+  })
 }
 
 // Plays lines that are separated by commas, in the folder `game`.
