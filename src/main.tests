@@ -1,6 +1,7 @@
 // Most of these tests run the real main, with the full world, on a simulated machine.
 import system { FakeStdin, FakeStdout }
 import tasks
+import unix { FakeTerminal, Terminal }
 import server/scenarios {
   CommandResult, HostProcess, main_host, read_file_bytes, run_command, start_command, write_file,
 }
@@ -180,6 +181,70 @@ test "a warning is confirmed just by the same words, on the next line that isn't
 
 test "no other run of lines loses the game" (brink: Brink, lines: List<Typed>) {
   expect_only_a_repeat_to_lose(brink, lines)
+}
+
+fn Brink.game(self) -> Game {
+  var game = Game.new(Setup { seed: @seed, power_cuts: @power_cuts, side: 64 })
+  for move in @way_there.trim_suffix(",").split(',') { _ = game.play(Line(move)) }
+  game
+}
+
+// What the game prints if each burst of lines is entered, `gap` apart, before the first of them is
+// answered, and the next burst long afterwards. The input ends with the last line.
+fn printed_for_bursts(game: Game, bursts: [List<Text>], gap: Duration, is_terminal: Bool) -> Text {
+  with Stdin = FakeStdin.new(""),
+      Stdout, Console = FakeStdout.new(),
+      Terminal = FakeTerminal { has_piped_input: not is_terminal } {
+    for number, burst in bursts {
+      for at, line in burst { Stdin.after(1h * (number + 1) + gap * at, "{line}\n") }
+    }
+
+    play(game, "", _ => { _ = tasks.sleep(10s) })  // This is a slow save.
+    Stdout.out.utf8_lossy()
+  }
+}
+
+// The lines of each burst, as far as the first that's warned of.
+fn up_to_warnings(take game: Game, bursts: [List<Text>]) -> List<Text> {
+  var lines = List<Text>()
+  for burst in bursts {
+    for line in burst {
+      lines.push(line)
+      if not line.is_blank() and game.play(Line(line)).ends_with(advice.warning) { break }
+    }
+  }
+
+  lines
+}
+
+test "a terminal's lines are all answered, except those that were waiting at a warning" (
+  brink: Brink,
+  typed: List<List<Typed>>,
+  is_pasted: Bool,
+) {
+  (game, gap) = (brink.game(), if is_pasted { 0s } else { 10ms })
+  bursts = typed.map(burst => burst.map(line => line.text(brink)))
+  expect printed_for_bursts(game, bursts, gap, is_terminal: true)
+    == printed_for_bursts(game, [up_to_warnings(game, bursts)], 0s, is_terminal: false)
+}
+
+test "a pipe's lines are all answered, whenever they come" (
+  brink: Brink,
+  typed: List<List<Typed>>,
+) {
+  bursts = typed.map(burst => burst.map(line => line.text(brink)))
+  output = printed_for_bursts(brink.game(), bursts, 10ms, is_terminal: false)
+  expect replies_in(output).size == bursts.sum(burst => burst.size)
+}
+
+test "no lines that are entered all together on a terminal lose the game" (
+  brink: Brink,
+  typed: List<Typed>,
+  is_pasted: Bool,
+) {
+  burst = typed.flat_map(line => [line.text(brink), line.text(brink)])
+  output = printed_for_bursts(brink.game(), [burst], if is_pasted { 0s } else { 10ms }, true)
+  expect not unwrapped(output).contains(advice.no_way_back)
 }
 
 // Types the text, and waits until the game has shown this many prompts in all.
