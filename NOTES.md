@@ -23,6 +23,7 @@
 13. Each night of a long sleep is just what a single sleep would have made it, with the same tape, the
     same luck and the same world.
 14. A long sleep never takes more nights than I asked for.
+15. On a terminal, only a line that's entered after a warning can confirm it.
 
 ## Other rules
 - A backup saves the world as it stands at bedtime, before the night's events. A jump arrives at that
@@ -48,6 +49,9 @@
   and spacing don't matter, and blank lines are passed over. Any other line ends the warning,
   understood or not. Other words for the same command, even `travel tape c` for `travel c`, get the
   warning afresh.
+- On a terminal, a warning throws away lines until its prompt is shown, which is as soon as none has come
+  for 10 ms. Even `quit` is thrown away, but not a line that's half typed, and the end of
+  the input still ends the sitting.
 - A long sleep is cut short only by that warning, which takes the place of the night that would lose
   the game. If it's typed again, the loss is told after that night, and the other nights follow.
 - A long sleep is just two words, so `the sleep 3` and `sleep 3 day` aren't understood. Its number may

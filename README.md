@@ -36,6 +36,12 @@ A power failure, the storm or the rescue doesn't cut it short. But it does stop,
 just before a night that would cost you your last way back. If you then type the same words again, you
 give up the Petrel, and sleep that many nights from there.
 
+## Warnings
+A sleep or a jump that would cost you your last way back is refused with a warning, and obeyed only if
+your next line has the same words. On a terminal, a warning throws away, unanswered, every further line
+that you'd already entered, so a paste can't confirm it. A line that arrives after the warning counts,
+whether you've read it or not. Every line from a pipe or a file is answered.
+
 ## The tapes
 The world is one image of 257 blocks of 4 KiB: the story's state, a 1024 by 1024 island whose
 waves and plants change every night, and a survey of where they are. Each block goes to tape in a
@@ -143,6 +149,8 @@ result.
 - A game that isn't lost can still be won, however often the power fails. The tests stray at random,
   and then have to win within 61 nights.
 - Which lines have the same words: capitals and spacing don't matter, and blank lines are passed over.
+- On a terminal, only a line that's entered after a warning can confirm it. test/terminal.sh tries a
+  real one.
 - Which lines are long sleeps, and that one prints what the single sleeps would, with a blank line
   between nights. With `--save` it leaves the very same files, and the folder is under 10 MB afterwards.
 - A player who does just what the hints say wins, from any point of the solution or after straying.

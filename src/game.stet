@@ -88,6 +88,9 @@ pub proof fn resumes_exactly(game: Game, found: [Tape?; 5]) {
 
 pub fn Game.prompt(self) -> Text { "[day {@timeline.world.day()}, {@traveller.place.name}] > " }
 
+// Whether the last reply ended with a warning.
+pub fn Game.has_warned(self) -> Bool { @warned_of is not none }
+
 // Answers a line that isn't blank. A sleep takes a turn for each night, and only a warning cuts it
 // short.
 pub fn Game.play(edit self, line: Line) -> Text {

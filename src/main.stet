@@ -2,6 +2,8 @@
 import cli
 import io
 import system
+import tasks
+import unix { Terminal }
 import unicode/wrapping
 import ./autoplayer { Autoplayer }
 import ./command { Line }
@@ -13,6 +15,9 @@ import ./timeline { Percent, Setup }
 
 const screen_width = 78.0
 const usual_power_cuts = 12
+
+// Long enough to read a line that's already been entered, and too short for a player to answer in.
+const entered_line_wait = 10ms
 
 // An adventure whose past is reachable only through five backup tapes.
 // A backup that your way back needs always finishes, even if the power fails.
@@ -43,6 +48,22 @@ fn show(text: Str) {
   }
 }
 
+// Throws away every line that has been entered, but not one that's half typed. The reader remembers
+// the end of the input.
+fn discard_entered_lines(edit input: io.Reader) {
+  loop {
+    line = tasks.limit_waits(entered_line_wait, () => input.read_line()) catch e {
+      match e.reason {
+        :busy => return
+        :canceled if not tasks.is_canceled() => continue  // Time ran out before the read began.
+        else => fail e
+      }
+    }
+
+    if line is none { return }
+  }
+}
+
 // Calls `keep` before the opening, and between each command and its reply.
 fn play<E>(take game: Game, opening: Str, keep: fn(Game) fails E) {
   var input = io.stdin()
@@ -57,6 +78,9 @@ fn play<E>(take game: Game, opening: Str, keep: fn(Game) fails E) {
     keep(game)
     show(reply)
     if line.order is some(:quit) { return }
+
+    // This comes after the warning is shown, since a save or a stopped screen can hold that up.
+    if game.has_warned() and Terminal.is_terminal(:input) { discard_entered_lines(edit input) }
   }
 }
 

@@ -115,12 +115,19 @@ test "the player is told of a backup that's spared" with scenarios {
   })
 }
 
+// What the game prints for lines that come from a pipe, and are separated by commas.
+fn printed_for(game: Game, lines: Str) -> Text {
+  with Stdin = FakeStdin.new(input_of(lines)),
+      Stdout, Console = FakeStdout.new(),
+      Terminal = FakeTerminal { attached: false } {
+    play(game, "", _ => {})
+    Stdout.out.utf8_lossy()
+  }
+}
+
 // Does as `replies_to` does, in a world that's small enough to play many games in.
 fn small_replies_to(lines: Str, seed: u64, power_cuts: Percent) -> List<Text> {
-  with Stdin = FakeStdin.new(input_of(lines)), Stdout, Console = FakeStdout.new() {
-    play(Game.new(Setup { seed, power_cuts, side: 64 }), scenes.opening, _ => {})
-    replies_in(Stdout.out.utf8_lossy())
-  }
+  replies_in(printed_for(Game.new(Setup { seed, power_cuts, side: 64 }), lines))
 }
 
 // Each position is one command from losing, and has four wordings of it.
@@ -497,10 +504,7 @@ const probe = "bag,tapes,beach,map,sleep,sleep,sleep,travel b,map"
 fn probe_after(moves: [Str]) -> Text {
   var game = Game.new(small_setup)
   for move in moves { _ = game.play(Line(move)) }
-  with Stdin = FakeStdin.new(input_of(probe)), Stdout, Console = FakeStdout.new() {
-    play(game, "", _ => {})
-    Stdout.out.utf8_lossy()
-  }
+  printed_for(game, probe)
 }
 
 // Expects the game to have every move that the run answered, and the next wholly or not at all.
