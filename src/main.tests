@@ -570,6 +570,27 @@ test "a command that can't be saved isn't answered" with scenarios {
   })
 }
 
+fn put_back(older: Map<Text, List<u8>>) {
+  for name, contents in older { write_file(name, contents) }
+}
+
+test "a game whose files are removed or replaced during a sitting still resumes" with scenarios {
+  with_tool(() => {
+    _ = sitting("look", "--seed 1 --power-cuts 0")
+    older = files()
+    run = start_command("--save game")
+    type_until_prompt(run, "sleep 3\n", 2)
+    removed: Str? = each("game/game.world", "game/E.tape", none)
+    if removed is some(name) { scenarios.remove_file(name) } else { put_back(older) }
+    run.type_text("go beach\nquit\n")
+    expect run.wait_for_exit(10s) == 0 and run.stderr() == ""
+
+    resumed = sitting("travel e")
+    expect damage_in(resumed).is_empty()
+    expect resumed.stdout.contains("[day 25, beach] > In the vault, you thread tape E.")
+  })
+}
+
 const three_nights: [u8] = embed "sittings/three_nights.txt"
 const six_torn_nights: [u8] = embed "sittings/six_torn_nights.txt"
 const no_such_sleep: [u8] = embed "sittings/no_such_sleep.txt"
@@ -650,7 +671,7 @@ test "a long sleep leaves the very files that single sleeps would" with scenario
     _ = run_command("", input: "sleep\n".repeat(nights))
     singly = files()
 
-    for name, contents in before { write_file(name, contents) }
+    put_back(before)
     _ = run_command("", input: "sleep {nights}\n")
     expect files() == singly and singly != before
   })
