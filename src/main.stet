@@ -91,6 +91,9 @@ fn play_saved(path: Path, setup: Setup, given: Given) {
     Save.record returned _ and after Game.play returned _ { Save.record returned _ }
   }
 
+  // The harm to avoid: a sitting that ends well, with no save since it last waited for the player.
+  claim if succeeds { after io.Reader.read_line returned _ { Save.record returned _ } }
+
   folder = SaveFolder.open(path)
   if folder.has_game() {
     var (save, game) = Save.resume(folder, given)

@@ -591,6 +591,99 @@ test "a game whose files are removed or replaced during a sitting still resumes"
   })
 }
 
+table OwnFile | path: Str {
+  a           | "game/A.tape"
+  b           | "game/B.tape"
+  c           | "game/C.tape"
+  d           | "game/D.tape"
+  e           | "game/E.tape"
+  world       | "game/game.world"
+  state       | "game/game.state"
+}
+
+// Something that happens to the folder. An `age` picks one of the sitting's earlier moments.
+type Mishap =
+  | removed(OwnFile)
+  | emptied(OwnFile)
+  | lengthened(OwnFile)
+  | bit_flipped(OwnFile, from_end: u16)
+  | swapped(OwnFile, other: OwnFile)
+  | older_file(OwnFile, age: u8)
+  | older_save(age: u8)
+
+// A file that's changed in place keeps its modification time, as after `cp -p`.
+fn Mishap.befall(self, edit folder: Map<Text, List<u8>>, earlier: [Map<Text, List<u8>>]) {
+  latest = earlier[earlier.size - 1]
+  match self {
+    :removed(file) => _ = folder.swap_remove(file.path)
+    :emptied(file) => folder[file.path] = []
+    :lengthened(file) => folder[file.path] = latest[file.path] + [0]
+    :bit_flipped(file, from_end) => {
+      size = latest[file.path].size
+      folder[file.path] = flipped(latest[file.path], size - 1 - Int(from_end) % size)
+    }
+    :swapped(file, other) => folder[file.path] = latest[other.path]
+    :older_file(file, age) => folder[file.path] = earlier[Int(age) % earlier.size][file.path]
+    :older_save(age) => for name, contents in earlier[Int(age) % earlier.size] {
+      folder[name] = contents
+    }
+  }
+}
+
+table Move   | line: Str {
+  look       | "look"
+  nonsense   | "xyzzy"
+  walk       | "beach"
+  take_crank | "take crank"
+  jump       | "travel e"
+  sleep      | "sleep"
+  long_sleep | "sleep 12"
+}
+
+data Step { mishaps: List<Mishap>, move: Move }
+type Steps = List<Step> where it.size <= 6
+
+// Plays a sitting. Returns what it printed, and its files at the opening, each reply and the end.
+fn watched_sitting(
+  steps: [Step],
+  last_mishaps: [Mishap],
+  is_quit: Bool,
+) -> (Text, List<Map<Text, List<u8>>>) {
+  run = start_command("")
+  type_until_prompt(run, "", 1)
+  var moments: List<Map<Text, List<u8>>> = [files()]
+  for step in steps {
+    disturb(step.mishaps, moments)
+    type_until_prompt(run, "{step.move.line}\n", moments.size + 1)
+    moments.push(files())
+  }
+
+  disturb(last_mishaps, moments)
+  if is_quit { run.type_text("quit\n") } else { run.close_input() }
+  expect run.wait_for_exit(10s) == 0 and run.stderr() == ""
+  (run.stdout(), moments + [files()])
+}
+
+fn disturb(mishaps: [Mishap], earlier: [Map<Text, List<u8>>]) {
+  main_host().edit_disk((edit disk) => {
+    for mishap in mishaps { mishap.befall(edit disk.files, earlier) }
+  })
+}
+
+test "at each reply and at the end, the files are as if nothing had happened to them" (
+  steps: Steps,
+  last_mishaps: List<Mishap>,
+  is_quit: Bool,
+) with scenarios {
+  scenarios.run(small_main, autostart: false, () => {
+    _ = run_command("")
+    (output, moments) =
+      watched_sitting(steps.map(step => Step { ..step, mishaps: [] }), [], is_quit)
+    put_back(moments[0])
+    expect watched_sitting(steps, last_mishaps, is_quit) == (output, moments)
+  })
+}
+
 const three_nights: [u8] = embed "sittings/three_nights.txt"
 const six_torn_nights: [u8] = embed "sittings/six_torn_nights.txt"
 const no_such_sleep: [u8] = embed "sittings/no_such_sleep.txt"
