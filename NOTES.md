@@ -24,6 +24,8 @@
     same luck and the same world.
 14. A long sleep never takes more nights than I asked for.
 15. On a terminal, only a line that's entered after a warning can confirm it.
+16. With `--save`, when a reply is printed, the folder holds the game as it stands, whatever happened to
+    its files earlier in the sitting.
 
 ## Other rules
 - A backup saves the world as it stands at bedtime, before the night's events. A jump arrives at that
@@ -65,15 +67,20 @@
 - A saved game's other files are `game.state` and `game.world`. Each of its seven files is written as
   a draft first, such as `.five-tapes-draft.A.tape`. A folder that holds only the drafts of a first
   start that was cut short counts as empty.
-- A command that changes nothing writes nothing, so it's answered even on a full disk.
+- While the files are sound, a command that changes nothing writes nothing, so it's answered even on a
+  full disk.
+- A blank line has no reply, so the files aren't checked for it. They are if the input fails.
+- A folder that's moved or replaced during a sitting has gone, and nothing more is written to either.
 - A long sleep is saved once, with all of its nights. The folder may go over 10 MB meanwhile, but not
   afterwards. A save that can't write all its drafts removes them. Any that a kill or a failing disk
   leaves are cleared at the next resume.
 - A tape whose right file is put back is good again, even if that undoes a loss.
 - Two games never share a tape, even if they have the same seed and the same moves.
-- A link, a pipe or a folder in place of a tape's file is damage. It's replaced on the tape's night,
-  except that a folder with something in it is left alone, and that night can't be saved.
-- A file that's there but can't be read isn't taken for damage. The resume is refused, with exit 1.
+- A link, a pipe or a folder in place of a tape's file is damage. It's replaced on the tape's night, or
+  before the next reply if it came during the sitting. But a folder with something in it is left alone,
+  and that save can't be written.
+- At a resume, a file that's there but can't be read isn't taken for damage. The resume is refused, with
+  exit 1. During a sitting it's written again, with a new file's permissions if its own forbid reading.
 - An older `game.state` or `game.world` is damage, unless the two are from the same moment. Then the
   game resumes at that moment, and any tape that was written later is damaged.
 - An input line has no limit on its length.

@@ -68,13 +68,19 @@ It has `A.tape` to `E.tape`, the live world in `game.world`, and the rest in `ga
 CRC-64 of each other file. Files of your own beside them are left alone. src/save_folder.stet says how
 they're changed together.
 
-A tape is damaged if its file is missing, or isn't what this game last wrote there. You're told at each
-resume, the drive refuses it, and its day counts as gone. It's overwritten on its usual night. If you
-put the right file back between sittings before then, it's good again, even if that undoes a loss.
+Before each reply, including `quit`'s, and at the end of the input, the game silently writes again any
+of its files that has gone or changed during the sitting. If it can't, as when the whole folder has been
+removed, moved or replaced, that's a save that can't be written. Any damage after the last of those
+checks counts as damage between sittings, even if the game was still running.
+
+A tape is damaged if, at a resume, its file is missing, or isn't what this game last wrote there. You're
+told at each resume, the drive refuses it, and its day counts as gone. Its file is left alone until it's
+overwritten on its usual night. If you put the right file back between sittings before then, it's good
+again, even if that undoes a loss.
 
 These are refused with exit 1, and change nothing in the folder:
 - Damage that would lose a game that's neither won nor lost. The message names the tapes' files.
-- A `game.state` or `game.world` that's damaged or missing.
+- A `game.state` or `game.world` that's damaged or missing, even if the tapes are sound.
 - A FOLDER that isn't a folder, or has files but no game.
 - A folder that another run is playing in.
 
@@ -86,8 +92,8 @@ On four cores with AVX-512, a thousand days took 0.05 seconds and 8.5 MiB, of wh
 tapes are 6.1 and the program's code 2. A hundred thousand days took no more memory. The 40,000
 days of bench/load.sh took 2 seconds, or 7 on one core, which `STET_CORES=1` asks for.
 
-With `--save`, a command that changes something took about 4 ms, and `sleep 100` about 15 ms. The
-memory was the same.
+With `--save`, every command reads the files back, which took under 1 ms. A night took about 6 ms in all,
+and `sleep 100` about 20 ms. The memory was about the same.
 
 ## What's proved
 The proofs are about what a command does to the game. Reading your line as a command, including a
@@ -139,7 +145,8 @@ src/main.stet. Choosing which files to write, writing them and reading them back
 - A game resumes as lost only if its save says that it was already lost. That a save never says so
   wrongly is only tested.
 - Damaged tapes stop a resume only if the game was neither won nor lost, and no early day is left.
-- The opening and each reply are printed only after the call that saves the game has succeeded.
+- The opening and each reply are printed only after the call that saves the game has succeeded. A
+  sitting ends without an error only if that call has succeeded since your input was last read.
 
 The proofs cover the commands that finish, and only restoring a tape is proved never to panic or hang.
 They take the standard library's CRC on trust, and assume that a parallel loop gives a plain loop's
@@ -165,6 +172,7 @@ result.
   test/saved_game.sh kills the real program.
 - Each kind of damage to a tape's file is noticed, a night changes only its own tape's file, a refusal
   changes nothing in the folder, and two runs never play in one folder.
+- Whatever happens to the files during a sitting, they're right again at each reply and at the end.
 - A game that resumes with damaged tapes can still be won.
 - Time and memory, by test/time_and_memory.sh. A thousand days must take at most 2 seconds on one
   core, and at most twice the processor time of an MD5 of 100 MiB. Beyond the program's code, even
@@ -173,7 +181,8 @@ result.
   processor time.
 
 ## What's checked as it runs
-Every resume checks each file against its size and CRC-64. That's meant for accidents, and not forgery.
+Every resume and every save checks the files against their sizes and CRC-64s. That's meant for
+accidents, and not forgery.
 
 Every jump checks all of its tape's frames before it changes the world. The automatic player also
 checks each of its jumps against a hash that it took before the backup, and exits with 1 if any was

@@ -64,14 +64,23 @@ fn discard_entered_lines(edit input: io.Reader) {
   }
 }
 
-// Calls `keep` before the opening, and between each command and its reply.
+// Calls `keep` before the opening, between each command and its reply, and when the input ends.
 fn play<E>(take game: Game, opening: Str, keep: fn(Game) fails E) {
   var input = io.stdin()
   keep(game)
   show(opening)
   loop {
     io.write_stdout("\n{game.prompt()}")
-    bytes = input.read_line() else return Console.print("")
+    entered = input.read_line() catch e {
+      keep(game)  // This is how the input ends if its terminal hangs up.
+      fail e
+    }
+
+    bytes = entered else {
+      keep(game)
+      return Console.print("")
+    }
+
     line = Line(bytes.utf8_lossy())
     if line.text.is_blank() { continue }
     reply = game.play(line)
@@ -92,7 +101,9 @@ fn play_saved(path: Path, setup: Setup, given: Given) {
   }
 
   // The harm to avoid: a sitting that ends well, with no save since it last waited for the player.
-  claim if succeeds { after io.Reader.read_line returned _ { Save.record returned _ } }
+  claim if succeeds {
+    after io.Reader.read_line returned _ { Save.record returned _ }
+  }
 
   folder = SaveFolder.open(path)
   if folder.has_game() {

@@ -643,14 +643,20 @@ table Move   | line: Str {
 data Step { mishaps: List<Mishap>, move: Move }
 type Steps = List<Step> where it.size <= 6
 
+// Resumes or starts a game in the small world, and waits for its first prompt.
+fn start_sitting() -> HostProcess {
+  run = start_command("")
+  type_until_prompt(run, "", 1)
+  run
+}
+
 // Plays a sitting. Returns what it printed, and its files at the opening, each reply and the end.
 fn watched_sitting(
   steps: [Step],
   last_mishaps: [Mishap],
   is_quit: Bool,
 ) -> (Text, List<Map<Text, List<u8>>>) {
-  run = start_command("")
-  type_until_prompt(run, "", 1)
+  run = start_sitting()
   var moments: List<Map<Text, List<u8>>> = [files()]
   for step in steps {
     disturb(step.mishaps, moments)
@@ -682,6 +688,73 @@ test "at each reply and at the end, the files are as if nothing had happened to 
     put_back(moments[0])
     expect watched_sitting(steps, last_mishaps, is_quit) == (output, moments)
   })
+}
+
+test "a tape that was damaged at the resume is left alone, and only until its night"
+    with scenarios {
+  scenarios.run(small_main, autostart: false, () => {
+    _ = run_command("")
+    write_file("game/A.tape", "not a tape")
+    run = start_sitting()
+    scenarios.remove_file("game/game.state")
+    type_until_prompt(run, "sleep\n", 2)
+    expect files()["game/A.tape"] == "not a tape".bytes
+
+    type_until_prompt(run, "sleep\n", 3)
+    right = files()
+    scenarios.remove_file("game/A.tape")
+    type_until_prompt(run, "look\n", 4)
+    expect files() == right
+  })
+}
+
+test "while the files are sound, a command that changes nothing writes nothing" with scenarios {
+  scenarios.run(small_main, autostart: false, () => {
+    run = start_sitting()
+    scenarios.remove_file("game/game.world")
+    type_until_prompt(run, "sleep 12\n", 2)
+    changes = main_host().edit_disk((edit disk) => disk.changes_tried)
+    run.type_text("look\nxyzzy\ntravel 99\nsleep\n{each("", "quit\n")}")
+    run.close_input()
+    expect run.wait_for_exit(10s) == 0
+    expect main_host().edit_disk((edit disk) => disk.changes_tried) == changes
+  })
+}
+
+type Loss = removed | moved | replaced | full_disk
+
+test "a sitting whose files can't be written again stops, with no reply" with scenarios {
+  scenarios.run(small_main, autostart: false, () => {
+    run = start_sitting()
+    (shown, saved) = (run.stdout(), files())
+    loss = each(Loss.all)
+    main_host()
+      .run_function(
+        () => match loss {
+          :removed => io.remove_tree("game")
+          :moved | :replaced => io.rename("game", "elsewhere")
+          :full_disk => io.remove("game/E.tape")
+        } catch _ {
+          panic("the disk is sound")
+        }
+      )
+
+    if loss == :replaced { put_back(saved) }
+    if loss == :full_disk { main_host().edit_disk((edit disk) => disk.free_bytes = 0) }
+    before = files()
+    run.type_text(each("look\n", "sleep\n", "quit\n", ""))
+    run.close_input()
+    expect run.wait_for_exit(10s) == 1 and run.stdout() == shown and files() == before
+  })
+}
+
+test "a sitting whose input fails is saved once more" {
+  with Stdin = FakeStdin.new(""), Stdout, Console = FakeStdout.new(), Terminal = FakeTerminal {} {
+    Stdin.read_into.answer_next(:failed(:other))
+    var saves = 0
+    expect play(Game.new(small_setup), "", _ => { saves += 1 }) fails io.Error { .. }
+    expect saves == 2
+  }
 }
 
 const three_nights: [u8] = embed "sittings/three_nights.txt"

@@ -69,15 +69,16 @@ fn read_tape(edit folder: SaveFolder, slot: Slot) -> Tape? {
   Tape.of(try head.framing, take contents.image)
 }
 
-// Puts whatever has changed in the game on the disk. A tape's file is only written on its night, so
-// a damaged one can still be put back until then.
+// Makes the folder hold the game, whichever of the two has changed. A tape that was damaged at the
+// resume isn't written until its night, so that its file can still be put back.
 pub fn Save.record(edit self, game: Game) {
+  @folder.check_in_place()
   (live, vault) = (game.timeline.world, game.timeline.vault)
   for slot in Slot.all {
     turn = rotation.last_turn(slot, vault.tonight)
-    if turn >= @tonight {
+    written = vault.tapes[Int(slot)]
+    if turn >= @tonight or not (written.is_damaged() or @folder.is_intact(:tape(slot))) {
       // The head is as it would be if the game had been saved just after the tape's own night.
-      written = vault.tapes[Int(slot)]
       @folder.write(:tape(slot), @head(turn + 1, written.framing()), written.image())
     }
   }

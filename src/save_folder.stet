@@ -4,7 +4,8 @@
 // fingerprint of each part, and a note with the rest of the game. A save takes three steps, and
 // each is on the disk before the next begins:
 //
-//   1. Each part that has changed is written to a draft, and so is the index.
+//   1. Each part that has changed, in the game or on the disk, is written to a draft, and so is the
+//      index.
 //   2. The index's draft is renamed into place. This is the moment at which the game moves on.
 //   3. The parts' drafts are renamed into place.
 //
@@ -54,6 +55,7 @@ const max_index_size = 65_536
 pub type Refusal = in_use | no_game | damaged(file_name: Text)
 
 pub type SaveFolder {
+  path: Path,
   folder: io.Folder,
   lock: io.Lock,
   index: Index,
@@ -65,7 +67,7 @@ pub fn SaveFolder.open(path: Path) -> SaveFolder {
   folder = io.Folder.open_or_create(path)
   lock = folder.lock(wait: 0s) catch io.Error { reason: :busy, .. } { fail Refusal.in_use }
   index = read_index(folder)
-  SaveFolder { folder, lock, index }
+  SaveFolder { path, folder, lock, index }
 }
 
 fn read_index(folder: io.Folder) -> Index {
@@ -102,12 +104,43 @@ pub fn SaveFolder.read(edit self, part: Part) -> Contents? {
 }
 
 fn read_matching(folder: io.Folder, name: Str, expected: Fingerprint) -> Contents? {
-  stat = try folder.stat(name)
-  if stat.kind != :file or stat.size != expected.head_size + expected.image_size { return none }
-  file = folder.open(name)
+  file = try open_if_sized(folder, name, expected)
   head = try file.read_exact(0, expected.head_size)
   image = try file.read_exact(expected.head_size, expected.image_size)
   if fingerprint(head, image) == expected { Contents { head, image } } else { none }
+}
+
+fn open_if_sized(folder: io.Folder, name: Str, expected: Fingerprint) -> io.File? {
+  stat = try folder.stat(name)
+  if stat.kind != :file or stat.size != expected.head_size + expected.image_size { return none }
+  folder.open(name)
+}
+
+// Fails if the folder has been removed, moved or replaced, since a resume wouldn't find a save
+// there.
+pub fn SaveFolder.check_in_place(self) {
+  is_in_place =
+    io.stat(@path) is some(found) and @folder.stat() is some(held) and found.is_same_file(held)
+  if not is_in_place { fail io.error(@path, :missing) }
+}
+
+// Whether the part's file is as it was last saved. One that can't be read back isn't.
+pub fn SaveFolder.is_intact(self, part: Part) -> Bool {
+  expected = @index.fingerprints.get(part) else return false
+  matches(@folder, part.file_name(), expected) catch _ { false }
+}
+
+// This reads every byte, since a change can keep a file's size and time, but only a piece at once.
+fn matches(folder: io.Folder, name: Str, expected: Fingerprint) -> Bool {
+  file = open_if_sized(folder, name, expected) else return false
+  var sum = u64(0)
+  file.read_with(piece => { sum = crc.crc64(sum, piece) })
+  sum == expected.sum
+}
+
+fn SaveFolder.has_intact_index(self) -> Bool {
+  found = read_index(@folder) catch _ { return false }
+  found == @index
 }
 
 // Finishes or clears away a save that was cut short. Every part has to be read first, since that's
@@ -124,10 +157,10 @@ fn SaveFolder.remove_drafts(self) {
   }
 }
 
-// Adds a part to the next save, unless it's as it was.
+// Adds a part to the next save, unless its file already has just this.
 pub fn SaveFolder.write(edit self, part: Part, head: [u8], image: [u8]) {
   latest = fingerprint(head, image)
-  if @index.fingerprints.get(part) == latest { return }
+  if @index.fingerprints.get(part) == latest and @is_intact(part) { return }
   @draft(part.file_name(), head, image)
   @index.fingerprints[part] = latest
   @drafted.push_unique(part)
@@ -135,7 +168,7 @@ pub fn SaveFolder.write(edit self, part: Part, head: [u8], image: [u8]) {
 
 // Saves the note and the parts that were written, all together. It's on the disk when this returns.
 pub fn SaveFolder.commit(edit self, take note: List<u8>) {
-  if @drafted.is_empty() and note == @index.note { return }
+  if @drafted.is_empty() and note == @index.note and @has_intact_index() { return }
   @index.note = note
   encoded = bytes.encode(@index)
   @draft(index_name, crc.crc64(0, encoded).le_bytes(), encoded)
@@ -160,10 +193,19 @@ fn SaveFolder.draft(self, name: Str, head: [u8], body: [u8]) {
 fn write_draft(folder: io.Folder, name: Str, head: [u8], body: [u8]) {
   kind = folder.stat(name)?.kind
   if kind == :folder { folder.remove(name) }  // Or the rename would fail, after the save was made.
-  file = folder.create_new(draft_of(name), replacing: if kind == :file { name } else { none })
+  folder.remove(draft_of(name), durable: false)  // A copy of another save may have brought one.
+
+  // The new file takes the old one's permissions, unless a resume couldn't then read it.
+  is_like_old = kind == :file and is_readable(folder, name)
+  file = folder.create_new(draft_of(name), replacing: if is_like_old { name } else { none })
   file.add(head)
   file.add(body)
   file.sync()
+}
+
+fn is_readable(folder: io.Folder, name: Str) -> Bool {
+  _ = folder.open(name) catch io.Error { reason: :denied, .. } { return false }
+  true
 }
 
 fn SaveFolder.rename_drafts(edit self) {

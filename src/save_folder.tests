@@ -1,3 +1,4 @@
+import file_details
 import system { FakeDisk }
 
 with Fs, Disk, FileInfo, FileControl = FakeDisk.new()
@@ -120,6 +121,41 @@ test "a folder in a tape's place is damage, and is only replaced if it's empty" 
 
   io.remove("game/B.tape/inside")
   save(2, night)
+  expect found() == second
+}
+
+test "a link, an empty folder or an unreadable file that takes a file's place is replaced" {
+  save(1, parts)
+  (opened, _) = take_up()
+  var folder = opened
+  name = each("B.tape", "game.state")
+  io.copy_file("game/{name}", "game/spare")
+  match each(0..3) {
+    0 => file_details.chmod("game/{name}", 0)
+    1 => {
+      io.remove("game/{name}")
+      io.make_folders("game/{name}")
+    }
+    else => {
+      io.remove("game/{name}")
+      file_details.make_symlink("spare", "game/{name}")
+    }
+  }
+
+  folder.write(:tape(:b), "B", "1")
+  folder.commit(copy "note1".bytes)
+  _ = take folder
+  expect found() == first
+}
+
+test "a draft that turns up during a sitting doesn't stop a save" {
+  save(1, parts)
+  (opened, _) = take_up()
+  var folder = opened
+  for name in drafts { io.save("game/{name}", "from another save") }
+  for part in night { folder.write(part, part.file_name()[..1], "2") }
+  folder.commit(copy "note2".bytes)
+  _ = take folder
   expect found() == second
 }
 

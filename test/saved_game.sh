@@ -38,6 +38,18 @@ exec 3>&-
 wait
 [ $status = 1 ] && [ ! -s out ] && grep -q 'in use' error || fail "a second run wasn't refused"
 
+# Files that go or change during a sitting are written again, even if they keep their size and time.
+"$PROGRAM" --save mended < keys > first &
+exec 3> keys
+for _ in $(seq 300); do grep -q '^\[day 22' first && break || sleep 0.1; done
+cp -Rp mended sound
+rm mended/game.world mended/game.state mended/A.tape
+mkfifo mended/A.tape
+printf 'Dear Maud' | dd of=mended/E.tape bs=1 seek=1000000 conv=notrunc 2> error
+touch -r sound/E.tape mended/E.tape
+exec 3>&-
+wait $! && diff -r sound mended || fail "the files weren't written again"
+
 # A pipe or a link in a tape's place is damage, and its night replaces it.
 "$PROGRAM" --save odd --power-cuts 0 < /dev/null > out
 rm odd/A.tape odd/B.tape
