@@ -285,6 +285,8 @@ fn printed(output: [u8]) -> CommandResult { CommandResult { stdout: output.utf8_
 
 fn files() -> Map<Text, List<u8>> { main_host().edit_disk((edit disk) => disk.files) }
 
+fn changes_tried() -> Int { main_host().edit_disk((edit disk) => disk.changes_tried) }
+
 fn flipped(take contents: List<u8>, at: Size) -> List<u8> {
   contents[at] ^= 1
   contents
@@ -507,6 +509,16 @@ fn probe_after(moves: [Str]) -> Text {
   printed_for(game, probe)
 }
 
+// Plays on another machine, in what `cp game/*` would make of these files.
+fn resume_copy_of(originals: Map<Text, List<u8>>, lines: Str) -> CommandResult {
+  other = scenarios.host("backup")
+  for name, contents in originals {
+    if not name.starts_with("game/.") { other.write_file(name, contents) }
+  }
+
+  other.run_command("", input: input_of(lines))
+}
+
 // Expects the game to have every move that the run answered, and the next wholly or not at all.
 fn expect_to_resume_after(run: CommandResult, earlier: [Str], moves: [Str]) {
   answered = run.stdout.split_text("] > ").list()[1..].count(reply => not reply.is_empty())
@@ -713,11 +725,11 @@ test "while the files are sound, a command that changes nothing writes nothing" 
     run = start_sitting()
     scenarios.remove_file("game/game.world")
     type_until_prompt(run, "sleep 12\n", 2)
-    changes = main_host().edit_disk((edit disk) => disk.changes_tried)
+    changes = changes_tried()
     run.type_text("look\nxyzzy\ntravel 99\nsleep\n{each("", "quit\n")}")
     run.close_input()
     expect run.wait_for_exit(10s) == 0
-    expect main_host().edit_disk((edit disk) => disk.changes_tried) == changes
+    expect changes_tried() == changes
   })
 }
 
@@ -861,5 +873,24 @@ test "a long sleep that the disk has no room for isn't answered, and leaves noth
     expect run.exit_code == 1 and run.stderr.contains("the disk is full")
     expect run.stdout.ends_with("left off.\n\n[day 16, vault] > ")
     expect files() == before
+  })
+}
+
+test "a copy of the visible files resumes after a kill near the end of a save" with scenarios {
+  scenarios.run(small_main, autostart: false, () => {
+    _ = run_command("", input: "sleep 11\nsleep 11\n")
+    (before, changes_before) = (files(), changes_tried())
+    _ = run_command("", input: "sleep 100\n")
+    changes = changes_tried() - changes_before
+
+    // The last two changes are the world's rename and a sync.
+    put_back(before)
+    main_host().edit_disk((edit disk) => disk.snapshot_at = changes - 2)
+    _ = run_command("", input: "sleep 100\n")
+    left = main_host().edit_disk((edit disk) => disk.at_snapshot().files)
+    expect left["game/game.world"] == before["game/game.world"]
+
+    resumed = resume_copy_of(left, "look")
+    expect damage_in(resumed).is_empty() and resumed.stdout.contains("[day 133, vault]")
   })
 }
