@@ -519,12 +519,15 @@ fn resume_copy_of(originals: Map<Text, List<u8>>, lines: Str) -> CommandResult {
   other.run_command("", input: input_of(lines))
 }
 
-// Expects the game to have every move that the run answered, and the next wholly or not at all.
+// Expects the game to have every move that the run answered, and the next wholly or not at all. A
+// copy of its visible files has to resume in just the same way.
 fn expect_to_resume_after(run: CommandResult, earlier: [Str], moves: [Str]) {
   answered = run.stdout.split_text("] > ").list()[1..].count(reply => not reply.is_empty())
   made = min(answered, moves.size)  // The end of the input is answered too.
 
+  copied = resume_copy_of(files(), probe)
   resumed = run_command("", input: input_of(probe))
+  expect copied == resumed
   expect resumed.exit_code == 0 and not resumed.stdout.contains("damaged")
   expect resumed.stdout.contains("You take up") or (earlier.is_empty() and run.stdout.is_empty())
   expect [made, min(made + 1, moves.size)].any(count => {

@@ -4,8 +4,8 @@ import system { FakeDisk }
 with Fs, Disk, FileInfo, FileControl = FakeDisk.new()
 
 // Opens the folder as a sitting does. Returns it with its note and its parts, on one line.
-fn take_up() -> (SaveFolder, Text) {
-  var folder = SaveFolder.open("game"), found: List<Text> = [folder.note().utf8_lossy()]
+fn take_up(path: Path = "game") -> (SaveFolder, Text) {
+  var folder = SaveFolder.open(path), found: List<Text> = [folder.note().utf8_lossy()]
   for part in parts {
     found.push(if folder.read(part) is some(it) { (it.head + it.image).utf8_lossy() } else { "-" })
   }
@@ -15,6 +15,17 @@ fn take_up() -> (SaveFolder, Text) {
 }
 
 fn found() -> Text { take_up().1 }
+
+// What's found in a copy that's made as `cp game/* backup/` would.
+fn found_in_copy() -> Text {
+  io.make_folders("game")
+  io.make_folders("backup")
+  for name in io.list_names("game") {
+    if not name.starts_with(".") { io.copy_file("game/{name}", "backup/{name}") }
+  }
+
+  take_up("backup").1
+}
 
 // Saves this version of the note and of the parts that have `changed`.
 fn save(version: Int, changed: [Part]) {
@@ -63,7 +74,8 @@ test "a save is all or nothing, wherever it's stopped and wherever the recovery 
   seen: Text? = found() catch _ { none }
   Disk.restart(each(0..4))
 
-  now = found()
+  (copied, now) = (found_in_copy(), found())
+  expect copied == now
   expect now == after or (now == before and not is_done)
   if seen is some(earlier) { expect now == earlier }
   expect io.list_names("game") == if now == nothing { [] } else { own_names }
@@ -84,6 +96,7 @@ test "a save is all or nothing, wherever the power fails" {
   Disk.restart(each(0..10))
 
   if is_done { expect io.list_names("game") == own_names }
+  expect found_in_copy() == found()
   expect found() == after or (found() == before and not is_done)
   expect is_done or cut < most_changes
 }
