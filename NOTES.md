@@ -26,6 +26,8 @@
 15. On a terminal, only a line that's entered after a warning can confirm it.
 16. With `--save`, when a reply is printed, the folder holds the game as it stands, whatever happened to
     its files earlier in the sitting.
+17. A copy of the folder's visible files, made while nobody is playing there, resumes just as the folder
+    does, however the last sitting ended.
 
 ## Other rules
 - A backup saves the world as it stands at bedtime, before the night's events. A jump arrives at that
@@ -65,8 +67,9 @@
   day than that.
 - Without `--save`, no file is touched.
 - A saved game's other files are `game.state` and `game.world`. Each of its seven files is written as
-  a draft first, such as `.five-tapes-draft.A.tape`. A folder that holds only the drafts of a first
-  start that was cut short counts as empty.
+  a draft first, such as `five-tapes-draft.A.tape`. One that an earlier version left, with a dot before
+  that name, is a draft too. A folder that holds only the drafts of a first start that was cut short
+  counts as empty.
 - While the files are sound, a command that changes nothing writes nothing, so it's answered even on a
   full disk.
 - A blank line has no reply, so the files aren't checked for it. They are if the input fails.

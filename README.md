@@ -68,6 +68,11 @@ It has `A.tape` to `E.tape`, the live world in `game.world`, and the rest in `ga
 CRC-64 of each other file. Files of your own beside them are left alone. src/save_folder.stet says how
 they're changed together.
 
+To back a game up, run `cp game/* backup/` while nobody is playing there. The copy resumes just as the
+folder does, however the last sitting ended. After a kill, it needs any files named `five-tapes-draft.*`
+too, so don't leave those out. Earlier versions hid them, so resume a folder that one of those left
+before you copy it.
+
 Before each reply, including `quit`'s, and at the end of the input, the game silently writes again any
 of its files that has gone or changed during the sitting. If it can't, as when the whole folder has been
 removed, moved or replaced, that's a save that can't be written. Any damage after the last of those
@@ -169,7 +174,7 @@ result.
 - The commands' wording, the story and the map.
 - A saved game resumes with every command that was answered, and never part of one, after a kill, a
   power cut or a failing disk. The faults are simulated at each write, in a small world, and
-  test/saved_game.sh kills the real program.
+  test/saved_game.sh kills the real program. A copy of its visible files resumes in the same way.
 - Each kind of damage to a tape's file is noticed, a night changes only its own tape's file, a refusal
   changes nothing in the folder, and two runs never play in one folder.
 - Whatever happens to the files during a sitting, they're right again at each reply and at the end.

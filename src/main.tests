@@ -881,7 +881,7 @@ test "a long sleep that the disk has no room for isn't answered, and leaves noth
 
 test "a copy of the visible files resumes after a kill near the end of a save" with scenarios {
   scenarios.run(small_main, autostart: false, () => {
-    _ = run_command("", input: "sleep 11\nsleep 11\n")
+    _ = run_command("", input: "sleep 10\nsleep\nsleep\n")  // No warning is left to stop it.
     (before, changes_before) = (files(), changes_tried())
     _ = run_command("", input: "sleep 100\n")
     changes = changes_tried() - changes_before

@@ -28,10 +28,14 @@ pub fn Part.file_name(self) -> Text {
 
 pub const index_name = "game.state"
 
-// No file of the player's is likely to have such a name.
-fn draft_of(name: Str) -> Text { ".five-tapes-draft.{name}" }
+// No file of the player's is likely to have such a name. It mustn't be hidden, since a draft can be
+// a part's only good copy, and `cp game/*` has to take it.
+fn draft_of(name: Str) -> Text { "five-tapes-draft.{name}" }
 
-const drafts = parts.map(part => draft_of(part.file_name())) + [draft_of(index_name)]
+// The names that a draft may be found under. Earlier versions hid theirs.
+fn drafts_of(name: Str) -> List<Text> { [draft_of(name), ".{draft_of(name)}"] }
+
+const drafts = parts.flat_map(part => drafts_of(part.file_name())) + drafts_of(index_name)
 
 // A part's file has a short head, and then a large image that's never copied in memory.
 pub data Contents { head: List<u8>, image: List<u8> }
@@ -59,7 +63,7 @@ pub type SaveFolder {
   folder: io.Folder,
   lock: io.Lock,
   index: Index,
-  drafted: List<Part> = [],  // The parts that are in their drafts, and not yet in their own files.
+  drafted: Map<Part, Text> = Map(),  // The draft of each part that isn't yet in its own file.
 }
 
 // Takes the folder for this run alone, and makes it if it's missing. It changes nothing inside.
@@ -98,9 +102,13 @@ pub fn SaveFolder.note(self) -> [u8] { @index.note[..] }
 pub fn SaveFolder.read(edit self, part: Part) -> Contents? {
   expected = try @index.fingerprints.get(part)
   if take read_matching(@folder, part.file_name(), expected) is some(contents) { return contents }
-  contents = try read_matching(@folder, draft_of(part.file_name()), expected)
-  @drafted.push_unique(part)
-  contents
+  for draft in drafts_of(part.file_name()) {
+    contents = read_matching(@folder, draft, expected) else continue
+    @drafted[part] = draft
+    return contents
+  }
+
+  none
 }
 
 fn read_matching(folder: io.Folder, name: Str, expected: Fingerprint) -> Contents? {
@@ -163,7 +171,7 @@ pub fn SaveFolder.write(edit self, part: Part, head: [u8], image: [u8]) {
   if @index.fingerprints.get(part) == latest and @is_intact(part) { return }
   @draft(part.file_name(), head, image)
   @index.fingerprints[part] = latest
-  @drafted.push_unique(part)
+  @drafted[part] = draft_of(part.file_name())
 }
 
 // Saves the note and the parts that were written, all together. It's on the disk when this returns.
@@ -210,9 +218,7 @@ fn is_readable(folder: io.Folder, name: Str) -> Bool {
 
 fn SaveFolder.rename_drafts(edit self) {
   if @drafted.is_empty() { return }
-  for part in @drafted {
-    @folder.rename(draft_of(part.file_name()), part.file_name(), durable: false)
-  }
+  for part, draft in @drafted { @folder.rename(draft, part.file_name(), durable: false) }
 
   @folder.sync()
   @drafted.clear()

@@ -101,6 +101,32 @@ test "a save is all or nothing, wherever the power fails" {
   expect is_done or cut < most_changes
 }
 
+test "a save that an earlier version left with hidden drafts is all or nothing too" {
+  is_first = each(true, false)
+  if not is_first { save(1, parts) }
+  Disk.failing_changes = [each(0..most_changes)]
+  (if is_first { save(1, parts) } else { save(2, night) }) catch _ {}
+  Disk.failing_changes = []
+
+  expected = found_in_copy()
+  for name in io.list_names("game") {
+    if not own_names.has(name) { io.rename("game/{name}", "game/.{name}") }
+  }
+
+  expect found() == expected
+  expect io.list_names("game") == if expected == nothing { [] } else { own_names }
+}
+
+test "the hidden drafts of earlier versions are known by their names" {
+  io.make_folders("game")
+  io.save("game/.five-tapes-draft.game.state", "cut short")
+  expect found() == nothing and io.list_names("game").is_empty()
+
+  save(1, parts)
+  io.rename("game/game.world", "game/.five-tapes-draft.game.world")
+  expect found() == first and io.list_names("game") == own_names
+}
+
 test "a part with any byte changed, added or taken away is damaged, and no other part is" {
   save(1, parts)
   io.save("game/B.tape", each("C1", "B0", "B", "B11", ""))
@@ -174,7 +200,13 @@ test "a draft that turns up during a sitting doesn't stop a save" {
 
 test "other files are refused with no game, and left alone beside one" {
   io.make_folders("game")
-  name = each("letter.txt", "B.tape.new", ".hidden", ".five-tapes-draft.letter")
+  name = each(
+    "letter.txt",
+    "B.tape.new",
+    ".hidden",
+    ".five-tapes-draft.letter",
+    "five-tapes-draft.letter",
+  )
   io.save("game/{name}", "Dear Maud")
   expect found() fails Refusal.no_game
 

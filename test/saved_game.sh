@@ -13,7 +13,8 @@ probe() { printf 'tapes\nmap\nsleep\nsleep\n'; }
 # The end of a game that makes this many moves and then the probe, and never stops.
 unstopped() { { moves "$1"; probe; } | replies | tail -c "$(wc -c < resumed)"; }
 
-# A run that's killed resumes after the last move that it answered, or the one after that.
+# A run that's killed resumes after the last move that it answered, or the one after that. So does a
+# copy of its folder.
 for delay in 0.003 0.01 0.02 0.04 0.08 0.15 0.3; do
   rm -rf game
   moves 100000 | timeout -s KILL $delay "$PROGRAM" --seed 7 --power-cuts 50 --save game > out || :
@@ -21,7 +22,10 @@ for delay in 0.003 0.01 0.02 0.04 0.08 0.15 0.3; do
   # The kill may take a moment to land, and the folder is in use until it has.
   [ ! -d game ] || flock game true
   answered=$(grep -c '^\[day .*\] > .' out || :)
+  rm -rf backup && mkdir backup
+  for file in game/*; do [ ! -e "$file" ] || cp "$file" backup/; done
   probe | replies --save game > resumed
+  probe | replies --save backup | cmp -s - resumed || fail "a copy differs after a kill at $delay s"
   [ -s resumed ] || fail "no resume after a kill at $delay s"
   unstopped "$answered" | cmp -s - resumed || unstopped $((answered + 1)) | cmp -s - resumed ||
     fail "a different game after a kill at $delay s"
