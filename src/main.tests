@@ -897,3 +897,12 @@ test "a copy of the visible files resumes after a kill near the end of a save" w
     expect damage_in(resumed).is_empty() and resumed.stdout.contains("[day 133, vault]")
   })
 }
+
+const twelve_nights: [u8] = embed "sittings/twelve_nights.txt"
+
+test "a long sleep that's confirmed sleeps only the nights that were left" with scenarios {
+  with_tool(() => {
+    expect run_command("--seed 1 --power-cuts 0", input: input_of("sleep 12,sleep 12,tapes"))
+      == printed(twelve_nights)
+  })
+}
