@@ -144,6 +144,28 @@ pub fn Game.play(edit self, line: Line) -> Text {
   reply
 }
 
+// The harm to avoid: a sleep and its confirmation that together take more nights than were asked
+// for, or fewer.
+pub proof fn confirmed_sleep_takes_nights_asked(game: Game, line: Line, again: Line) {
+  require not game.is_confirmed_by(line), again.words() == line.words()
+  claim if line.order is some(:sleep(asked))
+      and again.order is some(:sleep(_))
+      and game.after_line(line) is some(warned)
+      and warned.has_warned()
+      and warned.after_line(again) is some(woken) {
+    woken.timeline.vault.tonight == game.timeline.vault.tonight + asked
+  }
+}
+
+// This is only for claims, where the result is none if the line is never answered.
+fn Game.after_line(self, line: Line) -> Game? {
+  var game = self
+  _ = game.play(line)
+  game
+}
+
+spec fn Game.is_confirmed_by(self, line: Line) -> Bool { @warned_of == line.words() }
+
 spec fn Game.follows_turn(self, before: Game, line: Line, reply: Str) -> Bool {
   opaque
   before.after_turn(line) is some((turned, told)) and identical(self, turned) and reply == told

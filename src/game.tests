@@ -674,7 +674,7 @@ test "a long sleep that's typed again after its warning loses the game, and slee
   reply = game.enter(" SLEEP  12")
   expect reply.count(advice.no_way_back) == 1 and not reply.contains(advice.warning)
   expect reply.contains("Day 33 breaks on a flat, bright sea.\n\n{advice.no_way_back}\n\n  A [")
-  expect game.timeline.vault.tonight == 44 and game.is_lost()
+  expect game.timeline.vault.tonight == 34 and game.is_lost()
 }
 
 test "a long sleep's warning is confirmed by no other words, and by no earlier line" {
@@ -707,7 +707,8 @@ fn expect_as_single_sleeps(game: Game, nights: command.Nights) {
   expect reply == singly.sleep_singly(nights) and not long.is_lost()
   expect_same_game(long, singly)
   if reply.ends_with(advice.warning) {
-    expect long.enter("sleep {nights}") == singly.sleep_singly(nights) and long.is_lost()
+    left = nights - (singly.timeline.vault.tonight - game.timeline.vault.tonight)
+    expect long.enter("sleep {nights}") == singly.sleep_singly(left) and long.is_lost()
     expect_same_game(long, singly)
   }
 }
@@ -735,4 +736,32 @@ test "a long sleep is as many single sleeps, from each early day and whatever is
   _ = game.enter(each("travel b", "travel d", "travel e"))
   if each(false, true) { game = game.resumed(missing: Slot.all) }
   expect_as_single_sleeps(game, each(1, 12, 100))
+}
+
+type Bedtime = asked_sleep | other_sleep | look | new_sitting
+
+// From the start, the night that would lose the game is the eleventh.
+test "each sleep takes just its own nights, whatever comes between a warning and its repeat" {
+  asked = each(1, 6, 10, 12)
+  var game = small(), slept = 0, owed: (Text, Int)? = none
+  for _ in 0..4 {
+    (bedtime, last_owed) = (each(Bedtime.all), owed.take())
+    match bedtime {
+      :look => _ = game.enter("look")
+      :new_sitting => game = game.resumed()
+      :asked_sleep | :other_sleep => {
+        words = if bedtime == :asked_sleep { "sleep {asked}" } else { "z {asked}" }
+        _ = game.enter(words)
+        if last_owed is some((warned_of, left)) and warned_of == words {
+          slept += left
+        } else if slept <= 10 < slept + asked {
+          (owed, slept) = ((words, slept + asked - 10), 10)
+        } else {
+          slept += asked
+        }
+      }
+    }
+
+    expect game.timeline.world.day() == 22 + slept and game.has_warned() == (owed is not none)
+  }
 }
