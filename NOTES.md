@@ -1,10 +1,7 @@
 # Notes
 
 ## Open questions
-- What should a long sleep do when one of its nights would lose the game? The ticket doesn't say, and
-  rules 6 and 8 forbid sleeping through. For now it sleeps the nights before that one, and stops with
-  the usual warning. Typed again, it's a new sleep of all N nights, and not just those that were left.
-  So in a new game `sleep 12` takes 10 nights, and `sleep 12` again takes 12 more.
+None.
 
 ## What must always hold
 1. When I arrive on a day, the world is exactly as it was saved, to the last byte.
@@ -22,7 +19,7 @@
 12. A damaged tape file is never restored, and costs me no other tape.
 13. Each night of a long sleep is just what a single sleep would have made it, with the same tape, the
     same luck and the same world.
-14. A long sleep never takes more nights than I asked for.
+14. A long sleep and its confirmation together never take more nights than I asked for.
 15. On a terminal, only a line that's entered after a warning can confirm it.
 16. With `--save`, when a reply is printed, the folder holds the game as it stands, whatever happened to
     its files earlier in the sitting.
@@ -57,7 +54,8 @@
   for 10 ms. Even `quit` is thrown away, but not a line that's half typed, and the end of
   the input still ends the sitting.
 - A long sleep is cut short only by that warning, which takes the place of the night that would lose
-  the game. If it's typed again, the loss is told after that night, and the other nights follow.
+  the game. If it's typed again, the loss is told after that night, and the rest of those that were left
+  follow.
 - A long sleep is just two words, so `the sleep 3` and `sleep 3 day` aren't understood. Its number may
   begin with zeros, but not with a sign.
 - The game goes on after it's won or lost, until `quit` or the end of the input. Once it's won, it

@@ -34,7 +34,9 @@ to 100, and any other sleeps no night. You get each night's usual report and mor
 
 A power failure, the storm or the rescue doesn't cut it short. But it does stop, with the usual warning,
 just before a night that would cost you your last way back. If you then type the same words again, you
-give up the Petrel, and sleep that many nights from there.
+give up the Petrel, and sleep only the nights that were left. So in a new game `sleep 12` stops after 10
+nights, and `sleep 12` again takes the other two. Once the warning has been confirmed, or ended by another
+line or a new sitting, those words are a new sleep.
 
 ## Warnings
 A sleep or a jump that would cost you your last way back is refused with a warning, and obeyed only if
@@ -134,12 +136,14 @@ other command. The claims are on `Game.take_turn` in src/game.stet, and on what 
 - On the tiles that it's given, the vector code grows each cell as a rule for one cell says. The
   survey leaves out only tiles where nothing grows, and the gale fells just the tall pines.
 
-These are about a long sleep as a whole. The claims are on `Game.play`.
-- It takes exactly the nights that you asked for, or fewer if it ends with the warning, and never more.
+These are about a long sleep as a whole. The claims are on `Game.play` and beside it.
+- A new sleep takes exactly the nights that you asked for, or fewer if it ends with the warning.
+- If you confirm the warning, the two lines together take exactly the nights that you asked for, and
+  you aren't warned again. Once it's confirmed or ended, the same words are a new sleep.
 - It leaves exactly the game that a single sleep for each of those nights would, with the same tapes,
   the same luck and the same world. A tape whose turn didn't come is untouched.
 - It stops early only if the very next night would lose the game. It loses the game only if you type
-  the same words again, straight after the warning. That's a new sleep, whose nights are counted afresh.
+  the same words again, straight after the warning.
 
 These are about `--save`. The claims are on `Game.resume` and beside it, and in src/save.stet and
 src/main.stet. Choosing which files to write, writing them and reading them back are only tested.

@@ -13,11 +13,14 @@ import ./traveller { Traveller }
 import ./way_back
 import ./world { World, storm_day }
 
+// The words of a line that was refused, and how many of its nights had been slept by then.
+data Warning { words: Text, nights_slept: Size }
+
 pub type Game {
   pub readonly timeline: Timeline,
   pub readonly traveller: Traveller,
   pub readonly last_backup: Backup? = none,
-  warned_of: Text? = none,  // The last line's words, if it was refused with a warning.
+  warned_of: Warning? = none,  // The last line, if it was refused with a warning.
 }
 
 pub fn Game.new(setup: Setup) -> Game { Game.on(Timeline.new(setup)) }
@@ -92,19 +95,33 @@ pub fn Game.prompt(self) -> Text { "[day {@timeline.world.day()}, {@traveller.pl
 pub fn Game.has_warned(self) -> Bool { @warned_of is not none }
 
 // Answers a line that isn't blank. A sleep takes a turn for each night, and only a warning cuts it
-// short.
+// short. Confirming that takes it up where it stopped.
 pub fn Game.play(edit self, line: Line) -> Text {
   spec first_night = old @timeline.vault.tonight
+  spec is_repeat = (old self).is_confirmed_by(line)
+  spec earlier = if is_repeat and old @warned_of is some(warning) {
+    warning.nights_slept
+  } else {
+    0
+  }
 
   // Any line but a long sleep is just one turn, so all that's claimed of a turn holds for it.
   claim if line.order is not some(:sleep(2..=command.max_nights)) {
-    @follows_turn(old self, line, result)
+    @follows_turn(old self, line, earlier, result)
   }
 
-  // A sleep takes the nights that were asked for, or fewer if it ends with a warning. Never more.
+  // A sleep takes the nights that were asked for, less those before the warning that it confirms.
+  // It takes fewer if it ends with a warning, and never more.
   claim if line.order is some(:sleep(asked)) {
     slept = @timeline.vault.tonight - first_night
-    if @warned_of is none { slept == asked } else { 0 <= slept < asked }
+    0 <= slept <= asked
+      and if earlier < asked {
+        if @warned_of is some(warning) {
+          warning.nights_slept == earlier + slept and earlier + slept < asked
+        } else {
+          earlier + slept == asked
+        }
+      }
   } else {
     @timeline.vault.tonight == first_night
   }
@@ -113,12 +130,17 @@ pub fn Game.play(edit self, line: Line) -> Text {
   claim if line.order is some(:sleep(_)) { @follows_single_sleeps(old self) }
 
   // The harm to avoid: sleeping through the loss of the game, with no warning beforehand.
-  claim if @is_hopeless() and not (old self).is_hopeless() { old @warned_of == line.words() }
+  claim if @is_hopeless() and not (old self).is_hopeless() { is_repeat }
+
+  // A line that confirms a loss isn't warned of again.
+  claim if is_repeat and line.order is some(order) and (old self).would_give_up(order) {
+    @warned_of is none
+  }
 
   // A warning comes last in its reply, and only if the very next turn would lose the game.
   claim if @warned_of is some(refused) {
     result.ends_with(advice.warning)
-      and refused == line.words()
+      and refused.words == line.words()
       and line.order is some(order)
       and @would_give_up(order)
   }
@@ -127,18 +149,25 @@ pub fn Game.play(edit self, line: Line) -> Text {
   claim @timeline.vault.keeps_idle_tapes(old @timeline.vault)
   claim if old @traveller.has_saved_ferry { @traveller.has_saved_ferry }
 
-  var reply = @take_turn(line)
+  already_slept = @warning_confirmed_by(line)?.nights_slept else 0
+  var reply = @take_turn(line, already_slept)
   some(:sleep(nights)) = line.order else return reply
-  for _ in 1..nights {
+  for nights_slept in already_slept + 1..nights {
     invariant @timeline.vault.keeps_idle_tapes(old @timeline.vault)
 
     // This holds after every night, and not just the last.
     invariant @follows_single_sleeps(old self)
 
+    // A game that's been given up has nothing left to warn of.
+    invariant if is_repeat and (old self).would_give_up(:sleep(nights)) {
+      @is_hopeless() and @warned_of is none
+    }
+
     if @warned_of is not none { break }
     spec evening = self
-    reply.add("\n\n{@take_turn(line)}")
+    reply.add("\n\n{@take_turn(line, nights_slept)}")
     proof one_more_night(old self, evening, self)
+    proof idle_tapes_stay_untouched(old @timeline, evening.timeline, @timeline)
   }
 
   reply
@@ -147,9 +176,8 @@ pub fn Game.play(edit self, line: Line) -> Text {
 // The harm to avoid: a sleep and its confirmation that together take more nights than were asked
 // for, or fewer.
 pub proof fn confirmed_sleep_takes_nights_asked(game: Game, line: Line, again: Line) {
-  require not game.is_confirmed_by(line), again.words() == line.words()
+  require not game.is_confirmed_by(line), again.words() == line.words(), again.order == line.order
   claim if line.order is some(:sleep(asked))
-      and again.order is some(:sleep(_))
       and game.after_line(line) is some(warned)
       and warned.has_warned()
       and warned.after_line(again) is some(woken) {
@@ -164,17 +192,26 @@ fn Game.after_line(self, line: Line) -> Game? {
   game
 }
 
-spec fn Game.is_confirmed_by(self, line: Line) -> Bool { @warned_of == line.words() }
+spec fn Game.is_confirmed_by(self, line: Line) -> Bool {
+  @warned_of is some(warning) and warning.words == line.words()
+}
 
-spec fn Game.follows_turn(self, before: Game, line: Line, reply: Str) -> Bool {
+fn Game.warning_confirmed_by(self, line: Line) -> Warning? {
+  warning = try @warned_of
+  if warning.words == line.words() { warning } else { none }
+}
+
+spec fn Game.follows_turn(self, before: Game, line: Line, nights_slept: Size, reply: Str) -> Bool {
   opaque
-  before.after_turn(line) is some((turned, told)) and identical(self, turned) and reply == told
+  before.after_turn(line, nights_slept) is some((turned, told))
+    and identical(self, turned)
+    and reply == told
 }
 
 // This is only for claims, where the result is none if the turn never ends.
-fn Game.after_turn(self, line: Line) -> (Game, Text)? {
+fn Game.after_turn(self, line: Line, nights_slept: Size) -> (Game, Text)? {
   var game = self
-  reply = game.take_turn(line)
+  reply = game.take_turn(line, nights_slept)
   (game, reply)
 }
 
@@ -206,15 +243,22 @@ proof fn one_more_night(start: Game, evening: Game, morning: Game) {
   claim morning.follows_single_sleeps(start)
 }
 
-// Plays one night of a sleep, or the whole of any other line.
-fn Game.take_turn(edit self, line: Line) -> Text {
-  spec is_repeat = old @warned_of == line.words()
+proof fn idle_tapes_stay_untouched(start: Timeline, evening: Timeline, morning: Timeline) {
+  require evening.vault.keeps_idle_tapes(start.vault)
+  require morning.vault == evening.vault or morning.follows_night(evening)
+  claim morning.vault.keeps_idle_tapes(start.vault)
+}
+
+// Plays the night of a sleep that comes after `nights_slept` others, or the whole of any other
+// line.
+fn Game.take_turn(edit self, line: Line, nights_slept: Size) -> Text {
+  spec is_repeat = (old self).is_confirmed_by(line)
 
   // A warning changes nothing, and the same words are never refused twice running. Any other
   // answer ends the warning, even to a line that isn't understood.
   claim if @warned_of is some(refused) {
     result == advice.warning
-      and refused == line.words()
+      and refused == Warning { words: line.words(), nights_slept }
       and not is_repeat
       and identical(self, Game { ..old self, warned_of: @warned_of })
   } else if line.order is some(order) {
@@ -248,6 +292,7 @@ fn Game.take_turn(edit self, line: Line) -> Text {
   spec is_fatal = line.order is some(order) and (old self).would_give_up(order)
   claim (@warned_of is not none) == (is_fatal and not is_repeat)
   claim if @warned_of is none and not (old self).is_hopeless() { @is_hopeless() == is_fatal }
+  claim if line.order is some(:sleep(_)) and (old self).is_hopeless() { @is_hopeless() }
 
   // Sleeping in an early day, with the lamp dark, leaves one on a tape that's reused as seldom as
   // tonight's. So a player can always get one onto D or E.
@@ -273,10 +318,11 @@ fn Game.take_turn(edit self, line: Line) -> Text {
     and old @timeline.world.has(:lamp_lit)
   claim @traveller.has_saved_ferry == (old @traveller.has_saved_ferry or is_rescue)
 
-  last_refused = @warned_of.take()
+  is_confirmed = @warning_confirmed_by(line) is not none
+  @warned_of = none
   order = line.order else return "That means nothing here. Type help for the commands."
-  if @is_risky(order) and last_refused != line.words() {
-    @warned_of = line.words()
+  if @is_risky(order) and not is_confirmed {
+    @warned_of = Warning { words: line.words(), nights_slept }
     return advice.warning
   }
 

@@ -906,3 +906,47 @@ test "a long sleep that's confirmed sleeps only the nights that were left" with 
       == printed(twelve_nights)
   })
 }
+
+const confirmed_then_new_sleep: [u8] = embed "sittings/confirmed_then_new_sleep.txt"
+const warning_ended_by_tapes: [u8] = embed "sittings/warning_ended_by_tapes.txt"
+const warned_before_first_night: [u8] = embed "sittings/warned_before_first_night.txt"
+
+test "once its warning is confirmed or ended, the same words are a new sleep" with scenarios {
+  with_tool(() => {
+    lines = "wait 11,,  WAIT   11 ,wait 11,tapes"
+    expect run_command("--seed 2 --power-cuts 50", input: input_of(lines))
+      == printed(confirmed_then_new_sleep)
+    expect run_command(
+      "--seed 1 --power-cuts 0",
+      input: input_of("sleep 12,tapes,sleep 12,sleep 12"),
+    ) == printed(warning_ended_by_tapes)
+  })
+}
+
+test "a sleep that's warned of before its first night has all of them left" with scenarios {
+  with_tool(() => {
+    expect run_command("--seed 3 --power-cuts 100", input: input_of("sleep 12,z 3,z 3,tapes"))
+      == printed(warned_before_first_night)
+  })
+}
+
+const three_sleeps_from_a_pipe: [u8] = embed "sittings/three_sleeps_from_a_pipe.txt"
+const lost_and_resumed: [u8] = embed "sittings/lost_and_resumed.txt"
+
+test "a pipe's next line confirms a long sleep, and its last nights are saved" with scenarios {
+  with_tool(() => {
+    expect sitting("sleep 8,sleep 8,sleep 8", "--seed 1 --power-cuts 0")
+      == printed(three_sleeps_from_a_pipe)
+    expect sitting("tapes,hint,quit") == printed(lost_and_resumed)
+  })
+}
+
+const warned_and_left: [u8] = embed "sittings/warned_and_left.txt"
+const warned_afresh: [u8] = embed "sittings/warned_afresh.txt"
+
+test "in a new sitting, the words that were warned of are a new sleep" with scenarios {
+  with_tool(() => {
+    expect sitting("sleep 13", "--seed 4 --power-cuts 12") == printed(warned_and_left)
+    expect sitting("sleep 13,sleep 13,tapes") == printed(warned_afresh)
+  })
+}

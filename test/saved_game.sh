@@ -76,7 +76,7 @@ moves 100 | "$PROGRAM" --save odd > out
 [ "$(cat odd/* odd/A.tape odd/game.* | wc -c)" -lt 10000000 ] || fail "the folder is too large"
 
 # A long sleep can draft every tape, but leaves no more behind than one night does.
-printf 'sleep 100\nsleep 100\n' | "$PROGRAM" --save long --seed 7 > out
-[ "$(grep -c ' blocks$' out)" = 110 ] || fail "the long sleeps weren't of 10 nights and 100"
+printf 'sleep 100\nsleep 100\nsleep 100\n' | "$PROGRAM" --save long --seed 7 > out
+[ "$(grep -c ' blocks$' out)" = 200 ] || fail "the long sleeps weren't of 10 nights, 90 and 100"
 [ "$(ls -A long | wc -l)" = 7 ] || fail "a long sleep left files behind: $(ls -A long)"
 [ "$(cat long/* | wc -c)" -lt 10000000 ] || fail "the folder is too large after a long sleep"
