@@ -82,6 +82,8 @@ None.
   and that save can't be written.
 - At a resume, a file that's there but can't be read isn't taken for damage. The resume is refused, with
   exit 1. During a sitting it's written again, with a new file's permissions if its own forbid reading.
-- An older `game.state` or `game.world` is damage, unless the two are from the same moment. Then the
-  game resumes at that moment, and any tape that was written later is damaged.
+- An older `game.state` takes me back without a word if all the other files have the bytes that they had
+  when it was saved. By itself it does so if I haven't slept since and the world is as it was, even if
+  I've jumped, and changed my place or my bag, meanwhile. If `game.world` differs, the resume is refused.
+  If only tapes do, I go back, and they're damaged.
 - An input line has no limit on its length.

@@ -80,6 +80,14 @@ of its files that has gone or changed during the sitting. If it can't, as when t
 removed, moved or replaced, that's a save that can't be written. Any damage after the last of those
 checks counts as damage between sittings, even if the game was still running.
 
+An older `game.state`, put back between sittings, takes you back without a word if you haven't slept
+since it was saved, and the world is just as it was then. That's so if you've only walked and read, or if
+you've jumped away and then back to a world that you hadn't changed. The folder is then exactly as it was
+earlier, so you resume with that moment's place and bag. An older copy of the whole folder does the same,
+however much you've played since. With just its `game.state` and `game.world`, you go back too, and are
+only told of the tapes that were written later, which are damaged. Any other older `game.state` is refused,
+with a message that `game.world` is damaged.
+
 A tape is damaged if, at a resume, its file is missing, or isn't what this game last wrote there. You're
 told at each resume, the drive refuses it, and its day counts as gone. Its file is left alone until it's
 overwritten on its usual night. If you put the right file back between sittings before then, it's good

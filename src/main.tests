@@ -378,6 +378,23 @@ test "a game whose state or world is damaged, missing or older is refused" with 
   })
 }
 
+test "an older state takes the player back without a word, if the world's file is as it was"
+    with scenarios {
+  with_tool(() => {
+    _ = sitting("travel e", "--seed 1")
+    (older, then) = (files(), sitting("bag"))
+    _ = sitting("travel a,go beach,take crank,travel e,go harbour,read,quit")
+    write_file("game/game.state", older["game/game.state"])
+    expect files() == older and sitting("bag") == then
+    expect then.stdout.contains("[day 16, vault] > Your bag is empty.")
+
+    // It's refused while the world is different, and after any night.
+    _ = sitting(each("travel a", "sleep,travel e"))
+    write_file("game/game.state", older["game/game.state"])
+    expect_refusal("game/game.world is damaged or missing")
+  })
+}
+
 test "a folder is in use until its run ends or is killed" with scenarios {
   with_tool(() => {
     first = start_command("--save game --seed 1")
