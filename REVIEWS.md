@@ -74,3 +74,7 @@ Each of these follows from a rule in README.md or NOTES.md, but could hurt a pla
    renames, the good world is in a hidden draft until the next resume. The folder itself resumes, but a
    copy by `cp game/* backup/` is refused: "game.world is damaged or missing". README.md doesn't say to
    copy the whole folder.
+
+## Since those reviews
+The owner has settled all three of the second review's questions, and the first review's 1, 2 and 3.
+README.md has the rules. The first review's 4, a save that's reported as failed but was made, still stands.
