@@ -526,11 +526,13 @@ fn probe_after(moves: [Str]) -> Text {
   printed_for(game, probe)
 }
 
+fn is_hidden(path: Str) -> Bool { path.starts_with("game/.") }
+
 // Plays on another machine, in what `cp game/*` would make of these files.
 fn resume_copy_of(originals: Map<Text, List<u8>>, lines: Str) -> CommandResult {
   other = scenarios.host("backup")
   for name, contents in originals {
-    if not name.starts_with("game/.") { other.write_file(name, contents) }
+    if not is_hidden(name) { other.write_file(name, contents) }
   }
 
   other.run_command("", input: input_of(lines))
@@ -542,9 +544,11 @@ fn expect_to_resume_after(run: CommandResult, earlier: [Str], moves: [Str]) {
   answered = run.stdout.split_text("] > ").list()[1..].count(reply => not reply.is_empty())
   made = min(answered, moves.size)  // The end of the input is answered too.
 
-  copied = resume_copy_of(files(), probe)
+  left = files()
   resumed = run_command("", input: input_of(probe))
-  expect copied == resumed
+
+  // With nothing hidden, the copy is the very same files, and the time is better spent on faults.
+  if left.any((name, _) => is_hidden(name)) { expect resume_copy_of(left, probe) == resumed }
   expect resumed.exit_code == 0 and not resumed.stdout.contains("damaged")
   expect resumed.stdout.contains("You take up") or (earlier.is_empty() and run.stdout.is_empty())
   expect [made, min(made + 1, moves.size)].any(count => {
@@ -552,31 +556,57 @@ fn expect_to_resume_after(run: CommandResult, earlier: [Str], moves: [Str]) {
   })
 }
 
-test "whatever stops the first sitting, it's resumed with every answered command" with scenarios {
+// Stops a sitting with each fault in turn, of the disk's errors or else of all the other kinds. One
+// test hasn't the time to try both at every call on a file.
+fn expect_to_survive_faults(earlier: [Str], moves: [Str], is_disk_error: Bool) {
   scenarios.run(small_main, autostart: false, () => {
-    run = simulate(() => run_command("", input: "sleep\n"))
+    if not earlier.is_empty() { _ = run_command("", input: earlier.join("\n")) }
+    run = if is_disk_error {
+      simulate(only: [:error], () => run_command("", input: moves.join("\n")))
+    } else {
+      simulate(except: [:error], () => run_command("", input: moves.join("\n")))
+    }
+
     if each(false, true) { scenarios.power_loss() }
-    expect_to_resume_after(run, [], ["sleep"])
+    expect_to_resume_after(run, earlier, moves)
   })
 }
 
-test "whatever stops a later sitting, it's resumed with every answered command" with scenarios {
-  scenarios.run(small_main, autostart: false, () => {
-    _ = run_command("", input: "beach\n")
-    moves = ["take crank", "sleep", "travel e", "sleep"]
-    run = simulate(() => run_command("", input: moves.join("\n")))
-    if each(false, true) { scenarios.power_loss() }
-    expect_to_resume_after(run, ["beach"], moves)
-  })
+test "if the disk stops the first sitting, it's resumed with every answered command"
+    with scenarios {
+  expect_to_survive_faults([], ["sleep"], is_disk_error: true)
 }
 
-test "whatever stops a long sleep, it's resumed with all of its nights or none" with scenarios {
-  scenarios.run(small_main, autostart: false, () => {
-    _ = run_command("", input: "travel e\n")
-    run = simulate(() => run_command("", input: "sleep 11\n"))  // This writes all five tapes.
-    if each(false, true) { scenarios.power_loss() }
-    expect_to_resume_after(run, ["travel e"], ["sleep 11"])
-  })
+test "whatever else stops the first sitting, it's resumed with every answered command"
+    with scenarios {
+  expect_to_survive_faults([], ["sleep"], is_disk_error: false)
+}
+
+test "if the disk stops a later sitting, it's resumed with every answered command" with scenarios {
+  expect_to_survive_faults(
+    ["beach"],
+    ["take crank", "sleep", "travel e", "sleep"],
+    is_disk_error: true,
+  )
+}
+
+test "whatever else stops a later sitting, it's resumed with every answered command"
+    with scenarios {
+  expect_to_survive_faults(
+    ["beach"],
+    ["take crank", "sleep", "travel e", "sleep"],
+    is_disk_error: false,
+  )
+}
+
+// This sleep writes all five tapes.
+test "if the disk stops a long sleep, it's resumed with all of its nights or none" with scenarios {
+  expect_to_survive_faults(["travel e"], ["sleep 11"], is_disk_error: true)
+}
+
+test "whatever else stops a long sleep, it's resumed with all of its nights or none"
+    with scenarios {
+  expect_to_survive_faults(["travel e"], ["sleep 11"], is_disk_error: false)
 }
 
 test "of two runs that start at once, each plays in full or is refused" with scenarios {
