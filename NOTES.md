@@ -5,26 +5,24 @@ None.
 
 ## What must always hold
 1. When I arrive on a day, the world is exactly as it was saved, to the last byte.
-2. A half-overwritten tape is refused, wherever the power failed, and trying it changes nothing.
+2. A half-overwritten tape is refused, wherever the power failed, and trying it changes nothing. A tape
+   whose file is damaged is never restored either, and costs me no other tape.
 3. A night's backup, finished or not, leaves the other four tapes untouched.
 4. Tape A is reused every 2nd night, B every 4th, C every 8th, and D and E every 16th, however I jump.
 5. I can only travel to a day that's on a tape, and I can always travel to one that is.
-6. Bad luck alone never costs me the game, and I'm warned before I risk my last way back.
+6. Bad luck alone never costs me the game. I'm warned before I risk my last way back, and I lose it only
+   by typing the same words twice running, with the warning between. On a terminal, only a line that's
+   entered after the warning can confirm it.
 7. A thousand days take seconds, and little more memory than the world and its five tapes.
-8. I never lose the game unless I've typed the same words twice running, with the warning between.
-9. I'm told that I finished a backup by hand on just the nights when it was spared a power failure.
-10. Each step of the puzzle works only at the place and in the time that the story gives it.
-11. With `--save`, however a sitting ends, I resume in exactly the game that I left, with every command
-    that was answered, and never part of one.
-12. A damaged tape file is never restored, and costs me no other tape.
-13. Each night of a long sleep is just what a single sleep would have made it, with the same tape, the
-    same luck and the same world.
-14. A long sleep and its confirmation together never take more nights than I asked for.
-15. On a terminal, only a line that's entered after a warning can confirm it.
-16. With `--save`, when a reply is printed, the folder holds the game as it stands, whatever happened to
-    its files earlier in the sitting.
-17. A copy of the folder's visible files, made while nobody is playing there, resumes just as the folder
-    does, however the last sitting ended.
+8. I'm told that I finished a backup by hand on just the nights when it was spared a power failure.
+9. Each step of the puzzle works only at the place and in the time that the story gives it.
+10. With `--save`, the folder holds the game as it stands whenever a reply is printed, whatever happened
+    to its files earlier in the sitting. However the sitting ends, I resume in exactly the game that I
+    left, with every command that was answered, and never part of one. A copy of the folder's visible
+    files, made while nobody is playing there, resumes just as the folder does.
+11. Each night of a long sleep is just what a single sleep would have made it, with the same tape, the
+    same luck and the same world. A long sleep and its confirmation together never take more nights than
+    I asked for.
 
 ## Other rules
 - A backup saves the world as it stands at bedtime, before the night's events. A jump arrives at that
