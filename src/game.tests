@@ -1,11 +1,15 @@
+import ./helpers {
+  lines_of, sleeps, to_lit_lamp, to_open_sluice, to_open_sluice_without_telegram, to_wreck,
+}
+
 fn small(seed: u64 = 1, power_cuts: timeline.Percent = 0) -> Game {
   Game.new(Setup { seed, power_cuts, side: 64 })
 }
 
-// Plays commands that are separated by commas, and returns the reply to the last.
-fn Game.enter(edit self, lines: Str) -> Text {
+// Plays a script, and returns the reply to its last line.
+fn Game.enter(edit self, script: Str) -> Text {
   var reply = ""
-  for text in lines.split(',') {
+  for text in lines_of(script) {
     line = Line(text)
     if line.order is none { panic("no such command") }
     reply = @play(line)
@@ -59,17 +63,9 @@ test "the same place in two eras" {
   expect game.enter("lighthouse, talk").contains("Dark since winter")
 }
 
-fn sleeps(nights: Size) -> Text { List.filled(nights, "sleep").join(", ") }
-
-// Plays from the start until the traveller stands at the wreck, in a dry lagoon.
-fn Game.reach_wreck(edit self) {
-  _ = @enter("beach, take crank, travel e, harbour, read, sluice, use crank, {sleeps(8)}, lagoon")
-}
-
 test "the puzzle can be solved whatever the power does" (seed: u64, power_cuts: timeline.Percent) {
   var game = small(seed, power_cuts)
-  game.reach_wreck()
-  _ = game.enter("open, take bulb, travel e, lighthouse, use bulb, {sleeps(4)}")
+  _ = game.enter("{to_lit_lamp}, {sleeps(4)}")
   expect not game.traveller.has_saved_ferry
   expect game.enter("sleep").contains("You have saved the Petrel")
   expect game.traveller.has_saved_ferry
@@ -97,7 +93,7 @@ test "the bag travels, and the world forgets what was done after its backup" {
 test "the strongbox needs a dry lagoon and the telegram's number" {
   var game = small()
   expect game.enter("harbour, read") == "There's nothing here to read."
-  _ = game.enter("beach, take crank, travel e, sluice, use crank, {sleeps(7)}, lagoon")
+  _ = game.enter("{to_open_sluice_without_telegram}, {sleeps(7)}, lagoon")
   expect game.enter("open") == "There's no strongbox in reach."
   expect game.enter("sleep, open").contains("four digits")
   expect game.enter("open 99").contains("the lid holds")
@@ -111,7 +107,7 @@ test "the strongbox needs a dry lagoon and the telegram's number" {
 
 test "a dry lagoon has no strongbox before the Petrel has sailed" {
   var game = small()
-  _ = game.enter("go beach, take crank, travel e, go sluice, use crank, sleep, sleep")
+  _ = game.enter("{to_open_sluice_without_telegram}, sleep, sleep")
   expect game.enter("go lagoon") == "The lagoon. Shining mud, and a few surprised crabs."
   expect game.enter("open") == "There's no strongbox in reach."
 }
@@ -128,9 +124,9 @@ test "the crank is still under the sand on the day of the storm" {
   expect game.enter("travel 18, sleep, sleep, go beach, take crank") == "There's no crank in reach."
 }
 
-fn Game.reply_to(self, lines: Str) -> Text {
+fn Game.reply_to(self, script: Str) -> Text {
   var trial = copy self
-  trial.enter(lines)
+  trial.enter(script)
 }
 
 // The claims cover what a step changes. This covers what the player is told, as the days go by.
@@ -160,7 +156,7 @@ test "each step is offered just at its place and in its time" {
 
 test "a lamp that's lit after the storm saves nobody, and gives its bulb back" {
   var game = small()
-  game.reach_wreck()
+  _ = game.enter(to_wreck)
   expect game.enter("open, take bulb, take bulb") == "There's no bulb in reach."
   expect game.enter("lighthouse, use bulb").contains("too late")
   expect game.enter("sleep, use bulb") == "You have no bulb."
@@ -170,14 +166,11 @@ test "a lamp that's lit after the storm saves nobody, and gives its bulb back" {
 }
 
 // Wins the game, on the morning of day 21.
-fn Game.save_ferry(edit self) {
-  @reach_wreck()
-  _ = @enter("open, take bulb, travel e, lighthouse, use bulb, {sleeps(5)}")
-}
+const to_rescue = "{to_lit_lamp}, {sleeps(5)}"
 
 test "a lamp that's lit again after the rescue doesn't wait for the storm" {
   var game = small()
-  game.save_ferry()
+  _ = game.enter(to_rescue)
   expect game.enter("take bulb, use bulb") == "The bulb clicks home, and the lamp blazes out again."
 }
 
@@ -194,8 +187,7 @@ test "overwriting the last early day needs saying twice" {
 
 test "leaving an early day that's on no tape needs saying twice" {
   var game = small(15, 50)  // With this seed, only tape C is whole after night 32.
-  game.reach_wreck()
-  _ = game.enter("open, take bulb, travel e, lighthouse, use bulb, {sleeps(2)}")
+  _ = game.enter("{to_lit_lamp}, {sleeps(2)}")
   expect game.enter("sleep").contains("Tape E stops half-written")
   expect game.enter("travel e").contains("is torn")
   leave = each("travel c", "travel 22")
@@ -242,12 +234,12 @@ test "the hints lead through the puzzle" {
     ("travel e", "Use the crank"),
     ("sluice, use crank", "harbour"),
     ("harbour, read", "let her sink"),
-    ("sleep, sleep, sleep, sleep, sleep", "until the lagoon is dry"),
-    ("sleep, sleep, sleep", "Open the strongbox"),
+    (sleeps(5), "until the lagoon is dry"),
+    (sleeps(3), "Open the strongbox"),
     ("lagoon, open, take bulb", "a day before the storm"),
     ("travel e", "lighthouse"),
     ("lighthouse, use bulb", "Sleep until the storm has passed"),
-    ("sleep, sleep, sleep, sleep, sleep", "You've saved"),
+    (sleeps(5), "You've saved"),
   ] {
     expect game.enter("{commands}, hint").contains(clue)
   }
@@ -255,7 +247,7 @@ test "the hints lead through the puzzle" {
 
 test "the hints rescue a player who strays" {
   var game = small()
-  _ = game.enter("beach, take crank, travel e, sluice, use crank, {sleeps(8)}")
+  _ = game.enter("{to_open_sluice_without_telegram}, {sleeps(8)}")
   expect game.enter("hint").contains("Ewan's telegram")
   _ = game.enter("sleep, travel e, harbour, read, travel 24, lagoon, open")
   expect game.enter("open") == "The strongbox is already open."
@@ -270,7 +262,7 @@ test "the hints rescue a player who strays" {
 
 test "a hint doesn't send the player back to an empty wreck" {
   var game = small()
-  game.reach_wreck()
+  _ = game.enter(to_wreck)
   _ = game.enter("open, take bulb, sleep, travel e, lighthouse, use bulb, travel 24")
   expect game.enter("lagoon, take bulb") == "There's no bulb in reach."
   expect game.enter("hint").contains("Travel")
@@ -278,7 +270,7 @@ test "a hint doesn't send the player back to an empty wreck" {
 
 test "a player who knew the combination isn't sent away from the open strongbox" {
   var game = small(2)
-  _ = game.enter("beach, take crank, travel e, sluice, use crank, {sleeps(8)}, lagoon")
+  _ = game.enter("{to_open_sluice_without_telegram}, {sleeps(8)}, lagoon")
   expect game.enter("open 4730").contains("The lid lifts")
   expect game.enter("hint").contains("Take the bulb")
 }
@@ -294,8 +286,8 @@ test "looking around changes nothing" {
 
 const route_by_d = "go beach, take crank, travel D, go sluice, use crank"
 
-// This used to leave five torn tapes on day 20, when the only way on was a sleep that lost the
-// game.
+// This route reuses all five tapes before the storm, and the power may fail on every one of those
+// nights. Tape E still has to hold an early day, so that the night of the storm is safe to sleep.
 test "the long way round, by tape D, keeps a way back" {
   var game = small(11, each(50, 100))
   _ = game.enter("{route_by_d}, {sleeps(12)}")
@@ -336,7 +328,7 @@ test "a backup is finished by hand just when the power would have failed, and th
 
 test "the power is never spared once the ferry is saved" {
   var game = small(power_cuts: 100)
-  game.reach_wreck()
+  _ = game.enter(to_wreck)
   _ = game.enter(
     "open, take bulb, travel e, sleep, sleep, sleep, lighthouse, use bulb, {sleeps(2)}"
   )
@@ -475,13 +467,13 @@ fn Game.expect_win_by_hints(edit self) {
 }
 
 // Seed 2's combination is 4730. The sleeps at the wreck put each stage of its opening on a tape.
-const slow_solution = "beach, take crank, travel e, sluice, use crank, {sleeps(8)}, lagoon, "
+const slow_solution = "{to_open_sluice_without_telegram}, {sleeps(8)}, lagoon, "
   + "open 4730, sleep, take bulb, sleep, travel e, lighthouse, use bulb, sleep"
 
 test "the hints lead to a win from any point of the solution, and any jump from there" {
   var game = small(2)
   if each(false, true) { _ = game.enter("travel e, harbour, read, travel a") }
-  steps = slow_solution.split(',').list()
+  steps = lines_of(slow_solution)
   for step in steps[..each(0..=steps.size)] { _ = game.enter(step) }
   _ = game.enter(each("look", "travel a", "travel b", "travel c", "travel d", "travel e"))
   game.expect_win_by_hints()
@@ -513,7 +505,7 @@ fn Game.replies_with(self, facts: [world.Fact]) -> List<Text> {
   for fact in facts { game.timeline.set(fact) }
   for item in traveller.Item.all { game.traveller.bag.add(item) }
   for place in traveller.Place.all {
-    for line in "look, talk, read, open, take crank, use crank, take bulb, use bulb".split(',') {
+    for line in lines_of("look, talk, read, open, take crank, use crank, take bulb, use bulb") {
       var trial = copy game
       replies.push(trial.enter("{place.name}, {line}"))
     }
@@ -604,7 +596,7 @@ test "a backup is spared when the other ways back are damaged" {
 
 test "a hint doesn't count on a damaged tape" {
   var game = small()
-  _ = game.enter("beach, take crank, travel e, harbour, read, sluice, use crank, {sleeps(6)}")
+  _ = game.enter("{to_open_sluice}, {sleeps(6)}")
   expect game.resumed(missing: [:d]).reply_to("hint").starts_with("Sleep until the lagoon is dry")
   expect game.resumed(missing: [:d, :e]).reply_to("hint").starts_with("Your way back needs")
 }
@@ -635,7 +627,7 @@ test "damage that would lose the game is refused, unless it's won or lost alread
 
   var in_early_day = small(), won = small(), lost = small()
   _ = in_early_day.enter("travel e")
-  won.save_ferry()
+  _ = won.enter(to_rescue)
   _ = lost.enter(sleeps(12))
   for game in [in_early_day, won, lost] {
     expect game.resumed(missing: Slot.all).is_lost() == game.is_lost()

@@ -6,6 +6,7 @@ import server/scenarios {
   CommandResult, HostProcess, main_host, read_file_bytes, run_command, start_command, write_file,
 }
 import ./advice
+import ./helpers { from_wreck_to_lit_lamp, lines_of, sleeps, to_lit_lamp, to_open_sluice }
 
 fn with_tool(scene: fn()) { scenarios.run(main, autostart: false, scene) }
 
@@ -36,7 +37,7 @@ test "the automatic player reports on its run" with scenarios {
   })
 }
 
-fn input_of(lines: Str) -> Text { lines.replace(",", "\n") + "\n" }
+fn input_of(script: Str) -> Text { lines_of(script).map(line => "{line}\n").join("") }
 
 // Cuts a game's output at its prompts, which leaves what was printed in reply to each line.
 fn replies_in(output: Str) -> List<Text> {
@@ -46,7 +47,7 @@ fn replies_in(output: Str) -> List<Text> {
   })
 }
 
-// Plays lines that are separated by commas.
+// Plays a script.
 fn replies_to(lines: Str, options: Str = "--seed 1 --power-cuts 0") -> List<Text> {
   run = run_command(options, input: input_of(lines))
   expect run.exit_code == 0 and run.stderr == ""
@@ -55,11 +56,9 @@ fn replies_to(lines: Str, options: Str = "--seed 1 --power-cuts 0") -> List<Text
 
 fn unwrapped(reply: Str) -> Text { reply.words().list().join(" ") }
 
-const ten_sleeps = "sleep,".repeat(10)
-
 test "wait isn't taken for a yes" with scenarios {
   with_tool(() => {
-    replies = replies_to("{ten_sleeps}sleep,wait,tapes")
+    replies = replies_to("{sleeps(10)}, sleep, wait, tapes")
     expect unwrapped(replies[10]) == advice.warning and replies[11] == replies[10]
     expect replies[12].contains("E     day 16  night 16  every 16 nights  TONIGHT")
   })
@@ -67,7 +66,7 @@ test "wait isn't taken for a yes" with scenarios {
 
 test "a line that isn't understood ends a warning" with scenarios {
   with_tool(() => {
-    replies = replies_to("{ten_sleeps}sleep,no,sleep,travel e,sleep")
+    replies = replies_to("{sleeps(10)}, sleep, no, sleep, travel e, sleep")
     expect replies[11] == "That means nothing here. Type help for the commands.\n"
     expect unwrapped(replies[12]) == advice.warning
     expect replies[14].contains("\nDay 16 is safe on tape E. Its copy of day 16 is gone.\n")
@@ -76,7 +75,7 @@ test "a line that isn't understood ends a warning" with scenarios {
 
 test "other words for a sleep are warned of afresh, and can then be repeated" with scenarios {
   with_tool(() => {
-    replies = replies_to("{ten_sleeps}sleep,wait,,  WAIT ")
+    replies = replies_to("{sleeps(10)}, sleep, wait, ,   WAIT ")
     expect unwrapped(replies[11]) == advice.warning and replies[12] == ""
     expect replies[13].contains("\nDay 32 is safe on tape E. Its copy of day 16 is gone.\n")
     expect unwrapped(replies[13]).ends_with(advice.no_way_back)
@@ -84,13 +83,11 @@ test "other words for a sleep are warned of afresh, and can then be repeated" wi
 }
 
 // With seed 15 and 50% power cuts, this ends on day 19, with no early day left on tape.
-const to_unsaved_day = "go beach,take crank,travel E,go harbour,read,go sluice,use crank,"
-  + "sleep,".repeat(8)
-  + "go lagoon,open,take bulb,travel E,go lighthouse,use bulb,sleep,sleep,sleep,"
+const to_unsaved_day = "{to_lit_lamp}, {sleeps(3)}"
 
 test "other words for a jump are warned of afresh, and can then be repeated" with scenarios {
   with_tool(() => {
-    lines = "{to_unsaved_day}travel c,restore c,travel tape c,Travel  tape C"
+    lines = "{to_unsaved_day}, travel c, restore c, travel tape c, Travel  tape C"
     replies = replies_to(lines, "--seed 15 --power-cuts 50").map(reply => unwrapped(reply))
     expect replies[24..27].all(reply => reply == advice.warning)
     expect replies[27].ends_with("the evening of day 22. {advice.no_way_back}")
@@ -99,7 +96,7 @@ test "other words for a jump are warned of afresh, and can then be repeated" wit
 
 test "the player is told of a backup that's spared" with scenarios {
   with_tool(() => {
-    replies = replies_to("{ten_sleeps}travel e,sleep,sleep,tapes", "--seed 1 --power-cuts 100")
+    replies = replies_to("{sleeps(10)}, travel e, sleep, sleep, tapes", "--seed 1 --power-cuts 100")
     expect replies[11] == """
         E [################################] 257/257 blocks
       The lights go out, but your way back needs this backup, so you finish it by
@@ -115,7 +112,7 @@ test "the player is told of a backup that's spared" with scenarios {
   })
 }
 
-// What the game prints for lines that come from a pipe, and are separated by commas.
+// What the game prints for a script that comes from a pipe.
 fn printed_for(game: Game, lines: Str) -> Text {
   with Stdin = FakeStdin.new(input_of(lines)),
       Stdout, Console = FakeStdout.new(),
@@ -131,9 +128,9 @@ fn small_replies_to(lines: Str, seed: u64, power_cuts: Percent) -> List<Text> {
 }
 
 // Each position is one command from losing, and has four wordings of it.
-table Brink   | seed: u64 | power_cuts: Percent | way_there: Str | wordings: Str {
-  last_tape   | 1         | 0                   | ten_sleeps     | "sleep,wait,z,the sleep"
-  unsaved_day | 15        | 50                  | to_unsaved_day | "travel c,restore c,travel tape c,travel 22"
+table Brink   | seed: u64 | power_cuts: Percent | way_there: Text | wordings: Str {
+  last_tape   | 1         | 0                   | sleeps(10)      | "sleep, wait, z, the sleep"
+  unsaved_day | 15        | 50                  | to_unsaved_day  | "travel c, restore c, travel tape c, travel 22"
 }
 
 type Wording = Int where 0 <= it < 4
@@ -143,7 +140,7 @@ type Typed = fatal(Wording, is_shouted: Bool, is_spaced: Bool) | harmless(Harmle
 fn Typed.text(self, brink: Brink) -> Text {
   match self {
     :fatal(wording, is_shouted, is_spaced) => {
-      words = brink.wordings.split(',').list()[wording]
+      words = lines_of(brink.wordings)[wording]
       spaced: Text = if is_spaced { " {words.replace(" ", " \t ")}  " } else { words }
       if is_shouted { spaced.upper_ascii() } else { spaced }
     }
@@ -154,11 +151,11 @@ fn Typed.text(self, brink: Brink) -> Text {
 
 // Expects the game to be lost just by the same words twice running, with the warning between them.
 fn expect_only_a_repeat_to_lose(brink: Brink, lines: [Typed]) {
-  script = brink.way_there + (lines.map(line => line.text(brink)) + ["look"]).join(",")
+  script = ([brink.way_there] + lines.map(line => line.text(brink)) + ["look"]).join(", ")
   replies = small_replies_to(script, brink.seed, brink.power_cuts)
   var warned_of: Wording? = none
   for index, line in lines {
-    reply = unwrapped(replies[brink.way_there.count(",") + index])
+    reply = unwrapped(replies[lines_of(brink.way_there).size + index])
     match line {
       :fatal(wording, _, _) if warned_of == wording => {
         expect reply.ends_with(advice.no_way_back)
@@ -192,7 +189,7 @@ test "no other run of lines loses the game" (brink: Brink, lines: List<Typed>) {
 
 fn Brink.game(self) -> Game {
   var game = Game.new(Setup { seed: @seed, power_cuts: @power_cuts, side: 64 })
-  for move in @way_there.trim_suffix(",").split(',') { _ = game.play(Line(move)) }
+  for move in lines_of(@way_there) { _ = game.play(Line(move)) }
   game
 }
 
@@ -276,7 +273,7 @@ test "a pasted line doesn't confirm a warning, and one that's entered afterwards
   })
 }
 
-// Plays lines that are separated by commas, in the folder `game`.
+// Plays a script in the folder `game`.
 fn sitting(lines: Str, options: Str = "") -> CommandResult {
   run_command("--save game {options}", input: input_of(lines))
 }
@@ -306,12 +303,10 @@ const second_half: [u8] = embed "sittings/second_half.txt"
 
 test "the ferry is saved in two sittings" with scenarios {
   with_tool(() => {
-    lines = "go beach,take crank,travel E,go harbour,read,go sluice,use crank,"
-      + "sleep,sleep,sleep,go harbour,quit"
+    lines = "{to_open_sluice}, {sleeps(3)}, go harbour, quit"
     expect sitting(lines, "--seed 3 --power-cuts 50") == printed(first_half)
 
-    more = "bag,tapes,sleep,sleep,sleep,sleep,sleep,go lagoon,open,take bulb,travel E,"
-      + "go lighthouse,use bulb,sleep,sleep,sleep,sleep,sleep"
+    more = "bag, tapes, {sleeps(5)}, go lagoon, {from_wreck_to_lit_lamp}, {sleeps(5)}"
     expect sitting(more) == printed(second_half)
     expect sitting("hint").stdout.contains("You've saved the Petrel.")
   })
@@ -321,8 +316,8 @@ const to_the_warning: [u8] = embed "sittings/to_the_warning.txt"
 
 test "a warning ends with its sitting, and a loss doesn't" with scenarios {
   with_tool(() => {
-    expect sitting("{ten_sleeps}sleep", "--seed 1 --power-cuts 0") == printed(to_the_warning)
-    replies = replies_in(sitting("sleep,sleep").stdout).map(reply => unwrapped(reply))
+    expect sitting("{sleeps(10)}, sleep", "--seed 1 --power-cuts 0") == printed(to_the_warning)
+    replies = replies_in(sitting("sleep, sleep").stdout).map(reply => unwrapped(reply))
     expect replies[0] == advice.warning and replies[1].ends_with(advice.no_way_back)
     expect unwrapped(sitting("hint").stdout).contains(advice.no_way_back)
   })
@@ -331,7 +326,11 @@ test "a warning ends with its sitting, and a loss doesn't" with scenarios {
 test "a night changes only its own tape's file, and nothing else changes any" with scenarios {
   with_tool(() => {
     _ = sitting("look", "--seed 1 --power-cuts 50")
-    for (lines, changed) in [("sleep", "B"), ("travel e,beach,map", ""), ("sleep,travel d", "A")] {
+    for (lines, changed) in [
+      ("sleep", "B"),
+      ("travel e, beach, map", ""),
+      ("sleep, travel d", "A"),
+    ] {
       before = files()
       expect sitting(lines).exit_code == 0
       for letter in ["A", "B", "C", "D", "E"] {
@@ -364,7 +363,7 @@ test "a game whose state or world is damaged, missing or older is refused" with 
     older = files()[name]
 
     // This ends in the very world that it began in.
-    _ = sitting("sleep,travel b")
+    _ = sitting("sleep, travel b")
     right = files()[name]
     write_file(name, flipped(right, right.size / 2))
     expect_refusal(name)
@@ -383,13 +382,13 @@ test "an older state takes the player back without a word, if the world's file i
   with_tool(() => {
     _ = sitting("travel e", "--seed 1")
     (older, then) = (files(), sitting("bag"))
-    _ = sitting("travel a,go beach,take crank,travel e,go harbour,read,quit")
+    _ = sitting("travel a, go beach, take crank, travel e, go harbour, read, quit")
     write_file("game/game.state", older["game/game.state"])
     expect files() == older and sitting("bag") == then
     expect then.stdout.contains("[day 16, vault] > Your bag is empty.")
 
     // It's refused while the world is different, and after any night.
-    _ = sitting(each("travel a", "sleep,travel e"))
+    _ = sitting(each("travel a", "sleep, travel e"))
     write_file("game/game.state", older["game/game.state"])
     expect_refusal("game/game.world is damaged or missing")
   })
@@ -413,10 +412,10 @@ const damaged_tape_reused: [u8] = embed "sittings/damaged_tape_reused.txt"
 
 test "a damaged tape is refused until its night, and may not cost the game" with scenarios {
   with_tool(() => {
-    _ = sitting("{ten_sleeps}sleep", "--seed 1 --power-cuts 0")
+    _ = sitting("{sleeps(10)}, sleep", "--seed 1 --power-cuts 0")
     write_file("game/B.tape", "not a tape\n")
-    expect sitting("sleep,tapes,travel b,travel 30", "--seed 1") == printed(damaged_tape)
-    expect sitting("travel e,sleep,sleep,sleep,tapes,travel b,travel 28")
+    expect sitting("sleep, tapes, travel b, travel 30", "--seed 1") == printed(damaged_tape)
+    expect sitting("travel e, sleep, sleep, sleep, tapes, travel b, travel 28")
       == printed(damaged_tape_reused)
 
     write_file("game/A.tape", "")
@@ -435,7 +434,7 @@ fn damage_in(run: CommandResult) -> List<Text> {
 test "each kind of damage costs only that tape, until its file is put back" with scenarios {
   with_tool(() => {
     // Both backups on tape A are of day 21, and the twin has the same seed and the same moves.
-    moves = "sleep,travel a,sleep"
+    moves = "sleep, travel a, sleep"
     _ = run_command("--save twin --seed 1 --power-cuts 0", input: input_of(moves))
     _ = sitting("look", "--seed 1 --power-cuts 0")
     older = files()["game/A.tape"]
@@ -459,7 +458,7 @@ test "each kind of damage costs only that tape, until its file is put back" with
 }
 
 fn expect_only_tape_a_to_be_damaged() {
-  run = sitting("travel a,travel b,travel c,travel d,travel e")
+  run = sitting("travel a, travel b, travel c, travel d, travel e")
   expect damage_in(run) == ["Tape A is damaged."]
   for at, words in ["A fails its checks", "day 22", "C is torn", "day 8", "day 16"] {
     expect replies_in(run.stdout)[at].contains(words)
@@ -482,11 +481,11 @@ test "a game that was given up while a tape was damaged is lost until that's put
     _ = sitting("sleep", "--seed 1 --power-cuts 0")
     right = files()["game/E.tape"]
     scenarios.remove_file("game/E.tape")
-    expect unwrapped(sitting("sleep,sleep,sleep").stdout).contains(advice.no_way_back)
+    expect unwrapped(sitting("sleep, sleep, sleep").stdout).contains(advice.no_way_back)
     expect unwrapped(sitting("hint").stdout).contains(advice.no_way_back)
 
     write_file("game/E.tape", right)
-    expect sitting("").exit_code == 0
+    expect sitting(" ").exit_code == 0
     scenarios.remove_file("game/E.tape")
     expect_refusal("game/E.tape")
   })
@@ -517,7 +516,7 @@ fn small_main() -> u8 {
 }
 
 // These show the player's place and bag, the tapes, the world and the luck.
-const probe = "bag,tapes,beach,map,sleep,sleep,sleep,travel b,map"
+const probe = "bag, tapes, beach, map, sleep, sleep, sleep, travel b, map"
 
 // What the probe gets from a game that has made these moves, and never stopped.
 fn probe_after(moves: [Str]) -> Text {
@@ -623,7 +622,7 @@ test "a command that can't be saved isn't answered" with scenarios {
   with_tool(() => {
     _ = sitting("beach", "--seed 1")
     main_host().edit_disk((edit disk) => disk.free_bytes = 0)
-    run = sitting("look,{each("take crank", "sleep", "travel e")},look")
+    run = sitting("look, {each("take crank", "sleep", "travel e")}, look")
     expect run.exit_code == 1 and run.stderr.contains("the disk is full")
     expect run.stdout.ends_with("an iron crank.\n\n[day 22, beach] > ")
 
@@ -825,30 +824,29 @@ const no_such_sleep: [u8] = embed "sittings/no_such_sleep.txt"
 
 test "a long sleep reports each night, whatever the power does" with scenarios {
   with_tool(() => {
-    expect run_command("--seed 1 --power-cuts 0", input: input_of("sleep 3,tapes,travel 23"))
+    expect run_command("--seed 1 --power-cuts 0", input: input_of("sleep 3, tapes, travel 23"))
       == printed(three_nights)
     expect run_command(
       "--seed 2 --power-cuts 100",
-      input: input_of("wait 2,Z 1,  SLEEP   3 ,tapes"),
+      input: input_of("wait 2, Z 1,   SLEEP   3 , tapes"),
     ) == printed(six_torn_nights)
   })
 }
 
 test "a count that's out of range, or isn't a count, sleeps no night" with scenarios {
   with_tool(() => {
-    lines = "sleep 0,wait 101,sleep 99999999999999999999999,sleep -1,sleep soon,sleep 2 3,"
-      + "sleep day 25,sleep to day 25,tapes,sleep 1"
+    lines = "sleep 0, wait 101, sleep 99999999999999999999999, sleep -1, sleep soon, sleep 2 3, "
+      + "sleep day 25, sleep to day 25, tapes, sleep 1"
     expect run_command("--seed 1 --power-cuts 0", input: input_of(lines)) == printed(no_such_sleep)
   })
 }
 
-// Ends with the lamp lit on day 16, five nights from the rescue.
-const to_lit_lamp = "go beach,take crank,travel E,go harbour,read,go sluice,use crank,sleep 8,"
-  + "go lagoon,open,take bulb,travel E,go lighthouse,use bulb,"
+// This is `to_lit_lamp`, with one long sleep in place of its eight single ones.
+const to_lit_lamp_quickly = "{to_open_sluice}, sleep 8, go lagoon, {from_wreck_to_lit_lamp}"
 
 // What the same game prints for `nights` single sleeps, with a blank line between them.
 fn single_nights(before: Str, nights: Size, options: Str) -> Text {
-  replies_to("{before}{"sleep,".repeat(nights)}look", options)
+  replies_to("{before}, {sleeps(nights)}, look", options)
     .last_items(nights + 1)[..nights]
     .join("\n")
 }
@@ -856,9 +854,9 @@ fn single_nights(before: Str, nights: Size, options: Str) -> Text {
 test "the ferry is saved with two long sleeps" with scenarios {
   with_tool(() => {
     options = "--seed 3 --power-cuts 50"
-    replies = replies_to("{to_lit_lamp}sleep 5,tapes", options)
-    expect replies[7] == single_nights(to_lit_lamp.cut_text("sleep 8").0, 8, options)
-    expect replies[14] == single_nights(to_lit_lamp, 5, options)
+    replies = replies_to("{to_lit_lamp_quickly}, sleep 5, tapes", options)
+    expect replies[7] == single_nights(to_open_sluice, 8, options)
+    expect replies[14] == single_nights(to_lit_lamp_quickly, 5, options)
     expect replies[14].contains("You have saved the Petrel.")
     expect replies[15] == """
         Tape  Holds   Written   Reused           Next overwritten
@@ -880,14 +878,14 @@ test "a long sleep goes on past the rescue, and every tape that it wrote is save
   set_time_limit(120s)
   with_tool(() => {
     options = "--seed 5 --power-cuts 12"
-    replies = replies_to("{to_lit_lamp}sleep 100,tapes", "--save game {options}")
-    expect replies[14] == single_nights(to_lit_lamp, 100, options)
-    expect sitting("tapes,travel e,map,sleep 2") == printed(after_a_hundred_nights)
+    replies = replies_to("{to_lit_lamp_quickly}, sleep 100, tapes", "--save game {options}")
+    expect replies[14] == single_nights(to_lit_lamp_quickly, 100, options)
+    expect sitting("tapes, travel e, map, sleep 2") == printed(after_a_hundred_nights)
     expect after_a_hundred_nights.contains(replies[15])
 
     write_file("game/B.tape", "not a tape\n")
-    expect sitting("tapes,sleep 4,tapes") == printed(damaged_tape_slept_over)
-    expect sitting("tapes,travel b") == printed(damaged_tape_good_again)
+    expect sitting("tapes, sleep 4, tapes") == printed(damaged_tape_slept_over)
+    expect sitting("tapes, travel b") == printed(damaged_tape_good_again)
   })
 }
 
@@ -949,7 +947,7 @@ const twelve_nights: [u8] = embed "sittings/twelve_nights.txt"
 
 test "a long sleep that's confirmed sleeps only the nights that were left" with scenarios {
   with_tool(() => {
-    expect run_command("--seed 1 --power-cuts 0", input: input_of("sleep 12,sleep 12,tapes"))
+    expect run_command("--seed 1 --power-cuts 0", input: input_of("sleep 12, sleep 12, tapes"))
       == printed(twelve_nights)
   })
 }
@@ -960,19 +958,19 @@ const warned_before_first_night: [u8] = embed "sittings/warned_before_first_nigh
 
 test "once its warning is confirmed or ended, the same words are a new sleep" with scenarios {
   with_tool(() => {
-    lines = "wait 11,,  WAIT   11 ,wait 11,tapes"
+    lines = "wait 11, ,   WAIT   11 , wait 11, tapes"
     expect run_command("--seed 2 --power-cuts 50", input: input_of(lines))
       == printed(confirmed_then_new_sleep)
     expect run_command(
       "--seed 1 --power-cuts 0",
-      input: input_of("sleep 12,tapes,sleep 12,sleep 12"),
+      input: input_of("sleep 12, tapes, sleep 12, sleep 12"),
     ) == printed(warning_ended_by_tapes)
   })
 }
 
 test "a sleep that's warned of before its first night has all of them left" with scenarios {
   with_tool(() => {
-    expect run_command("--seed 3 --power-cuts 100", input: input_of("sleep 12,z 3,z 3,tapes"))
+    expect run_command("--seed 3 --power-cuts 100", input: input_of("sleep 12, z 3, z 3, tapes"))
       == printed(warned_before_first_night)
   })
 }
@@ -982,9 +980,9 @@ const lost_and_resumed: [u8] = embed "sittings/lost_and_resumed.txt"
 
 test "a pipe's next line confirms a long sleep, and its last nights are saved" with scenarios {
   with_tool(() => {
-    expect sitting("sleep 8,sleep 8,sleep 8", "--seed 1 --power-cuts 0")
+    expect sitting("sleep 8, sleep 8, sleep 8", "--seed 1 --power-cuts 0")
       == printed(three_sleeps_from_a_pipe)
-    expect sitting("tapes,hint,quit") == printed(lost_and_resumed)
+    expect sitting("tapes, hint, quit") == printed(lost_and_resumed)
   })
 }
 
@@ -994,6 +992,6 @@ const warned_afresh: [u8] = embed "sittings/warned_afresh.txt"
 test "in a new sitting, the words that were warned of are a new sleep" with scenarios {
   with_tool(() => {
     expect sitting("sleep 13", "--seed 4 --power-cuts 12") == printed(warned_and_left)
-    expect sitting("sleep 13,sleep 13,tapes") == printed(warned_afresh)
+    expect sitting("sleep 13, sleep 13, tapes") == printed(warned_afresh)
   })
 }
