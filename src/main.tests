@@ -8,7 +8,22 @@ import server/scenarios {
 import ./advice
 import ./helpers { from_wreck_to_lit_lamp, lines_of, sleeps, to_lit_lamp, to_open_sluice }
 
+// Runs a scene on a simulated machine that has the real program, with the full world.
 fn with_tool(scene: fn()) { scenarios.run(main, autostart: false, scene) }
+
+// Does the same with a small world, where there's time for many more runs and faults. That program
+// reads no options, and always plays as with `--save game`.
+fn with_small_tool(scene: fn()) { scenarios.run(small_main, autostart: false, scene) }
+
+const small_setup = Setup { seed: 5, power_cuts: 50, side: 64 }
+
+fn small_main() -> u8 {
+  play_saved("game", small_setup, Given { seed: none, power_cuts: none }) catch _ {
+    return io.report(1, "it stopped")
+  }
+
+  0
+}
 
 test "a game reads commands until quit, and passes over nonsense" with scenarios {
   with_tool(() => {
@@ -278,7 +293,14 @@ fn sitting(lines: Str, options: Str = "") -> CommandResult {
   run_command("--save game {options}", input: input_of(lines))
 }
 
-fn printed(output: [u8]) -> CommandResult { CommandResult { stdout: output.utf8_lossy() } }
+const transcripts = embed "sittings/"
+
+// A run that ends well, and prints just what's in sittings/NAME.txt.
+fn transcript(name: Str) -> CommandResult {
+  (_, output) =
+    transcripts.first_where(((file, _)) => file == "{name}.txt") else panic("no such transcript")
+  CommandResult { stdout: output.utf8_lossy() }
+}
 
 fn files() -> Map<Text, List<u8>> { main_host().edit_disk((edit disk) => disk.files) }
 
@@ -298,25 +320,20 @@ fn expect_refusal(reason: Str, options: Str = "--save game", exit_code: Int = 1)
   expect files() == before
 }
 
-const first_half: [u8] = embed "sittings/first_half.txt"
-const second_half: [u8] = embed "sittings/second_half.txt"
-
 test "the ferry is saved in two sittings" with scenarios {
   with_tool(() => {
     lines = "{to_open_sluice}, {sleeps(3)}, go harbour, quit"
-    expect sitting(lines, "--seed 3 --power-cuts 50") == printed(first_half)
+    expect sitting(lines, "--seed 3 --power-cuts 50") == transcript("first_half")
 
     more = "bag, tapes, {sleeps(5)}, go lagoon, {from_wreck_to_lit_lamp}, {sleeps(5)}"
-    expect sitting(more) == printed(second_half)
+    expect sitting(more) == transcript("second_half")
     expect sitting("hint").stdout.contains("You've saved the Petrel.")
   })
 }
 
-const to_the_warning: [u8] = embed "sittings/to_the_warning.txt"
-
 test "a warning ends with its sitting, and a loss doesn't" with scenarios {
   with_tool(() => {
-    expect sitting("{sleeps(10)}, sleep", "--seed 1 --power-cuts 0") == printed(to_the_warning)
+    expect sitting("{sleeps(10)}, sleep", "--seed 1 --power-cuts 0") == transcript("to_the_warning")
     replies = replies_in(sitting("sleep, sleep").stdout).map(reply => unwrapped(reply))
     expect replies[0] == advice.warning and replies[1].ends_with(advice.no_way_back)
     expect unwrapped(sitting("hint").stdout).contains(advice.no_way_back)
@@ -407,16 +424,13 @@ test "a folder is in use until its run ends or is killed" with scenarios {
   })
 }
 
-const damaged_tape: [u8] = embed "sittings/damaged_tape.txt"
-const damaged_tape_reused: [u8] = embed "sittings/damaged_tape_reused.txt"
-
 test "a damaged tape is refused until its night, and may not cost the game" with scenarios {
   with_tool(() => {
     _ = sitting("{sleeps(10)}, sleep", "--seed 1 --power-cuts 0")
     write_file("game/B.tape", "not a tape\n")
-    expect sitting("sleep, tapes, travel b, travel 30", "--seed 1") == printed(damaged_tape)
+    expect sitting("sleep, tapes, travel b, travel 30", "--seed 1") == transcript("damaged_tape")
     expect sitting("travel e, sleep, sleep, sleep, tapes, travel b, travel 28")
-      == printed(damaged_tape_reused)
+      == transcript("damaged_tape_reused")
 
     write_file("game/A.tape", "")
     write_file("game/B.tape", "x")
@@ -504,17 +518,6 @@ test "a game keeps its seed and its chance of power cuts" with scenarios {
   })
 }
 
-// Faults are tried in a small world, where there's time for many more of them.
-const small_setup = Setup { seed: 5, power_cuts: 50, side: 64 }
-
-fn small_main() -> u8 {
-  play_saved("game", small_setup, Given { seed: none, power_cuts: none }) catch _ {
-    return io.report(1, "it stopped")
-  }
-
-  0
-}
-
 // These show the player's place and bag, the tapes, the world and the luck.
 const probe = "bag, tapes, beach, map, sleep, sleep, sleep, travel b, map"
 
@@ -558,7 +561,7 @@ fn expect_to_resume_after(run: CommandResult, earlier: [Str], moves: [Str]) {
 // Stops a sitting with each fault in turn, of the disk's errors or else of all the other kinds. One
 // test hasn't the time to try both at every call on a file.
 fn expect_to_survive_faults(earlier: [Str], moves: [Str], is_disk_error: Bool) {
-  scenarios.run(small_main, autostart: false, () => {
+  with_small_tool(() => {
     if not earlier.is_empty() { _ = run_command("", input: earlier.join("\n")) }
     run = if is_disk_error {
       simulate(only: [:error], () => run_command("", input: moves.join("\n")))
@@ -609,7 +612,7 @@ test "whatever else stops a long sleep, it's resumed with all of its nights or n
 }
 
 test "of two runs that start at once, each plays in full or is refused" with scenarios {
-  scenarios.run(small_main, autostart: false, () => {
+  with_small_tool(() => {
     runs = simulate(only: [], () => tasks.map_index(2, _ => run_command("", input: "sleep\n")))
     played = runs.count(run => run.exit_code == 0)
     expect played >= 1 and runs.all(run => run.exit_code == 0 or run.stdout.is_empty())
@@ -742,7 +745,7 @@ test "at each reply and at the end, the files are as if nothing had happened to 
   last_mishaps: List<Mishap>,
   is_quit: Bool,
 ) with scenarios {
-  scenarios.run(small_main, autostart: false, () => {
+  with_small_tool(() => {
     _ = run_command("")
     (output, moments) =
       watched_sitting(steps.map(step => Step { ..step, mishaps: [] }), [], is_quit)
@@ -753,7 +756,7 @@ test "at each reply and at the end, the files are as if nothing had happened to 
 
 test "a tape that was damaged at the resume is left alone, and only until its night"
     with scenarios {
-  scenarios.run(small_main, autostart: false, () => {
+  with_small_tool(() => {
     _ = run_command("")
     write_file("game/A.tape", "not a tape")
     run = start_sitting()
@@ -770,7 +773,7 @@ test "a tape that was damaged at the resume is left alone, and only until its ni
 }
 
 test "while the files are sound, a command that changes nothing writes nothing" with scenarios {
-  scenarios.run(small_main, autostart: false, () => {
+  with_small_tool(() => {
     run = start_sitting()
     scenarios.remove_file("game/game.world")
     type_until_prompt(run, "sleep 12\n", 2)
@@ -785,7 +788,7 @@ test "while the files are sound, a command that changes nothing writes nothing" 
 type Loss = removed | moved | replaced | full_disk
 
 test "a sitting whose files can't be written again stops, with no reply" with scenarios {
-  scenarios.run(small_main, autostart: false, () => {
+  with_small_tool(() => {
     run = start_sitting()
     (shown, saved) = (run.stdout(), files())
     loss = each(Loss.all)
@@ -818,18 +821,14 @@ test "a sitting whose input fails is saved once more" {
   }
 }
 
-const three_nights: [u8] = embed "sittings/three_nights.txt"
-const six_torn_nights: [u8] = embed "sittings/six_torn_nights.txt"
-const no_such_sleep: [u8] = embed "sittings/no_such_sleep.txt"
-
 test "a long sleep reports each night, whatever the power does" with scenarios {
   with_tool(() => {
     expect run_command("--seed 1 --power-cuts 0", input: input_of("sleep 3, tapes, travel 23"))
-      == printed(three_nights)
+      == transcript("three_nights")
     expect run_command(
       "--seed 2 --power-cuts 100",
       input: input_of("wait 2, Z 1,   SLEEP   3 , tapes"),
-    ) == printed(six_torn_nights)
+    ) == transcript("six_torn_nights")
   })
 }
 
@@ -837,7 +836,8 @@ test "a count that's out of range, or isn't a count, sleeps no night" with scena
   with_tool(() => {
     lines = "sleep 0, wait 101, sleep 99999999999999999999999, sleep -1, sleep soon, sleep 2 3, "
       + "sleep day 25, sleep to day 25, tapes, sleep 1"
-    expect run_command("--seed 1 --power-cuts 0", input: input_of(lines)) == printed(no_such_sleep)
+    expect run_command("--seed 1 --power-cuts 0", input: input_of(lines))
+      == transcript("no_such_sleep")
   })
 }
 
@@ -870,27 +870,23 @@ test "the ferry is saved with two long sleeps" with scenarios {
   })
 }
 
-const after_a_hundred_nights: [u8] = embed "sittings/after_a_hundred_nights.txt"
-const damaged_tape_slept_over: [u8] = embed "sittings/damaged_tape_slept_over.txt"
-const damaged_tape_good_again: [u8] = embed "sittings/damaged_tape_good_again.txt"
-
 test "a long sleep goes on past the rescue, and every tape that it wrote is saved" with scenarios {
   set_time_limit(120s)
   with_tool(() => {
     options = "--seed 5 --power-cuts 12"
     replies = replies_to("{to_lit_lamp_quickly}, sleep 100, tapes", "--save game {options}")
     expect replies[14] == single_nights(to_lit_lamp_quickly, 100, options)
-    expect sitting("tapes, travel e, map, sleep 2") == printed(after_a_hundred_nights)
-    expect after_a_hundred_nights.contains(replies[15])
+    expect sitting("tapes, travel e, map, sleep 2") == transcript("after_a_hundred_nights")
+    expect transcript("after_a_hundred_nights").stdout.contains(replies[15])
 
     write_file("game/B.tape", "not a tape\n")
-    expect sitting("tapes, sleep 4, tapes") == printed(damaged_tape_slept_over)
-    expect sitting("tapes, travel b") == printed(damaged_tape_good_again)
+    expect sitting("tapes, sleep 4, tapes") == transcript("damaged_tape_slept_over")
+    expect sitting("tapes, travel b") == transcript("damaged_tape_good_again")
   })
 }
 
 test "a long sleep leaves the very files that single sleeps would" with scenarios {
-  scenarios.run(small_main, autostart: false, () => {
+  with_small_tool(() => {
     _ = run_command("", input: "travel e\n")
     before = files()
     nights = each(1, 2, 3, 11)
@@ -925,7 +921,7 @@ test "a long sleep that the disk has no room for isn't answered, and leaves noth
 }
 
 test "a copy of the visible files resumes after a kill near the end of a save" with scenarios {
-  scenarios.run(small_main, autostart: false, () => {
+  with_small_tool(() => {
     _ = run_command("", input: "sleep 10\nsleep\nsleep\n")  // No warning is left to stop it.
     (before, changes_before) = (files(), changes_tried())
     _ = run_command("", input: "sleep 100\n")
@@ -943,55 +939,43 @@ test "a copy of the visible files resumes after a kill near the end of a save" w
   })
 }
 
-const twelve_nights: [u8] = embed "sittings/twelve_nights.txt"
-
 test "a long sleep that's confirmed sleeps only the nights that were left" with scenarios {
   with_tool(() => {
     expect run_command("--seed 1 --power-cuts 0", input: input_of("sleep 12, sleep 12, tapes"))
-      == printed(twelve_nights)
+      == transcript("twelve_nights")
   })
 }
-
-const confirmed_then_new_sleep: [u8] = embed "sittings/confirmed_then_new_sleep.txt"
-const warning_ended_by_tapes: [u8] = embed "sittings/warning_ended_by_tapes.txt"
-const warned_before_first_night: [u8] = embed "sittings/warned_before_first_night.txt"
 
 test "once its warning is confirmed or ended, the same words are a new sleep" with scenarios {
   with_tool(() => {
     lines = "wait 11, ,   WAIT   11 , wait 11, tapes"
     expect run_command("--seed 2 --power-cuts 50", input: input_of(lines))
-      == printed(confirmed_then_new_sleep)
+      == transcript("confirmed_then_new_sleep")
     expect run_command(
       "--seed 1 --power-cuts 0",
       input: input_of("sleep 12, tapes, sleep 12, sleep 12"),
-    ) == printed(warning_ended_by_tapes)
+    ) == transcript("warning_ended_by_tapes")
   })
 }
 
 test "a sleep that's warned of before its first night has all of them left" with scenarios {
   with_tool(() => {
     expect run_command("--seed 3 --power-cuts 100", input: input_of("sleep 12, z 3, z 3, tapes"))
-      == printed(warned_before_first_night)
+      == transcript("warned_before_first_night")
   })
 }
-
-const three_sleeps_from_a_pipe: [u8] = embed "sittings/three_sleeps_from_a_pipe.txt"
-const lost_and_resumed: [u8] = embed "sittings/lost_and_resumed.txt"
 
 test "a pipe's next line confirms a long sleep, and its last nights are saved" with scenarios {
   with_tool(() => {
     expect sitting("sleep 8, sleep 8, sleep 8", "--seed 1 --power-cuts 0")
-      == printed(three_sleeps_from_a_pipe)
-    expect sitting("tapes, hint, quit") == printed(lost_and_resumed)
+      == transcript("three_sleeps_from_a_pipe")
+    expect sitting("tapes, hint, quit") == transcript("lost_and_resumed")
   })
 }
 
-const warned_and_left: [u8] = embed "sittings/warned_and_left.txt"
-const warned_afresh: [u8] = embed "sittings/warned_afresh.txt"
-
 test "in a new sitting, the words that were warned of are a new sleep" with scenarios {
   with_tool(() => {
-    expect sitting("sleep 13", "--seed 4 --power-cuts 12") == printed(warned_and_left)
-    expect sitting("sleep 13, sleep 13, tapes") == printed(warned_afresh)
+    expect sitting("sleep 13", "--seed 4 --power-cuts 12") == transcript("warned_and_left")
+    expect sitting("sleep 13, sleep 13, tapes") == transcript("warned_afresh")
   })
 }
