@@ -27,7 +27,7 @@ fn small_main() -> u8 {
 
 test "a game reads commands until quit, and passes over nonsense" with scenarios {
   with_tool(() => {
-    run = run_command("--seed 1", input: "\nxyzzy\ntravel e\nquit\nsleep\n")
+    run = sitting(", xyzzy, travel e, quit, sleep", "--seed 1")
     expect run.exit_code == 0 and run.stderr == ""
     expect run.stdout.contains("That means nothing here.")
     expect run.stdout.ends_with("> The reels slow, and stop.\n")
@@ -37,15 +37,14 @@ test "a game reads commands until quit, and passes over nonsense" with scenarios
 
 test "an option that's out of range is refused" with scenarios {
   with_tool(() => {
-    expect run_command(
-      each("--power-cuts 101", "--seed -1", "--seed x", "--auto -1", "--watch")
-    ).exit_code == 2
+    options = each("--power-cuts 101", "--seed -1", "--seed x", "--auto -1", "--watch")
+    expect sitting("", options).exit_code == 2
   })
 }
 
 test "the automatic player reports on its run" with scenarios {
   with_tool(() => {
-    run = run_command("--auto 2 --watch --power-cuts 0")
+    run = sitting("", "--auto 2 --watch --power-cuts 0")
     expect run.exit_code == 0 and run.stdout.starts_with("[day 22, vault] > go beach\n")
     expect run.stdout.contains("Backups             A 1, B 1, C 0, D 0, E 0\n")
     expect run.stdout.contains("Petrel saved        not yet\n")
@@ -54,46 +53,86 @@ test "the automatic player reports on its run" with scenarios {
 
 fn input_of(script: Str) -> Text { lines_of(script).map(line => "{line}\n").join("") }
 
-// Cuts a game's output at its prompts, which leaves what was printed in reply to each line.
-fn replies_in(output: Str) -> List<Text> {
-  screens = output.split_text("\n[day ").list()
-  screens[1..screens.size - 1].map(screen => {
+// Runs the program to its end, with the script as its input.
+fn sitting(script: Str, options: Str = "--save game") -> CommandResult {
+  run_command(options, input: input_of(script))
+}
+
+// Starts the program, and waits for its first prompt, so that a test can act between commands.
+fn start_sitting(options: Str = "--save game", has_terminal: Bool = false) -> HostProcess {
+  run = start_command(options, has_terminal: has_terminal)
+  type_until_prompt(run, "", 1)
+  run
+}
+
+// Types the text, and waits until the game has shown this many prompts in all.
+fn type_until_prompt(run: HostProcess, text: Str, prompts: Size) {
+  run.type_text(text)
+  expect scenarios.becomes_true(10s, () => run.stdout().count("] > ") >= prompts)
+}
+
+// Plays on from any game, with no machine and no files, for tests that need many sittings. Each
+// burst of lines is entered, `gap` apart, before the first of them is answered, and the next burst
+// long afterwards. The input ends with the last line.
+fn play_bursts(
+  game: Game,
+  bursts: [List<Text>],
+  gap: Duration = 0s,
+  is_terminal: Bool = false,
+) -> CommandResult {
+  with Stdin = FakeStdin.new(""),
+      Stdout, Console = FakeStdout.new(),
+      Terminal = FakeTerminal { has_piped_input: not is_terminal } {
+    for number, burst in bursts {
+      for at, line in burst { Stdin.after(1h * (number + 1) + gap * at, "{line}\n") }
+    }
+
+    play(game, "", _ => { _ = tasks.sleep(10s) })  // This is a slow save.
+    CommandResult { stdout: Stdout.out.utf8_lossy() }
+  }
+}
+
+// Expects the run to have ended well, and returns what it printed in reply to each line. If its
+// script began with the script `after`, those replies are left out.
+fn replies_in(run: CommandResult, after: Str = "") -> List<Text> {
+  expect run.exit_code == 0 and run.stderr == ""
+  screens = run.stdout.split_text("\n[day ").list()
+  screens[1 + lines_of(after).size..screens.size - 1].map(screen => {
     screen.cut_text("] > ").1 else panic("every reply follows a prompt")
   })
 }
 
-// Plays a script.
-fn replies_to(lines: Str, options: Str = "--seed 1 --power-cuts 0") -> List<Text> {
-  run = run_command(options, input: input_of(lines))
-  expect run.exit_code == 0 and run.stderr == ""
-  replies_in(run.stdout)
-}
-
 fn unwrapped(reply: Str) -> Text { reply.words().list().join(" ") }
+
+// With no power cuts, the next sleep would overwrite the last early day, which is on tape E.
+const to_last_tape = sleeps(10)
 
 test "wait isn't taken for a yes" with scenarios {
   with_tool(() => {
-    replies = replies_to("{sleeps(10)}, sleep, wait, tapes")
-    expect unwrapped(replies[10]) == advice.warning and replies[11] == replies[10]
-    expect replies[12].contains("E     day 16  night 16  every 16 nights  TONIGHT")
+    run = sitting("{to_last_tape}, sleep, wait, tapes", "--seed 1 --power-cuts 0")
+    replies = replies_in(run, after: to_last_tape)
+    expect unwrapped(replies[0]) == advice.warning and replies[1] == replies[0]
+    expect replies[2].contains("E     day 16  night 16  every 16 nights  TONIGHT")
   })
 }
 
 test "a line that isn't understood ends a warning" with scenarios {
   with_tool(() => {
-    replies = replies_to("{sleeps(10)}, sleep, no, sleep, travel e, sleep")
-    expect replies[11] == "That means nothing here. Type help for the commands.\n"
-    expect unwrapped(replies[12]) == advice.warning
-    expect replies[14].contains("\nDay 16 is safe on tape E. Its copy of day 16 is gone.\n")
+    run = sitting("{to_last_tape}, sleep, no, sleep, travel e, sleep", "--seed 1 --power-cuts 0")
+    replies = replies_in(run, after: to_last_tape)
+    expect replies[1] == "That means nothing here. Type help for the commands.\n"
+    expect unwrapped(replies[2]) == advice.warning
+    expect replies[4].contains("\nDay 16 is safe on tape E. Its copy of day 16 is gone.\n")
   })
 }
 
 test "other words for a sleep are warned of afresh, and can then be repeated" with scenarios {
   with_tool(() => {
-    replies = replies_to("{sleeps(10)}, sleep, wait, ,   WAIT ")
-    expect unwrapped(replies[11]) == advice.warning and replies[12] == ""
-    expect replies[13].contains("\nDay 32 is safe on tape E. Its copy of day 16 is gone.\n")
-    expect unwrapped(replies[13]).ends_with(advice.no_way_back)
+    run = sitting("{to_last_tape}, sleep, wait, ,   WAIT ", "--seed 1 --power-cuts 0")
+    replies = replies_in(run, after: to_last_tape)
+    expect unwrapped(replies[1]) == advice.warning and replies[2] == ""
+    expect replies[3].contains("\nDay 32 is safe on tape E. Its copy of day 16 is gone.\n")
+    expect unwrapped(replies[3]).ends_with(advice.no_way_back)
   })
 }
 
@@ -102,17 +141,19 @@ const to_unsaved_day = "{to_lit_lamp}, {sleeps(3)}"
 
 test "other words for a jump are warned of afresh, and can then be repeated" with scenarios {
   with_tool(() => {
-    lines = "{to_unsaved_day}, travel c, restore c, travel tape c, Travel  tape C"
-    replies = replies_to(lines, "--seed 15 --power-cuts 50").map(reply => unwrapped(reply))
-    expect replies[24..27].all(reply => reply == advice.warning)
-    expect replies[27].ends_with("the evening of day 22. {advice.no_way_back}")
+    script = "{to_unsaved_day}, travel c, restore c, travel tape c, Travel  tape C"
+    run = sitting(script, "--seed 15 --power-cuts 50")
+    replies = replies_in(run, after: to_unsaved_day).map(reply => unwrapped(reply))
+    expect replies[..3].all(reply => reply == advice.warning)
+    expect replies[3].ends_with("the evening of day 22. {advice.no_way_back}")
   })
 }
 
 test "the player is told of a backup that's spared" with scenarios {
   with_tool(() => {
-    replies = replies_to("{sleeps(10)}, travel e, sleep, sleep, tapes", "--seed 1 --power-cuts 100")
-    expect replies[11] == """
+    run = sitting("{sleeps(10)}, travel e, sleep, sleep, tapes", "--seed 1 --power-cuts 100")
+    replies = replies_in(run, after: "{sleeps(10)}, travel e")
+    expect replies[0] == """
         E [################################] 257/257 blocks
       The lights go out, but your way back needs this backup, so you finish it by
       hand. Day 16 is safe on tape E. Its copy of day 16 is gone.
@@ -121,31 +162,22 @@ test "the player is told of a backup that's spared" with scenarios {
 
       """
 
-    expect replies[12].starts_with("  A [###########/....................] 89/257 blocks\n")
-    expect replies[13].contains("E     day 16  night 32")
-    expect replies.count(reply => reply.contains("The lights go out")) == 1
+    expect replies[1].starts_with("  A [###########/....................] 89/257 blocks\n")
+    expect replies[2].contains("E     day 16  night 32")
+    expect run.stdout.count("The lights go out") == 1
   })
 }
 
-// What the game prints for a script that comes from a pipe.
-fn printed_for(game: Game, lines: Str) -> Text {
-  with Stdin = FakeStdin.new(input_of(lines)),
-      Stdout, Console = FakeStdout.new(),
-      Terminal = FakeTerminal { attached: false } {
-    play(game, "", _ => {})
-    Stdout.out.utf8_lossy()
-  }
-}
-
-// Does as `replies_to` does, in a world that's small enough to play many games in.
-fn small_replies_to(lines: Str, seed: u64, power_cuts: Percent) -> List<Text> {
-  replies_in(printed_for(Game.new(Setup { seed, power_cuts, side: 64 }), lines))
-}
-
 // Each position is one command from losing, and has four wordings of it.
-table Brink   | seed: u64 | power_cuts: Percent | way_there: Text | wordings: Str {
-  last_tape   | 1         | 0                   | sleeps(10)      | "sleep, wait, z, the sleep"
-  unsaved_day | 15        | 50                  | to_unsaved_day  | "travel c, restore c, travel tape c, travel 22"
+table Brink   | seed: u64 | power_cuts: Percent | way_there: Str | wordings: Str {
+  last_tape   | 1         | 0                   | to_last_tape   | "sleep, wait, z, the sleep"
+  unsaved_day | 15        | 50                  | to_unsaved_day | "travel c, restore c, travel tape c, travel 22"
+}
+
+fn Brink.game(self) -> Game {
+  var game = Game.new(Setup { seed: @seed, power_cuts: @power_cuts, side: 64 })
+  for move in lines_of(@way_there) { _ = game.play(Line(move)) }
+  game
 }
 
 type Wording = Int where 0 <= it < 4
@@ -166,11 +198,10 @@ fn Typed.text(self, brink: Brink) -> Text {
 
 // Expects the game to be lost just by the same words twice running, with the warning between them.
 fn expect_only_a_repeat_to_lose(brink: Brink, lines: [Typed]) {
-  script = ([brink.way_there] + lines.map(line => line.text(brink)) + ["look"]).join(", ")
-  replies = small_replies_to(script, brink.seed, brink.power_cuts)
+  replies = replies_in(play_bursts(brink.game(), [lines.map(line => line.text(brink))]))
   var warned_of: Wording? = none
   for index, line in lines {
-    reply = unwrapped(replies[lines_of(brink.way_there).size + index])
+    reply = unwrapped(replies[index])
     match line {
       :fatal(wording, _, _) if warned_of == wording => {
         expect reply.ends_with(advice.no_way_back)
@@ -202,27 +233,6 @@ test "no other run of lines loses the game" (brink: Brink, lines: List<Typed>) {
   expect_only_a_repeat_to_lose(brink, lines)
 }
 
-fn Brink.game(self) -> Game {
-  var game = Game.new(Setup { seed: @seed, power_cuts: @power_cuts, side: 64 })
-  for move in lines_of(@way_there) { _ = game.play(Line(move)) }
-  game
-}
-
-// What the game prints if each burst of lines is entered, `gap` apart, before the first of them is
-// answered, and the next burst long afterwards. The input ends with the last line.
-fn printed_for_bursts(game: Game, bursts: [List<Text>], gap: Duration, is_terminal: Bool) -> Text {
-  with Stdin = FakeStdin.new(""),
-      Stdout, Console = FakeStdout.new(),
-      Terminal = FakeTerminal { has_piped_input: not is_terminal } {
-    for number, burst in bursts {
-      for at, line in burst { Stdin.after(1h * (number + 1) + gap * at, "{line}\n") }
-    }
-
-    play(game, "", _ => { _ = tasks.sleep(10s) })  // This is a slow save.
-    Stdout.out.utf8_lossy()
-  }
-}
-
 // The lines of each burst, as far as the first that's warned of.
 fn up_to_warnings(take game: Game, bursts: [List<Text>]) -> List<Text> {
   var lines = List<Text>()
@@ -243,8 +253,8 @@ test "a terminal's lines are all answered, except those that were waiting at a w
 ) {
   (game, gap) = (brink.game(), if is_pasted { 0s } else { 10ms })
   bursts = typed.map(burst => burst.map(line => line.text(brink)))
-  expect printed_for_bursts(game, bursts, gap, is_terminal: true)
-    == printed_for_bursts(game, [up_to_warnings(game, bursts)], 0s, is_terminal: false)
+  expect play_bursts(game, bursts, gap, is_terminal: true)
+    == play_bursts(game, [up_to_warnings(game, bursts)])
 }
 
 test "a pipe's lines are all answered, whenever they come" (
@@ -252,8 +262,8 @@ test "a pipe's lines are all answered, whenever they come" (
   typed: List<List<Typed>>,
 ) {
   bursts = typed.map(burst => burst.map(line => line.text(brink)))
-  output = printed_for_bursts(brink.game(), bursts, 10ms, is_terminal: false)
-  expect replies_in(output).size == bursts.sum(burst => burst.size)
+  run = play_bursts(brink.game(), bursts, gap: 10ms)
+  expect replies_in(run).size == bursts.sum(burst => burst.size)
 }
 
 test "no lines that are entered all together on a terminal lose the game" (
@@ -262,20 +272,14 @@ test "no lines that are entered all together on a terminal lose the game" (
   is_pasted: Bool,
 ) {
   burst = typed.flat_map(line => [line.text(brink), line.text(brink)])
-  output = printed_for_bursts(brink.game(), [burst], if is_pasted { 0s } else { 10ms }, true)
-  expect not unwrapped(output).contains(advice.no_way_back)
-}
-
-// Types the text, and waits until the game has shown this many prompts in all.
-fn type_until_prompt(run: HostProcess, text: Str, prompts: Size) {
-  run.type_text(text)
-  expect scenarios.becomes_true(10s, () => run.stdout().count("] > ") >= prompts)
+  run = play_bursts(brink.game(), [burst], if is_pasted { 0s } else { 10ms }, is_terminal: true)
+  expect not unwrapped(run.stdout).contains(advice.no_way_back)
 }
 
 test "a pasted line doesn't confirm a warning, and one that's entered afterwards does"
     with scenarios {
   with_tool(() => {
-    run = start_command("--seed 1 --power-cuts 0", has_terminal: true)
+    run = start_sitting("--seed 1 --power-cuts 0", has_terminal: true)
     type_until_prompt(run, "sleep 8\n".repeat(3), 3)
     expect scenarios.consistently(1s, () => {
       unwrapped(run.stdout()).ends_with("{advice.warning} [day 32, vault] >")
@@ -286,11 +290,6 @@ test "a pasted line doesn't confirm a warning, and one that's entered afterwards
     run.close_input()
     expect run.wait_for_exit(1s) == 0
   })
-}
-
-// Plays a script in the folder `game`.
-fn sitting(lines: Str, options: Str = "") -> CommandResult {
-  run_command("--save game {options}", input: input_of(lines))
 }
 
 const transcripts = embed "sittings/"
@@ -314,7 +313,7 @@ fn flipped(take contents: List<u8>, at: Size) -> List<u8> {
 // Expects a sitting to print nothing and change nothing, and to give this reason.
 fn expect_refusal(reason: Str, options: Str = "--save game", exit_code: Int = 1) {
   before = files()
-  run = run_command(options, input: "sleep\n")
+  run = sitting("sleep", options)
   expect run.exit_code == exit_code and run.stdout == ""
   expect run.stderr.contains(reason)
   expect files() == before
@@ -323,7 +322,7 @@ fn expect_refusal(reason: Str, options: Str = "--save game", exit_code: Int = 1)
 test "the ferry is saved in two sittings" with scenarios {
   with_tool(() => {
     lines = "{to_open_sluice}, {sleeps(3)}, go harbour, quit"
-    expect sitting(lines, "--seed 3 --power-cuts 50") == transcript("first_half")
+    expect sitting(lines, "--save game --seed 3 --power-cuts 50") == transcript("first_half")
 
     more = "bag, tapes, {sleeps(5)}, go lagoon, {from_wreck_to_lit_lamp}, {sleeps(5)}"
     expect sitting(more) == transcript("second_half")
@@ -333,16 +332,27 @@ test "the ferry is saved in two sittings" with scenarios {
 
 test "a warning ends with its sitting, and a loss doesn't" with scenarios {
   with_tool(() => {
-    expect sitting("{sleeps(10)}, sleep", "--seed 1 --power-cuts 0") == transcript("to_the_warning")
-    replies = replies_in(sitting("sleep, sleep").stdout).map(reply => unwrapped(reply))
+    expect sitting("{sleeps(10)}, sleep", "--save game --seed 1 --power-cuts 0")
+      == transcript("to_the_warning")
+    replies = replies_in(sitting("sleep, sleep")).map(reply => unwrapped(reply))
     expect replies[0] == advice.warning and replies[1].ends_with(advice.no_way_back)
     expect unwrapped(sitting("hint").stdout).contains(advice.no_way_back)
   })
 }
 
+test "a last line with no line break is answered and saved" with scenarios {
+  with_small_tool(() => {
+    run = start_sitting()
+    run.type_text("sleep")
+    run.close_input()
+    expect run.wait_for_exit(10s) == 0 and run.stdout().contains("Day 23 breaks")
+    expect sitting("").stdout.contains("[day 23, vault] > ")
+  })
+}
+
 test "a night changes only its own tape's file, and nothing else changes any" with scenarios {
   with_tool(() => {
-    _ = sitting("look", "--seed 1 --power-cuts 50")
+    _ = sitting("look", "--save game --seed 1 --power-cuts 50")
     for (lines, changed) in [
       ("sleep", "B"),
       ("travel e, beach, map", ""),
@@ -360,7 +370,7 @@ test "a night changes only its own tape's file, and nothing else changes any" wi
 
 test "without --save, no file is made" with scenarios {
   with_tool(() => {
-    expect run_command("", input: "sleep\n").exit_code == 0 and files().is_empty()
+    expect sitting("sleep", options: "").exit_code == 0 and files().is_empty()
   })
 }
 
@@ -376,7 +386,7 @@ test "a folder that can't be played in is refused" with scenarios {
 test "a game whose state or world is damaged, missing or older is refused" with scenarios {
   with_tool(() => {
     name = each("game/game.state", "game/game.world")
-    _ = sitting("look", "--seed 1 --power-cuts 0")
+    _ = sitting("look", "--save game --seed 1 --power-cuts 0")
     older = files()[name]
 
     // This ends in the very world that it began in.
@@ -397,7 +407,7 @@ test "a game whose state or world is damaged, missing or older is refused" with 
 test "an older state takes the player back without a word, if the world's file is as it was"
     with scenarios {
   with_tool(() => {
-    _ = sitting("travel e", "--seed 1")
+    _ = sitting("travel e", "--save game --seed 1")
     (older, then) = (files(), sitting("bag"))
     _ = sitting("travel a, go beach, take crank, travel e, go harbour, read, quit")
     write_file("game/game.state", older["game/game.state"])
@@ -413,7 +423,7 @@ test "an older state takes the player back without a word, if the world's file i
 
 test "a folder is in use until its run ends or is killed" with scenarios {
   with_tool(() => {
-    first = start_command("--save game --seed 1")
+    first = start_sitting("--save game --seed 1")
     first.type_text("go beach\n")
     expect scenarios.becomes_true(10s, () => first.stdout().contains("The beach."))
     expect_refusal("in use")
@@ -426,9 +436,10 @@ test "a folder is in use until its run ends or is killed" with scenarios {
 
 test "a damaged tape is refused until its night, and may not cost the game" with scenarios {
   with_tool(() => {
-    _ = sitting("{sleeps(10)}, sleep", "--seed 1 --power-cuts 0")
+    _ = sitting("{sleeps(10)}, sleep", "--save game --seed 1 --power-cuts 0")
     write_file("game/B.tape", "not a tape\n")
-    expect sitting("sleep, tapes, travel b, travel 30", "--seed 1") == transcript("damaged_tape")
+    expect sitting("sleep, tapes, travel b, travel 30", "--save game --seed 1")
+      == transcript("damaged_tape")
     expect sitting("travel e, sleep, sleep, sleep, tapes, travel b, travel 28")
       == transcript("damaged_tape_reused")
 
@@ -449,8 +460,8 @@ test "each kind of damage costs only that tape, until its file is put back" with
   with_tool(() => {
     // Both backups on tape A are of day 21, and the twin has the same seed and the same moves.
     moves = "sleep, travel a, sleep"
-    _ = run_command("--save twin --seed 1 --power-cuts 0", input: input_of(moves))
-    _ = sitting("look", "--seed 1 --power-cuts 0")
+    _ = sitting(moves, "--save twin --seed 1 --power-cuts 0")
+    _ = sitting("look", "--save game --seed 1 --power-cuts 0")
     older = files()["game/A.tape"]
     _ = sitting(moves)
 
@@ -475,7 +486,7 @@ fn expect_only_tape_a_to_be_damaged() {
   run = sitting("travel a, travel b, travel c, travel d, travel e")
   expect damage_in(run) == ["Tape A is damaged."]
   for at, words in ["A fails its checks", "day 22", "C is torn", "day 8", "day 16"] {
-    expect replies_in(run.stdout)[at].contains(words)
+    expect replies_in(run)[at].contains(words)
   }
 }
 
@@ -492,7 +503,7 @@ test "damaged tapes are listed in order, even one that was torn" with scenarios 
 test "a game that was given up while a tape was damaged is lost until that's put back"
     with scenarios {
   with_tool(() => {
-    _ = sitting("sleep", "--seed 1 --power-cuts 0")
+    _ = sitting("sleep", "--save game --seed 1 --power-cuts 0")
     right = files()["game/E.tape"]
     scenarios.remove_file("game/E.tape")
     expect unwrapped(sitting("sleep, sleep, sleep").stdout).contains(advice.no_way_back)
@@ -507,13 +518,13 @@ test "a game that was given up while a tape was damaged is lost until that's put
 
 test "a game keeps its seed and its chance of power cuts" with scenarios {
   with_tool(() => {
-    _ = sitting("look", "--seed 3 --power-cuts 50")
+    _ = sitting("look", "--save game --seed 3 --power-cuts 50")
     expect_refusal("--seed", "--save game --seed 4", exit_code: 2)
     expect_refusal("--power-cuts", "--save game --seed 3 --power-cuts 12", exit_code: 2)
-    expect sitting("look", "--seed 3 --power-cuts 50").exit_code == 0
+    expect sitting("look", "--save game --seed 3 --power-cuts 50").exit_code == 0
 
-    _ = run_command("--save usual")
-    expect run_command("--save usual --power-cuts 12").exit_code == 0
+    _ = sitting("", "--save usual")
+    expect sitting("", "--save usual --power-cuts 12").exit_code == 0
     expect_refusal("--power-cuts", "--save usual --power-cuts 50", exit_code: 2)
   })
 }
@@ -525,19 +536,19 @@ const probe = "bag, tapes, beach, map, sleep, sleep, sleep, travel b, map"
 fn probe_after(moves: [Str]) -> Text {
   var game = Game.new(small_setup)
   for move in moves { _ = game.play(Line(move)) }
-  printed_for(game, probe)
+  play_bursts(game, [lines_of(probe)]).stdout
 }
 
 fn is_hidden(path: Str) -> Bool { path.starts_with("game/.") }
 
 // Plays on another machine, in what `cp game/*` would make of these files.
-fn resume_copy_of(originals: Map<Text, List<u8>>, lines: Str) -> CommandResult {
+fn resume_copy_of(originals: Map<Text, List<u8>>, script: Str) -> CommandResult {
   other = scenarios.host("backup")
   for name, contents in originals {
     if not is_hidden(name) { other.write_file(name, contents) }
   }
 
-  other.run_command("", input: input_of(lines))
+  other.run_command("--save game", input: input_of(script))
 }
 
 // Expects the game to have every move that the run answered, and the next wholly or not at all. A
@@ -547,7 +558,7 @@ fn expect_to_resume_after(run: CommandResult, earlier: [Str], moves: [Str]) {
   made = min(answered, moves.size)  // The end of the input is answered too.
 
   left = files()
-  resumed = run_command("", input: input_of(probe))
+  resumed = sitting(probe)
 
   // With nothing hidden, the copy is the very same files, and the time is better spent on faults.
   if left.any((name, _) => is_hidden(name)) { expect resume_copy_of(left, probe) == resumed }
@@ -562,11 +573,11 @@ fn expect_to_resume_after(run: CommandResult, earlier: [Str], moves: [Str]) {
 // test hasn't the time to try both at every call on a file.
 fn expect_to_survive_faults(earlier: [Str], moves: [Str], is_disk_error: Bool) {
   with_small_tool(() => {
-    if not earlier.is_empty() { _ = run_command("", input: earlier.join("\n")) }
+    if not earlier.is_empty() { _ = sitting(earlier.join(", ")) }
     run = if is_disk_error {
-      simulate(only: [:error], () => run_command("", input: moves.join("\n")))
+      simulate(only: [:error], () => sitting(moves.join(", ")))
     } else {
-      simulate(except: [:error], () => run_command("", input: moves.join("\n")))
+      simulate(except: [:error], () => sitting(moves.join(", ")))
     }
 
     if each(false, true) { scenarios.power_loss() }
@@ -613,17 +624,16 @@ test "whatever else stops a long sleep, it's resumed with all of its nights or n
 
 test "of two runs that start at once, each plays in full or is refused" with scenarios {
   with_small_tool(() => {
-    runs = simulate(only: [], () => tasks.map_index(2, _ => run_command("", input: "sleep\n")))
+    runs = simulate(only: [], () => tasks.map_index(2, _ => sitting("sleep")))
     played = runs.count(run => run.exit_code == 0)
     expect played >= 1 and runs.all(run => run.exit_code == 0 or run.stdout.is_empty())
-    expect run_command("", input: input_of(probe)).stdout
-      .ends_with(probe_after(["sleep", "sleep"][..played]))
+    expect sitting(probe).stdout.ends_with(probe_after(["sleep", "sleep"][..played]))
   })
 }
 
 test "a command that can't be saved isn't answered" with scenarios {
   with_tool(() => {
-    _ = sitting("beach", "--seed 1")
+    _ = sitting("beach", "--save game --seed 1")
     main_host().edit_disk((edit disk) => disk.free_bytes = 0)
     run = sitting("look, {each("take crank", "sleep", "travel e")}, look")
     expect run.exit_code == 1 and run.stderr.contains("the disk is full")
@@ -640,9 +650,9 @@ fn put_back(older: Map<Text, List<u8>>) {
 
 test "a game whose files are removed or replaced during a sitting still resumes" with scenarios {
   with_tool(() => {
-    _ = sitting("look", "--seed 1 --power-cuts 0")
+    _ = sitting("look", "--save game --seed 1 --power-cuts 0")
     older = files()
-    run = start_command("--save game")
+    run = start_sitting()
     type_until_prompt(run, "sleep 3\n", 2)
     removed: Str? = each("game/game.world", "game/E.tape", none)
     if removed is some(name) { scenarios.remove_file(name) } else { put_back(older) }
@@ -707,13 +717,6 @@ table Move   | line: Str {
 data Step { mishaps: List<Mishap>, move: Move }
 type Steps = List<Step> where it.size <= 6
 
-// Resumes or starts a game in the small world, and waits for its first prompt.
-fn start_sitting() -> HostProcess {
-  run = start_command("")
-  type_until_prompt(run, "", 1)
-  run
-}
-
 // Plays a sitting. Returns what it printed, and its files at the opening, each reply and the end.
 fn watched_sitting(
   steps: [Step],
@@ -746,7 +749,7 @@ test "at each reply and at the end, the files are as if nothing had happened to 
   is_quit: Bool,
 ) with scenarios {
   with_small_tool(() => {
-    _ = run_command("")
+    _ = sitting("")
     (output, moments) =
       watched_sitting(steps.map(step => Step { ..step, mishaps: [] }), [], is_quit)
     put_back(moments[0])
@@ -757,7 +760,7 @@ test "at each reply and at the end, the files are as if nothing had happened to 
 test "a tape that was damaged at the resume is left alone, and only until its night"
     with scenarios {
   with_small_tool(() => {
-    _ = run_command("")
+    _ = sitting("")
     write_file("game/A.tape", "not a tape")
     run = start_sitting()
     scenarios.remove_file("game/game.state")
@@ -823,12 +826,10 @@ test "a sitting whose input fails is saved once more" {
 
 test "a long sleep reports each night, whatever the power does" with scenarios {
   with_tool(() => {
-    expect run_command("--seed 1 --power-cuts 0", input: input_of("sleep 3, tapes, travel 23"))
+    expect sitting("sleep 3, tapes, travel 23", "--seed 1 --power-cuts 0")
       == transcript("three_nights")
-    expect run_command(
-      "--seed 2 --power-cuts 100",
-      input: input_of("wait 2, Z 1,   SLEEP   3 , tapes"),
-    ) == transcript("six_torn_nights")
+    expect sitting("wait 2, Z 1,   SLEEP   3 , tapes", "--seed 2 --power-cuts 100")
+      == transcript("six_torn_nights")
   })
 }
 
@@ -836,29 +837,28 @@ test "a count that's out of range, or isn't a count, sleeps no night" with scena
   with_tool(() => {
     lines = "sleep 0, wait 101, sleep 99999999999999999999999, sleep -1, sleep soon, sleep 2 3, "
       + "sleep day 25, sleep to day 25, tapes, sleep 1"
-    expect run_command("--seed 1 --power-cuts 0", input: input_of(lines))
-      == transcript("no_such_sleep")
+    expect sitting(lines, "--seed 1 --power-cuts 0") == transcript("no_such_sleep")
   })
 }
 
 // This is `to_lit_lamp`, with one long sleep in place of its eight single ones.
 const to_lit_lamp_quickly = "{to_open_sluice}, sleep 8, go lagoon, {from_wreck_to_lit_lamp}"
 
-// What the same game prints for `nights` single sleeps, with a blank line between them.
-fn single_nights(before: Str, nights: Size, options: Str) -> Text {
-  replies_to("{before}, {sleeps(nights)}, look", options)
-    .last_items(nights + 1)[..nights]
-    .join("\n")
+// What a game prints for `nights` single sleeps after this script, with a blank line between them.
+fn single_nights(after: Str, nights: Size, options: Str) -> Text {
+  replies_in(sitting("{after}, {sleeps(nights)}", options), after).join("\n")
 }
 
 test "the ferry is saved with two long sleeps" with scenarios {
   with_tool(() => {
     options = "--seed 3 --power-cuts 50"
-    replies = replies_to("{to_lit_lamp_quickly}, sleep 5, tapes", options)
-    expect replies[7] == single_nights(to_open_sluice, 8, options)
-    expect replies[14] == single_nights(to_lit_lamp_quickly, 5, options)
-    expect replies[14].contains("You have saved the Petrel.")
-    expect replies[15] == """
+    run = sitting("{to_lit_lamp_quickly}, sleep 5, tapes", options)
+    expect replies_in(run, after: to_open_sluice)[0] == single_nights(to_open_sluice, 8, options)
+
+    replies = replies_in(run, after: to_lit_lamp_quickly)
+    expect replies[0] == single_nights(to_lit_lamp_quickly, 5, options)
+    expect replies[0].contains("You have saved the Petrel.")
+    expect replies[1] == """
         Tape  Holds   Written   Reused           Next overwritten
         A     (torn)            every 2 nights   TONIGHT
         B     (torn)            every 4 nights   in 3 nights
@@ -874,10 +874,11 @@ test "a long sleep goes on past the rescue, and every tape that it wrote is save
   set_time_limit(120s)
   with_tool(() => {
     options = "--seed 5 --power-cuts 12"
-    replies = replies_to("{to_lit_lamp_quickly}, sleep 100, tapes", "--save game {options}")
-    expect replies[14] == single_nights(to_lit_lamp_quickly, 100, options)
+    run = sitting("{to_lit_lamp_quickly}, sleep 100, tapes", "--save game {options}")
+    replies = replies_in(run, after: to_lit_lamp_quickly)
+    expect replies[0] == single_nights(to_lit_lamp_quickly, 100, options)
     expect sitting("tapes, travel e, map, sleep 2") == transcript("after_a_hundred_nights")
-    expect transcript("after_a_hundred_nights").stdout.contains(replies[15])
+    expect transcript("after_a_hundred_nights").stdout.contains(replies[1])
 
     write_file("game/B.tape", "not a tape\n")
     expect sitting("tapes, sleep 4, tapes") == transcript("damaged_tape_slept_over")
@@ -887,21 +888,21 @@ test "a long sleep goes on past the rescue, and every tape that it wrote is save
 
 test "a long sleep leaves the very files that single sleeps would" with scenarios {
   with_small_tool(() => {
-    _ = run_command("", input: "travel e\n")
+    _ = sitting("travel e")
     before = files()
     nights = each(1, 2, 3, 11)
-    _ = run_command("", input: "sleep\n".repeat(nights))
+    _ = sitting(sleeps(nights))
     singly = files()
 
     put_back(before)
-    _ = run_command("", input: "sleep {nights}\n")
+    _ = sitting("sleep {nights}")
     expect files() == singly and singly != before
   })
 }
 
 test "the nights before a long sleep's warning are saved, and the warning isn't" with scenarios {
   with_tool(() => {
-    expect unwrapped(sitting("sleep 12", "--seed 1").stdout).contains(advice.warning)
+    expect unwrapped(sitting("sleep 12", "--save game --seed 1").stdout).contains(advice.warning)
     run = sitting("sleep 12")
     expect unwrapped(run.stdout).ends_with("[day 32, vault] > {advice.warning} [day 32, vault] >")
   })
@@ -910,7 +911,7 @@ test "the nights before a long sleep's warning are saved, and the warning isn't"
 test "a long sleep that the disk has no room for isn't answered, and leaves nothing"
     with scenarios {
   with_tool(() => {
-    _ = sitting("travel e", "--seed 1")
+    _ = sitting("travel e", "--save game --seed 1")
     before = files()
     main_host().edit_disk((edit disk) => disk.free_bytes = 6_000_000)  // The five tapes fit.
     run = sitting("sleep 11")
@@ -922,15 +923,15 @@ test "a long sleep that the disk has no room for isn't answered, and leaves noth
 
 test "a copy of the visible files resumes after a kill near the end of a save" with scenarios {
   with_small_tool(() => {
-    _ = run_command("", input: "sleep 10\nsleep\nsleep\n")  // No warning is left to stop it.
+    _ = sitting("sleep 10, sleep, sleep")  // No warning is left to stop it.
     (before, changes_before) = (files(), changes_tried())
-    _ = run_command("", input: "sleep 100\n")
+    _ = sitting("sleep 100")
     changes = changes_tried() - changes_before
 
     // The last two changes are the world's rename and a sync.
     put_back(before)
     main_host().edit_disk((edit disk) => disk.snapshot_at = changes - 2)
-    _ = run_command("", input: "sleep 100\n")
+    _ = sitting("sleep 100")
     left = main_host().edit_disk((edit disk) => disk.at_snapshot().files)
     expect left["game/game.world"] == before["game/game.world"]
 
@@ -941,7 +942,7 @@ test "a copy of the visible files resumes after a kill near the end of a save" w
 
 test "a long sleep that's confirmed sleeps only the nights that were left" with scenarios {
   with_tool(() => {
-    expect run_command("--seed 1 --power-cuts 0", input: input_of("sleep 12, sleep 12, tapes"))
+    expect sitting("sleep 12, sleep 12, tapes", "--seed 1 --power-cuts 0")
       == transcript("twelve_nights")
   })
 }
@@ -949,25 +950,22 @@ test "a long sleep that's confirmed sleeps only the nights that were left" with 
 test "once its warning is confirmed or ended, the same words are a new sleep" with scenarios {
   with_tool(() => {
     lines = "wait 11, ,   WAIT   11 , wait 11, tapes"
-    expect run_command("--seed 2 --power-cuts 50", input: input_of(lines))
-      == transcript("confirmed_then_new_sleep")
-    expect run_command(
-      "--seed 1 --power-cuts 0",
-      input: input_of("sleep 12, tapes, sleep 12, sleep 12"),
-    ) == transcript("warning_ended_by_tapes")
+    expect sitting(lines, "--seed 2 --power-cuts 50") == transcript("confirmed_then_new_sleep")
+    expect sitting("sleep 12, tapes, sleep 12, sleep 12", "--seed 1 --power-cuts 0")
+      == transcript("warning_ended_by_tapes")
   })
 }
 
 test "a sleep that's warned of before its first night has all of them left" with scenarios {
   with_tool(() => {
-    expect run_command("--seed 3 --power-cuts 100", input: input_of("sleep 12, z 3, z 3, tapes"))
+    expect sitting("sleep 12, z 3, z 3, tapes", "--seed 3 --power-cuts 100")
       == transcript("warned_before_first_night")
   })
 }
 
 test "a pipe's next line confirms a long sleep, and its last nights are saved" with scenarios {
   with_tool(() => {
-    expect sitting("sleep 8, sleep 8, sleep 8", "--seed 1 --power-cuts 0")
+    expect sitting("sleep 8, sleep 8, sleep 8", "--save game --seed 1 --power-cuts 0")
       == transcript("three_sleeps_from_a_pipe")
     expect sitting("tapes, hint, quit") == transcript("lost_and_resumed")
   })
@@ -975,7 +973,8 @@ test "a pipe's next line confirms a long sleep, and its last nights are saved" w
 
 test "in a new sitting, the words that were warned of are a new sleep" with scenarios {
   with_tool(() => {
-    expect sitting("sleep 13", "--seed 4 --power-cuts 12") == transcript("warned_and_left")
+    expect sitting("sleep 13", "--save game --seed 4 --power-cuts 12")
+      == transcript("warned_and_left")
     expect sitting("sleep 13, sleep 13, tapes") == transcript("warned_afresh")
   })
 }
