@@ -1,4 +1,5 @@
-// Most of these tests run the real main, with the full world, on a simulated machine.
+// The ways to run the whole program in a test. The tests that use them are in end_to_end/, which
+// has a file for each subject.
 import system { FakeStdin, FakeStdout }
 import tasks
 import unix { FakeTerminal, Terminal }
@@ -6,10 +7,10 @@ import server/scenarios {
   CommandResult, HostProcess, main_host, read_file_bytes, run_command, start_command, write_file,
 }
 import ./advice
-import ./helpers { from_wreck_to_lit_lamp, lines_of, sleeps, to_lit_lamp, to_open_sluice }
+import ./helpers { from_wreck_to_lit_lamp, lines_of, sleeps, to_open_sluice }
 
 // Runs a scene on a simulated machine that has the real program, with the full world.
-fn with_tool(scene: fn()) { scenarios.run(main, autostart: false, scene) }
+pub fn with_tool(scene: fn()) { scenarios.run(main, autostart: false, scene) }
 
 // Does the same with a small world, where there's time for many more runs and faults. That program
 // reads no options, and always plays as with `--save game`.
@@ -35,38 +36,22 @@ test "a game reads commands until quit, and passes over nonsense" with scenarios
   })
 }
 
-test "an option that's out of range is refused" with scenarios {
-  with_tool(() => {
-    options = each("--power-cuts 101", "--seed -1", "--seed x", "--auto -1", "--watch")
-    expect sitting("", options).exit_code == 2
-  })
-}
-
-test "the automatic player reports on its run" with scenarios {
-  with_tool(() => {
-    run = sitting("", "--auto 2 --watch --power-cuts 0")
-    expect run.exit_code == 0 and run.stdout.starts_with("[day 22, vault] > go beach\n")
-    expect run.stdout.contains("Backups             A 1, B 1, C 0, D 0, E 0\n")
-    expect run.stdout.contains("Petrel saved        not yet\n")
-  })
-}
-
 fn input_of(script: Str) -> Text { lines_of(script).map(line => "{line}\n").join("") }
 
 // Runs the program to its end, with the script as its input.
-fn sitting(script: Str, options: Str = "--save game") -> CommandResult {
+pub fn sitting(script: Str, options: Str = "--save game") -> CommandResult {
   run_command(options, input: input_of(script))
 }
 
 // Starts the program, and waits for its first prompt, so that a test can act between commands.
-fn start_sitting(options: Str = "--save game", has_terminal: Bool = false) -> HostProcess {
+pub fn start_sitting(options: Str = "--save game", has_terminal: Bool = false) -> HostProcess {
   run = start_command(options, has_terminal: has_terminal)
   type_until_prompt(run, "", 1)
   run
 }
 
 // Types the text, and waits until the game has shown this many prompts in all.
-fn type_until_prompt(run: HostProcess, text: Str, prompts: Size) {
+pub fn type_until_prompt(run: HostProcess, text: Str, prompts: Size) {
   run.type_text(text)
   expect scenarios.becomes_true(10s, () => run.stdout().count("] > ") >= prompts)
 }
@@ -74,7 +59,7 @@ fn type_until_prompt(run: HostProcess, text: Str, prompts: Size) {
 // Plays on from any game, with no machine and no files, for tests that need many sittings. Each
 // burst of lines is entered, `gap` apart, before the first of them is answered, and the next burst
 // long afterwards. The input ends with the last line.
-fn play_bursts(
+pub fn play_bursts(
   game: Game,
   bursts: [List<Text>],
   gap: Duration = 0s,
@@ -94,7 +79,7 @@ fn play_bursts(
 
 // Expects the run to have ended well, and returns what it printed in reply to each line. If its
 // script began with the script `after`, those replies are left out.
-fn replies_in(run: CommandResult, after: Str = "") -> List<Text> {
+pub fn replies_in(run: CommandResult, after: Str = "") -> List<Text> {
   expect run.exit_code == 0 and run.stderr == ""
   screens = run.stdout.split_text("\n[day ").list()
   screens[1 + lines_of(after).size..screens.size - 1].map(screen => {
@@ -102,206 +87,18 @@ fn replies_in(run: CommandResult, after: Str = "") -> List<Text> {
   })
 }
 
-fn unwrapped(reply: Str) -> Text { reply.words().list().join(" ") }
-
-// With no power cuts, the next sleep would overwrite the last early day, which is on tape E.
-const to_last_tape = sleeps(10)
-
-test "wait isn't taken for a yes" with scenarios {
-  with_tool(() => {
-    run = sitting("{to_last_tape}, sleep, wait, tapes", "--seed 1 --power-cuts 0")
-    replies = replies_in(run, after: to_last_tape)
-    expect unwrapped(replies[0]) == advice.warning and replies[1] == replies[0]
-    expect replies[2].contains("E     day 16  night 16  every 16 nights  TONIGHT")
-  })
-}
-
-test "a line that isn't understood ends a warning" with scenarios {
-  with_tool(() => {
-    run = sitting("{to_last_tape}, sleep, no, sleep, travel e, sleep", "--seed 1 --power-cuts 0")
-    replies = replies_in(run, after: to_last_tape)
-    expect replies[1] == "That means nothing here. Type help for the commands.\n"
-    expect unwrapped(replies[2]) == advice.warning
-    expect replies[4].contains("\nDay 16 is safe on tape E. Its copy of day 16 is gone.\n")
-  })
-}
-
-test "other words for a sleep are warned of afresh, and can then be repeated" with scenarios {
-  with_tool(() => {
-    run = sitting("{to_last_tape}, sleep, wait, ,   WAIT ", "--seed 1 --power-cuts 0")
-    replies = replies_in(run, after: to_last_tape)
-    expect unwrapped(replies[1]) == advice.warning and replies[2] == ""
-    expect replies[3].contains("\nDay 32 is safe on tape E. Its copy of day 16 is gone.\n")
-    expect unwrapped(replies[3]).ends_with(advice.no_way_back)
-  })
-}
-
-// With seed 15 and 50% power cuts, this ends on day 19, with no early day left on tape.
-const to_unsaved_day = "{to_lit_lamp}, {sleeps(3)}"
-
-test "other words for a jump are warned of afresh, and can then be repeated" with scenarios {
-  with_tool(() => {
-    script = "{to_unsaved_day}, travel c, restore c, travel tape c, Travel  tape C"
-    run = sitting(script, "--seed 15 --power-cuts 50")
-    replies = replies_in(run, after: to_unsaved_day).map(reply => unwrapped(reply))
-    expect replies[..3].all(reply => reply == advice.warning)
-    expect replies[3].ends_with("the evening of day 22. {advice.no_way_back}")
-  })
-}
-
-test "the player is told of a backup that's spared" with scenarios {
-  with_tool(() => {
-    run = sitting("{sleeps(10)}, travel e, sleep, sleep, tapes", "--seed 1 --power-cuts 100")
-    replies = replies_in(run, after: "{sleeps(10)}, travel e")
-    expect replies[0] == """
-        E [################################] 257/257 blocks
-      The lights go out, but your way back needs this backup, so you finish it by
-      hand. Day 16 is safe on tape E. Its copy of day 16 is gone.
-
-      Day 17 breaks in a sea fog.
-
-      """
-
-    expect replies[1].starts_with("  A [###########/....................] 89/257 blocks\n")
-    expect replies[2].contains("E     day 16  night 32")
-    expect run.stdout.count("The lights go out") == 1
-  })
-}
-
-// Each position is one command from losing, and has four wordings of it.
-table Brink   | seed: u64 | power_cuts: Percent | way_there: Str | wordings: Str {
-  last_tape   | 1         | 0                   | to_last_tape   | "sleep, wait, z, the sleep"
-  unsaved_day | 15        | 50                  | to_unsaved_day | "travel c, restore c, travel tape c, travel 22"
-}
-
-fn Brink.game(self) -> Game {
-  var game = Game.new(Setup { seed: @seed, power_cuts: @power_cuts, side: 64 })
-  for move in lines_of(@way_there) { _ = game.play(Line(move)) }
-  game
-}
-
-type Wording = Int where 0 <= it < 4
-type Harmless = look | tapes | no | the
-type Typed = fatal(Wording, is_shouted: Bool, is_spaced: Bool) | harmless(Harmless) | blank
-
-fn Typed.text(self, brink: Brink) -> Text {
-  match self {
-    :fatal(wording, is_shouted, is_spaced) => {
-      words = lines_of(brink.wordings)[wording]
-      spaced: Text = if is_spaced { " {words.replace(" ", " \t ")}  " } else { words }
-      if is_shouted { spaced.upper_ascii() } else { spaced }
-    }
-    :harmless(word) => word.name
-    :blank => " "
-  }
-}
-
-// Expects the game to be lost just by the same words twice running, with the warning between them.
-fn expect_only_a_repeat_to_lose(brink: Brink, lines: [Typed]) {
-  replies = replies_in(play_bursts(brink.game(), [lines.map(line => line.text(brink))]))
-  var warned_of: Wording? = none
-  for index, line in lines {
-    reply = unwrapped(replies[index])
-    match line {
-      :fatal(wording, _, _) if warned_of == wording => {
-        expect reply.ends_with(advice.no_way_back)
-        return
-      }
-      :fatal(wording, _, _) => {
-        expect reply == advice.warning
-        warned_of = wording
-      }
-      :harmless(_) => {
-        expect reply != advice.warning and not reply.contains(advice.no_way_back)
-        warned_of = none
-      }
-      :blank => expect reply == ""
-    }
-  }
-}
-
-test "a warning is confirmed just by the same words, on the next line that isn't blank" {
-  var lines: List<Typed> = [:fatal(each(0..4), false, false)]
-  between: Typed? = each(none, :blank, :harmless(:look), :harmless(:no))
-  if between is some(line) { lines.push(line) }
-  second = each(0..4)
-  lines += [:fatal(second, true, true), :fatal(second, false, false)]
-  expect_only_a_repeat_to_lose(each(Brink.all), lines)
-}
-
-test "no other run of lines loses the game" (brink: Brink, lines: List<Typed>) {
-  expect_only_a_repeat_to_lose(brink, lines)
-}
-
-// The lines of each burst, as far as the first that's warned of.
-fn up_to_warnings(take game: Game, bursts: [List<Text>]) -> List<Text> {
-  var lines = List<Text>()
-  for burst in bursts {
-    for line in burst {
-      lines.push(line)
-      if not line.is_blank() and game.play(Line(line)).ends_with(advice.warning) { break }
-    }
-  }
-
-  lines
-}
-
-test "a terminal's lines are all answered, except those that were waiting at a warning" (
-  brink: Brink,
-  typed: List<List<Typed>>,
-  is_pasted: Bool,
-) {
-  (game, gap) = (brink.game(), if is_pasted { 0s } else { 10ms })
-  bursts = typed.map(burst => burst.map(line => line.text(brink)))
-  expect play_bursts(game, bursts, gap, is_terminal: true)
-    == play_bursts(game, [up_to_warnings(game, bursts)])
-}
-
-test "a pipe's lines are all answered, whenever they come" (
-  brink: Brink,
-  typed: List<List<Typed>>,
-) {
-  bursts = typed.map(burst => burst.map(line => line.text(brink)))
-  run = play_bursts(brink.game(), bursts, gap: 10ms)
-  expect replies_in(run).size == bursts.sum(burst => burst.size)
-}
-
-test "no lines that are entered all together on a terminal lose the game" (
-  brink: Brink,
-  typed: List<Typed>,
-  is_pasted: Bool,
-) {
-  burst = typed.flat_map(line => [line.text(brink), line.text(brink)])
-  run = play_bursts(brink.game(), [burst], if is_pasted { 0s } else { 10ms }, is_terminal: true)
-  expect not unwrapped(run.stdout).contains(advice.no_way_back)
-}
-
-test "a pasted line doesn't confirm a warning, and one that's entered afterwards does"
-    with scenarios {
-  with_tool(() => {
-    run = start_sitting("--seed 1 --power-cuts 0", has_terminal: true)
-    type_until_prompt(run, "sleep 8\n".repeat(3), 3)
-    expect scenarios.consistently(1s, () => {
-      unwrapped(run.stdout()).ends_with("{advice.warning} [day 32, vault] >")
-    })
-
-    type_until_prompt(run, "sleep 8\n", 4)
-    expect unwrapped(run.stdout()).contains(advice.no_way_back)
-    run.close_input()
-    expect run.wait_for_exit(1s) == 0
-  })
-}
+pub fn unwrapped(reply: Str) -> Text { reply.words().list().join(" ") }
 
 const transcripts = embed "sittings/"
 
 // A run that ends well, and prints just what's in sittings/NAME.txt.
-fn transcript(name: Str) -> CommandResult {
+pub fn transcript(name: Str) -> CommandResult {
   (_, output) =
     transcripts.first_where(((file, _)) => file == "{name}.txt") else panic("no such transcript")
   CommandResult { stdout: output.utf8_lossy() }
 }
 
-fn files() -> Map<Text, List<u8>> { main_host().edit_disk((edit disk) => disk.files) }
+pub fn files() -> Map<Text, List<u8>> { main_host().edit_disk((edit disk) => disk.files) }
 
 fn changes_tried() -> Int { main_host().edit_disk((edit disk) => disk.changes_tried) }
 
@@ -311,7 +108,7 @@ fn flipped(take contents: List<u8>, at: Size) -> List<u8> {
 }
 
 // Expects a sitting to print nothing and change nothing, and to give this reason.
-fn expect_refusal(reason: Str, options: Str = "--save game", exit_code: Int = 1) {
+pub fn expect_refusal(reason: Str, options: Str = "--save game", exit_code: Int = 1) {
   before = files()
   run = sitting("sleep", options)
   expect run.exit_code == exit_code and run.stdout == ""
@@ -327,16 +124,6 @@ test "the ferry is saved in two sittings" with scenarios {
     more = "bag, tapes, {sleeps(5)}, go lagoon, {from_wreck_to_lit_lamp}, {sleeps(5)}"
     expect sitting(more) == transcript("second_half")
     expect sitting("hint").stdout.contains("You've saved the Petrel.")
-  })
-}
-
-test "a warning ends with its sitting, and a loss doesn't" with scenarios {
-  with_tool(() => {
-    expect sitting("{sleeps(10)}, sleep", "--save game --seed 1 --power-cuts 0")
-      == transcript("to_the_warning")
-    replies = replies_in(sitting("sleep, sleep")).map(reply => unwrapped(reply))
-    expect replies[0] == advice.warning and replies[1].ends_with(advice.no_way_back)
-    expect unwrapped(sitting("hint").stdout).contains(advice.no_way_back)
   })
 }
 
@@ -365,12 +152,6 @@ test "a night changes only its own tape's file, and nothing else changes any" wi
         expect (read_file_bytes(name) != before[name]) == (letter == changed)
       }
     }
-  })
-}
-
-test "without --save, no file is made" with scenarios {
-  with_tool(() => {
-    expect sitting("sleep", options: "").exit_code == 0 and files().is_empty()
   })
 }
 
@@ -513,19 +294,6 @@ test "a game that was given up while a tape was damaged is lost until that's put
     expect sitting(" ").exit_code == 0
     scenarios.remove_file("game/E.tape")
     expect_refusal("game/E.tape")
-  })
-}
-
-test "a game keeps its seed and its chance of power cuts" with scenarios {
-  with_tool(() => {
-    _ = sitting("look", "--save game --seed 3 --power-cuts 50")
-    expect_refusal("--seed", "--save game --seed 4", exit_code: 2)
-    expect_refusal("--power-cuts", "--save game --seed 3 --power-cuts 12", exit_code: 2)
-    expect sitting("look", "--save game --seed 3 --power-cuts 50").exit_code == 0
-
-    _ = sitting("", "--save usual")
-    expect sitting("", "--save usual --power-cuts 12").exit_code == 0
-    expect_refusal("--power-cuts", "--save usual --power-cuts 50", exit_code: 2)
   })
 }
 
