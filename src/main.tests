@@ -4,7 +4,7 @@ import system { FakeStdin, FakeStdout }
 import tasks
 import unix { FakeTerminal, Terminal }
 import server/scenarios {
-  CommandResult, HostProcess, main_host, read_file_bytes, run_command, start_command, write_file,
+  CommandResult, HostProcess, main_host, run_command, start_command, write_file,
 }
 import ./advice
 import ./helpers { from_wreck_to_lit_lamp, lines_of, sleeps, to_open_sluice }
@@ -14,7 +14,7 @@ pub fn with_tool(scene: fn()) { scenarios.run(main, autostart: false, scene) }
 
 // Does the same with a small world, where there's time for many more runs and faults. That program
 // reads no options, and always plays as with `--save game`.
-fn with_small_tool(scene: fn()) { scenarios.run(small_main, autostart: false, scene) }
+pub fn with_small_tool(scene: fn()) { scenarios.run(small_main, autostart: false, scene) }
 
 const small_setup = Setup { seed: 5, power_cuts: 50, side: 64 }
 
@@ -100,9 +100,9 @@ pub fn transcript(name: Str) -> CommandResult {
 
 pub fn files() -> Map<Text, List<u8>> { main_host().edit_disk((edit disk) => disk.files) }
 
-fn changes_tried() -> Int { main_host().edit_disk((edit disk) => disk.changes_tried) }
+pub fn changes_tried() -> Int { main_host().edit_disk((edit disk) => disk.changes_tried) }
 
-fn flipped(take contents: List<u8>, at: Size) -> List<u8> {
+pub fn flipped(take contents: List<u8>, at: Size) -> List<u8> {
   contents[at] ^= 1
   contents
 }
@@ -116,185 +116,10 @@ pub fn expect_refusal(reason: Str, options: Str = "--save game", exit_code: Int 
   expect files() == before
 }
 
-test "the ferry is saved in two sittings" with scenarios {
-  with_tool(() => {
-    lines = "{to_open_sluice}, {sleeps(3)}, go harbour, quit"
-    expect sitting(lines, "--save game --seed 3 --power-cuts 50") == transcript("first_half")
-
-    more = "bag, tapes, {sleeps(5)}, go lagoon, {from_wreck_to_lit_lamp}, {sleeps(5)}"
-    expect sitting(more) == transcript("second_half")
-    expect sitting("hint").stdout.contains("You've saved the Petrel.")
-  })
-}
-
-test "a last line with no line break is answered and saved" with scenarios {
-  with_small_tool(() => {
-    run = start_sitting()
-    run.type_text("sleep")
-    run.close_input()
-    expect run.wait_for_exit(10s) == 0 and run.stdout().contains("Day 23 breaks")
-    expect sitting("").stdout.contains("[day 23, vault] > ")
-  })
-}
-
-test "a night changes only its own tape's file, and nothing else changes any" with scenarios {
-  with_tool(() => {
-    _ = sitting("look", "--save game --seed 1 --power-cuts 50")
-    for (lines, changed) in [
-      ("sleep", "B"),
-      ("travel e, beach, map", ""),
-      ("sleep, travel d", "A"),
-    ] {
-      before = files()
-      expect sitting(lines).exit_code == 0
-      for letter in ["A", "B", "C", "D", "E"] {
-        name = "game/{letter}.tape"
-        expect (read_file_bytes(name) != before[name]) == (letter == changed)
-      }
-    }
-  })
-}
-
-test "a folder that can't be played in is refused" with scenarios {
-  with_tool(() => {
-    write_file("game/letter.txt", "Dear Maud,\n")
-    expect_refusal("game has files in it, but no game")
-    expect_refusal("game/letter.txt", "--save game/letter.txt")
-    expect_refusal("--auto", "--save other --auto 3", exit_code: 2)
-  })
-}
-
-test "a game whose state or world is damaged, missing or older is refused" with scenarios {
-  with_tool(() => {
-    name = each("game/game.state", "game/game.world")
-    _ = sitting("look", "--save game --seed 1 --power-cuts 0")
-    older = files()[name]
-
-    // This ends in the very world that it began in.
-    _ = sitting("sleep, travel b")
-    right = files()[name]
-    write_file(name, flipped(right, right.size / 2))
-    expect_refusal(name)
-    write_file(name, older)
-    expect_refusal("the game can't resume")
-    scenarios.remove_file(name)
-    expect_refusal(name)
-
-    write_file(name, right)
-    expect sitting("travel b").stdout.contains("the evening of day 22")
-  })
-}
-
-test "an older state takes the player back without a word, if the world's file is as it was"
-    with scenarios {
-  with_tool(() => {
-    _ = sitting("travel e", "--save game --seed 1")
-    (older, then) = (files(), sitting("bag"))
-    _ = sitting("travel a, go beach, take crank, travel e, go harbour, read, quit")
-    write_file("game/game.state", older["game/game.state"])
-    expect files() == older and sitting("bag") == then
-    expect then.stdout.contains("[day 16, vault] > Your bag is empty.")
-
-    // It's refused while the world is different, and after any night.
-    _ = sitting(each("travel a", "sleep, travel e"))
-    write_file("game/game.state", older["game/game.state"])
-    expect_refusal("game/game.world is damaged or missing")
-  })
-}
-
-test "a folder is in use until its run ends or is killed" with scenarios {
-  with_tool(() => {
-    first = start_sitting("--save game --seed 1")
-    first.type_text("go beach\n")
-    expect scenarios.becomes_true(10s, () => first.stdout().contains("The beach."))
-    expect_refusal("in use")
-
-    first.signal(:kill)
-    _ = first.wait_for_exit(1s)
-    expect sitting("look").stdout.contains("[day 22, beach] > The beach.")
-  })
-}
-
-test "a damaged tape is refused until its night, and may not cost the game" with scenarios {
-  with_tool(() => {
-    _ = sitting("{sleeps(10)}, sleep", "--save game --seed 1 --power-cuts 0")
-    write_file("game/B.tape", "not a tape\n")
-    expect sitting("sleep, tapes, travel b, travel 30", "--save game --seed 1")
-      == transcript("damaged_tape")
-    expect sitting("travel e, sleep, sleep, sleep, tapes, travel b, travel 28")
-      == transcript("damaged_tape_reused")
-
-    write_file("game/A.tape", "")
-    write_file("game/B.tape", "x")
-    write_file("game/E.tape", "not a tape\n")
-    expect_refusal("game/A.tape, game/B.tape, game/E.tape")
-  })
-}
-
 // The lines of a sitting's opening that come after "You take up where you left off."
-fn damage_in(run: CommandResult) -> List<Text> {
+pub fn damage_in(run: CommandResult) -> List<Text> {
   expect run.exit_code == 0
   run.stdout.cut_text("\n[day ").0.lines()[3..].map(line => "{line}")
-}
-
-test "each kind of damage costs only that tape, until its file is put back" with scenarios {
-  with_tool(() => {
-    // Both backups on tape A are of day 21, and the twin has the same seed and the same moves.
-    moves = "sleep, travel a, sleep"
-    _ = sitting(moves, "--save twin --seed 1 --power-cuts 0")
-    _ = sitting("look", "--save game --seed 1 --power-cuts 0")
-    older = files()["game/A.tape"]
-    _ = sitting(moves)
-
-    right = files()["game/A.tape"]
-    changed = [0, right.size / 2, right.size - 1].map(at => flipped(right, at))
-    for wrong in changed + [right + [0], older, files()["game/B.tape"], files()["twin/A.tape"]] {
-      write_file("game/A.tape", wrong)
-      expect_only_tape_a_to_be_damaged()
-    }
-
-    scenarios.remove_file("game/A.tape")
-    expect_only_tape_a_to_be_damaged()
-
-    expect damage_in(sitting("sleep")) == ["Tape A is damaged."]
-    write_file("game/A.tape", right)
-    mended = sitting("travel a")
-    expect damage_in(mended).is_empty() and mended.stdout.contains("the evening of day 21")
-  })
-}
-
-fn expect_only_tape_a_to_be_damaged() {
-  run = sitting("travel a, travel b, travel c, travel d, travel e")
-  expect damage_in(run) == ["Tape A is damaged."]
-  for at, words in ["A fails its checks", "day 22", "C is torn", "day 8", "day 16"] {
-    expect replies_in(run)[at].contains(words)
-  }
-}
-
-test "damaged tapes are listed in order, even one that was torn" with scenarios {
-  with_tool(() => {
-    _ = sitting("look")
-    for letter in ["E", "A", "C"] { scenarios.remove_file("game/{letter}.tape") }
-    run = sitting("tapes")
-    expect damage_in(run) == ["Tape A is damaged.", "Tape C is damaged.", "Tape E is damaged."]
-    expect run.stdout.count("(damaged)") == 3
-  })
-}
-
-test "a game that was given up while a tape was damaged is lost until that's put back"
-    with scenarios {
-  with_tool(() => {
-    _ = sitting("sleep", "--save game --seed 1 --power-cuts 0")
-    right = files()["game/E.tape"]
-    scenarios.remove_file("game/E.tape")
-    expect unwrapped(sitting("sleep, sleep, sleep").stdout).contains(advice.no_way_back)
-    expect unwrapped(sitting("hint").stdout).contains(advice.no_way_back)
-
-    write_file("game/E.tape", right)
-    expect sitting(" ").exit_code == 0
-    scenarios.remove_file("game/E.tape")
-    expect_refusal("game/E.tape")
-  })
 }
 
 // These show the player's place and bag, the tapes, the world and the luck.
@@ -396,19 +221,6 @@ test "of two runs that start at once, each plays in full or is refused" with sce
     played = runs.count(run => run.exit_code == 0)
     expect played >= 1 and runs.all(run => run.exit_code == 0 or run.stdout.is_empty())
     expect sitting(probe).stdout.ends_with(probe_after(["sleep", "sleep"][..played]))
-  })
-}
-
-test "a command that can't be saved isn't answered" with scenarios {
-  with_tool(() => {
-    _ = sitting("beach", "--save game --seed 1")
-    main_host().edit_disk((edit disk) => disk.free_bytes = 0)
-    run = sitting("look, {each("take crank", "sleep", "travel e")}, look")
-    expect run.exit_code == 1 and run.stderr.contains("the disk is full")
-    expect run.stdout.ends_with("an iron crank.\n\n[day 22, beach] > ")
-
-    main_host().edit_disk((edit disk) => disk.free_bytes = 10_000_000)
-    expect sitting("take crank").stdout.contains("[day 22, beach] > You take an iron crank")
   })
 }
 
@@ -540,19 +352,6 @@ test "a tape that was damaged at the resume is left alone, and only until its ni
     scenarios.remove_file("game/A.tape")
     type_until_prompt(run, "look\n", 4)
     expect files() == right
-  })
-}
-
-test "while the files are sound, a command that changes nothing writes nothing" with scenarios {
-  with_small_tool(() => {
-    run = start_sitting()
-    scenarios.remove_file("game/game.world")
-    type_until_prompt(run, "sleep 12\n", 2)
-    changes = changes_tried()
-    run.type_text("look\nxyzzy\ntravel 99\nsleep\n{each("", "quit\n")}")
-    run.close_input()
-    expect run.wait_for_exit(10s) == 0
-    expect changes_tried() == changes
   })
 }
 
