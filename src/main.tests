@@ -16,7 +16,7 @@ pub fn with_tool(scene: fn()) { scenarios.run(main, autostart: false, scene) }
 // reads no options, and always plays as with `--save game`.
 pub fn with_small_tool(scene: fn()) { scenarios.run(small_main, autostart: false, scene) }
 
-const small_setup = Setup { seed: 5, power_cuts: 50, side: 64 }
+pub const small_setup = Setup { seed: 5, power_cuts: 50, side: 64 }
 
 fn small_main() -> u8 {
   play_saved("game", small_setup, Given { seed: none, power_cuts: none }) catch _ {
@@ -36,7 +36,7 @@ test "a game reads commands until quit, and passes over nonsense" with scenarios
   })
 }
 
-fn input_of(script: Str) -> Text { lines_of(script).map(line => "{line}\n").join("") }
+pub fn input_of(script: Str) -> Text { lines_of(script).map(line => "{line}\n").join("") }
 
 // Runs the program to its end, with the script as its input.
 pub fn sitting(script: Str, options: Str = "--save game") -> CommandResult {
@@ -122,264 +122,8 @@ pub fn damage_in(run: CommandResult) -> List<Text> {
   run.stdout.cut_text("\n[day ").0.lines()[3..].map(line => "{line}")
 }
 
-// These show the player's place and bag, the tapes, the world and the luck.
-const probe = "bag, tapes, beach, map, sleep, sleep, sleep, travel b, map"
-
-// What the probe gets from a game that has made these moves, and never stopped.
-fn probe_after(moves: [Str]) -> Text {
-  var game = Game.new(small_setup)
-  for move in moves { _ = game.play(Line(move)) }
-  play_bursts(game, [lines_of(probe)]).stdout
-}
-
-fn is_hidden(path: Str) -> Bool { path.starts_with("game/.") }
-
-// Plays on another machine, in what `cp game/*` would make of these files.
-fn resume_copy_of(originals: Map<Text, List<u8>>, script: Str) -> CommandResult {
-  other = scenarios.host("backup")
-  for name, contents in originals {
-    if not is_hidden(name) { other.write_file(name, contents) }
-  }
-
-  other.run_command("--save game", input: input_of(script))
-}
-
-// Expects the game to have every move that the run answered, and the next wholly or not at all. A
-// copy of its visible files has to resume in just the same way.
-fn expect_to_resume_after(run: CommandResult, earlier: [Str], moves: [Str]) {
-  answered = run.stdout.split_text("] > ").list()[1..].count(reply => not reply.is_empty())
-  made = min(answered, moves.size)  // The end of the input is answered too.
-
-  left = files()
-  resumed = sitting(probe)
-
-  // With nothing hidden, the copy is the very same files, and the time is better spent on faults.
-  if left.any((name, _) => is_hidden(name)) { expect resume_copy_of(left, probe) == resumed }
-  expect resumed.exit_code == 0 and not resumed.stdout.contains("damaged")
-  expect resumed.stdout.contains("You take up") or (earlier.is_empty() and run.stdout.is_empty())
-  expect [made, min(made + 1, moves.size)].any(count => {
-    resumed.stdout.ends_with(probe_after(earlier + moves[..count]))
-  })
-}
-
-// Stops a sitting with each fault in turn, of the disk's errors or else of all the other kinds. One
-// test hasn't the time to try both at every call on a file.
-fn expect_to_survive_faults(earlier: [Str], moves: [Str], is_disk_error: Bool) {
-  with_small_tool(() => {
-    if not earlier.is_empty() { _ = sitting(earlier.join(", ")) }
-    run = if is_disk_error {
-      simulate(only: [:error], () => sitting(moves.join(", ")))
-    } else {
-      simulate(except: [:error], () => sitting(moves.join(", ")))
-    }
-
-    if each(false, true) { scenarios.power_loss() }
-    expect_to_resume_after(run, earlier, moves)
-  })
-}
-
-test "if the disk stops the first sitting, it's resumed with every answered command"
-    with scenarios {
-  expect_to_survive_faults([], ["sleep"], is_disk_error: true)
-}
-
-test "whatever else stops the first sitting, it's resumed with every answered command"
-    with scenarios {
-  expect_to_survive_faults([], ["sleep"], is_disk_error: false)
-}
-
-test "if the disk stops a later sitting, it's resumed with every answered command" with scenarios {
-  expect_to_survive_faults(
-    ["beach"],
-    ["take crank", "sleep", "travel e", "sleep"],
-    is_disk_error: true,
-  )
-}
-
-test "whatever else stops a later sitting, it's resumed with every answered command"
-    with scenarios {
-  expect_to_survive_faults(
-    ["beach"],
-    ["take crank", "sleep", "travel e", "sleep"],
-    is_disk_error: false,
-  )
-}
-
-// This sleep writes all five tapes.
-test "if the disk stops a long sleep, it's resumed with all of its nights or none" with scenarios {
-  expect_to_survive_faults(["travel e"], ["sleep 11"], is_disk_error: true)
-}
-
-test "whatever else stops a long sleep, it's resumed with all of its nights or none"
-    with scenarios {
-  expect_to_survive_faults(["travel e"], ["sleep 11"], is_disk_error: false)
-}
-
-test "of two runs that start at once, each plays in full or is refused" with scenarios {
-  with_small_tool(() => {
-    runs = simulate(only: [], () => tasks.map_index(2, _ => sitting("sleep")))
-    played = runs.count(run => run.exit_code == 0)
-    expect played >= 1 and runs.all(run => run.exit_code == 0 or run.stdout.is_empty())
-    expect sitting(probe).stdout.ends_with(probe_after(["sleep", "sleep"][..played]))
-  })
-}
-
-fn put_back(older: Map<Text, List<u8>>) {
+pub fn put_back(older: Map<Text, List<u8>>) {
   for name, contents in older { write_file(name, contents) }
-}
-
-test "a game whose files are removed or replaced during a sitting still resumes" with scenarios {
-  with_tool(() => {
-    _ = sitting("look", "--save game --seed 1 --power-cuts 0")
-    older = files()
-    run = start_sitting()
-    type_until_prompt(run, "sleep 3\n", 2)
-    removed: Str? = each("game/game.world", "game/E.tape", none)
-    if removed is some(name) { scenarios.remove_file(name) } else { put_back(older) }
-    run.type_text("go beach\nquit\n")
-    expect run.wait_for_exit(10s) == 0 and run.stderr() == ""
-
-    resumed = sitting("travel e")
-    expect damage_in(resumed).is_empty()
-    expect resumed.stdout.contains("[day 25, beach] > In the vault, you thread tape E.")
-  })
-}
-
-table OwnFile | path: Str {
-  a           | "game/A.tape"
-  b           | "game/B.tape"
-  c           | "game/C.tape"
-  d           | "game/D.tape"
-  e           | "game/E.tape"
-  world       | "game/game.world"
-  state       | "game/game.state"
-}
-
-// Something that happens to the folder. An `age` picks one of the sitting's earlier moments.
-type Mishap =
-  | removed(OwnFile)
-  | emptied(OwnFile)
-  | lengthened(OwnFile)
-  | bit_flipped(OwnFile, from_end: u16)
-  | swapped(OwnFile, other: OwnFile)
-  | older_file(OwnFile, age: u8)
-  | older_save(age: u8)
-
-// A file that's changed in place keeps its modification time, as after `cp -p`.
-fn Mishap.befall(self, edit folder: Map<Text, List<u8>>, earlier: [Map<Text, List<u8>>]) {
-  latest = earlier[earlier.size - 1]
-  match self {
-    :removed(file) => _ = folder.swap_remove(file.path)
-    :emptied(file) => folder[file.path] = []
-    :lengthened(file) => folder[file.path] = latest[file.path] + [0]
-    :bit_flipped(file, from_end) => {
-      size = latest[file.path].size
-      folder[file.path] = flipped(latest[file.path], size - 1 - Int(from_end) % size)
-    }
-    :swapped(file, other) => folder[file.path] = latest[other.path]
-    :older_file(file, age) => folder[file.path] = earlier[Int(age) % earlier.size][file.path]
-    :older_save(age) => for name, contents in earlier[Int(age) % earlier.size] {
-      folder[name] = contents
-    }
-  }
-}
-
-table Move   | line: Str {
-  look       | "look"
-  nonsense   | "xyzzy"
-  walk       | "beach"
-  take_crank | "take crank"
-  jump       | "travel e"
-  sleep      | "sleep"
-  long_sleep | "sleep 12"
-}
-
-data Step { mishaps: List<Mishap>, move: Move }
-type Steps = List<Step> where it.size <= 6
-
-// Plays a sitting. Returns what it printed, and its files at the opening, each reply and the end.
-fn watched_sitting(
-  steps: [Step],
-  last_mishaps: [Mishap],
-  is_quit: Bool,
-) -> (Text, List<Map<Text, List<u8>>>) {
-  run = start_sitting()
-  var moments: List<Map<Text, List<u8>>> = [files()]
-  for step in steps {
-    disturb(step.mishaps, moments)
-    type_until_prompt(run, "{step.move.line}\n", moments.size + 1)
-    moments.push(files())
-  }
-
-  disturb(last_mishaps, moments)
-  if is_quit { run.type_text("quit\n") } else { run.close_input() }
-  expect run.wait_for_exit(10s) == 0 and run.stderr() == ""
-  (run.stdout(), moments + [files()])
-}
-
-fn disturb(mishaps: [Mishap], earlier: [Map<Text, List<u8>>]) {
-  main_host().edit_disk((edit disk) => {
-    for mishap in mishaps { mishap.befall(edit disk.files, earlier) }
-  })
-}
-
-test "at each reply and at the end, the files are as if nothing had happened to them" (
-  steps: Steps,
-  last_mishaps: List<Mishap>,
-  is_quit: Bool,
-) with scenarios {
-  with_small_tool(() => {
-    _ = sitting("")
-    (output, moments) =
-      watched_sitting(steps.map(step => Step { ..step, mishaps: [] }), [], is_quit)
-    put_back(moments[0])
-    expect watched_sitting(steps, last_mishaps, is_quit) == (output, moments)
-  })
-}
-
-test "a tape that was damaged at the resume is left alone, and only until its night"
-    with scenarios {
-  with_small_tool(() => {
-    _ = sitting("")
-    write_file("game/A.tape", "not a tape")
-    run = start_sitting()
-    scenarios.remove_file("game/game.state")
-    type_until_prompt(run, "sleep\n", 2)
-    expect files()["game/A.tape"] == "not a tape".bytes
-
-    type_until_prompt(run, "sleep\n", 3)
-    right = files()
-    scenarios.remove_file("game/A.tape")
-    type_until_prompt(run, "look\n", 4)
-    expect files() == right
-  })
-}
-
-type Loss = removed | moved | replaced | full_disk
-
-test "a sitting whose files can't be written again stops, with no reply" with scenarios {
-  with_small_tool(() => {
-    run = start_sitting()
-    (shown, saved) = (run.stdout(), files())
-    loss = each(Loss.all)
-    main_host()
-      .run_function(
-        () => match loss {
-          :removed => io.remove_tree("game")
-          :moved | :replaced => io.rename("game", "elsewhere")
-          :full_disk => io.remove("game/E.tape")
-        } catch _ {
-          panic("the disk is sound")
-        }
-      )
-
-    if loss == :replaced { put_back(saved) }
-    if loss == :full_disk { main_host().edit_disk((edit disk) => disk.free_bytes = 0) }
-    before = files()
-    run.type_text(each("look\n", "sleep\n", "quit\n", ""))
-    run.close_input()
-    expect run.wait_for_exit(10s) == 1 and run.stdout() == shown and files() == before
-  })
 }
 
 test "a sitting whose input fails is saved once more" {
@@ -485,25 +229,6 @@ test "a long sleep that the disk has no room for isn't answered, and leaves noth
     expect run.exit_code == 1 and run.stderr.contains("the disk is full")
     expect run.stdout.ends_with("left off.\n\n[day 16, vault] > ")
     expect files() == before
-  })
-}
-
-test "a copy of the visible files resumes after a kill near the end of a save" with scenarios {
-  with_small_tool(() => {
-    _ = sitting("sleep 10, sleep, sleep")  // No warning is left to stop it.
-    (before, changes_before) = (files(), changes_tried())
-    _ = sitting("sleep 100")
-    changes = changes_tried() - changes_before
-
-    // The last two changes are the world's rename and a sync.
-    put_back(before)
-    main_host().edit_disk((edit disk) => disk.snapshot_at = changes - 2)
-    _ = sitting("sleep 100")
-    left = main_host().edit_disk((edit disk) => disk.at_snapshot().files)
-    expect left["game/game.world"] == before["game/game.world"]
-
-    resumed = resume_copy_of(left, "look")
-    expect damage_in(resumed).is_empty() and resumed.stdout.contains("[day 133, vault]")
   })
 }
 
