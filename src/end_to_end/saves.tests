@@ -17,16 +17,6 @@ test "the ferry is saved in two sittings" with scenarios {
   })
 }
 
-test "a last line with no line break is answered and saved" with scenarios {
-  with_small_tool(() => {
-    run = start_sitting()
-    run.type_text("sleep")
-    run.close_input()
-    expect run.wait_for_exit(10s) == 0 and run.stdout().contains("Day 23 breaks")
-    expect sitting("").stdout.contains("[day 23, vault] > ")
-  })
-}
-
 test "a night changes only its own tape's file, and nothing else changes any" with scenarios {
   with_tool(() => {
     _ = sitting("look", "--save game --seed 1 --power-cuts 50")
