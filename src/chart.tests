@@ -1,4 +1,4 @@
-import ./helpers { pass_night }
+import ./helpers { world_on }
 
 fn picture(world: World) -> Text { draw(world, :vault).lines()[..rows].join("\n") }
 
@@ -11,11 +11,11 @@ test "every place is marked, on any island" (seed: u64, here: Place) {
 test "the map shows the storm's work, and the lagoon draining" {
   var world = World.new(1, 64)
   world.set(:sluice_open)
-  while world.day() < 20 { pass_night(edit world) }
+  world = world_on(20, from: world)
   expect picture(world).contains("A") and not picture(world).contains("[W]")
-  pass_night(edit world)
+  world = world_on(21, from: world)
   expect picture(world).contains("[W]") and not picture(world).contains("A")
   expect picture(world).contains("=") and not picture(world).contains("%")
-  for _ in 0..3 { pass_night(edit world) }
+  world = world_on(24, from: world)
   expect picture(world).contains("%") and not picture(world).contains("=")
 }

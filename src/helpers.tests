@@ -8,6 +8,24 @@ pub fn pass_night(edit world: World) {
   world.back_up_and_pass_night(edit vault, 1)
 }
 
+// Lets nights pass until this day. Unless it's given a world, it starts a small one.
+pub fn world_on(day: u64, take from: World = World.new(1, 64)) -> World {
+  while from.day() < day { pass_night(edit from) }
+  from
+}
+
+// The files of a saved game, in the order that a folder lists them. Their names are spelled out
+// here, so that a slip in save_folder.stet can't change the tests too.
+pub table OwnFile | file_name: Str {
+  a               | "A.tape"
+  b               | "B.tape"
+  c               | "C.tape"
+  d               | "D.tape"
+  e               | "E.tape"
+  state           | "game.state"
+  world           | "game.world"
+}
+
 // A script is the lines that a player types, with a comma and a space between them.
 pub fn lines_of(script: Str) -> List<Text> {
   if script.is_empty() { [] } else { script.split_text(", ").map(line => "{line}") }

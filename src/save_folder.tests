@@ -1,5 +1,6 @@
 import file_details
 import system { FakeDisk }
+import ./helpers { OwnFile }
 
 with Fs, Disk, FileInfo, FileControl = FakeDisk.new()
 
@@ -41,9 +42,7 @@ const nothing = " - - - - - -"
 const first = "note1 A1 B1 C1 D1 E1 g1"
 const second = "note2 A1 B2 C1 D1 E1 g2"
 
-const own_names: List<Text> = [
-  "A.tape", "B.tape", "C.tape", "D.tape", "E.tape", "game.state", "game.world",
-]
+const own_names: List<Text> = OwnFile.all.map(file => "{file.file_name}")
 
 test "what's saved is found again" {
   expect found() == nothing and not SaveFolder.open("game").has_game()

@@ -1,10 +1,4 @@
-import ./helpers { pass_night }
-
-fn world_on(day: u64) -> World {
-  var world = World.new(1, 64)
-  while world.day() < day { pass_night(edit world) }
-  world
-}
+import ./helpers { world_on }
 
 test "the telegram is up from day 15 until the storm" {
   for day in [u64(8), 14, 15, 20, 21] {

@@ -1,9 +1,5 @@
-import ./helpers { pass_night }
+import ./helpers { pass_night, world_on }
 import ./plain_land
-
-fn World.wait_until(edit self, day: u64) {
-  while @day() < day { pass_night(edit self) }
-}
 
 test "the full world is a megabyte of land and one block more" {
   world = World.new(1, full_side)
@@ -29,8 +25,7 @@ test "each fact is kept apart from the rest of the world" (fact: Fact) {
 }
 
 test "the storm wrecks the ferry unless the lamp is lit by then" (is_lit: Bool) {
-  var world = World.new(1, 64)
-  world.wait_until(storm_day)
+  var world = world_on(storm_day)
   expect not world.is_after_storm() and not world.has(:ferry_wrecked)
   world.set(:lamp_lit, is_lit)
   pass_night(edit world)
@@ -43,7 +38,7 @@ test "the storm fills the lagoon, and an open sluice drains it in three nights" 
   var world = World.new(1, 64)
   world.set(:sluice_open, is_open)
   for day, drained in [3, 2, 1, 0, 0] {
-    world.wait_until(u64(storm_day + 1 + day))
+    world = world_on(u64(storm_day + 1 + day), from: world)
     expect Int(world.water()) == if is_open { drained } else { 3 }
   }
 }
@@ -72,7 +67,7 @@ fn expect_plain_land(seed: u64, side: Side, last_day: u64) {
     if day == 20 { plain_land.fell_tall_pines(edit plain) }
   }
 
-  world.wait_until(last_day)
+  world = world_on(last_day, from: world)
   for number, expected in plain {
     cell = world.cell(number % side, number / side)
     expect land.ground_of(cell) == plain_land.ground_of(expected)

@@ -1,6 +1,7 @@
 // Files that go or change while the game is being played.
 import io
 import server/scenarios { main_host, write_file }
+import ../helpers { OwnFile }
 import ../main {
   damage_in, files, flipped, put_back, sitting, start_sitting, type_until_prompt, with_small_tool,
   with_tool,
@@ -23,15 +24,7 @@ test "a game whose files are removed or replaced during a sitting still resumes"
   })
 }
 
-table OwnFile | path: Str {
-  a           | "game/A.tape"
-  b           | "game/B.tape"
-  c           | "game/C.tape"
-  d           | "game/D.tape"
-  e           | "game/E.tape"
-  world       | "game/game.world"
-  state       | "game/game.state"
-}
+fn path_of(file: OwnFile) -> Text { "game/{file.file_name}" }
 
 // Something that happens to the folder. An `age` picks one of the sitting's earlier moments.
 type Mishap =
@@ -47,15 +40,16 @@ type Mishap =
 fn Mishap.befall(self, edit folder: Map<Text, List<u8>>, earlier: [Map<Text, List<u8>>]) {
   latest = earlier[earlier.size - 1]
   match self {
-    :removed(file) => _ = folder.swap_remove(file.path)
-    :emptied(file) => folder[file.path] = []
-    :lengthened(file) => folder[file.path] = latest[file.path] + [0]
+    :removed(file) => _ = folder.swap_remove(path_of(file))
+    :emptied(file) => folder[path_of(file)] = []
+    :lengthened(file) => folder[path_of(file)] = latest[path_of(file)] + [0]
     :bit_flipped(file, from_end) => {
-      size = latest[file.path].size
-      folder[file.path] = flipped(latest[file.path], size - 1 - Int(from_end) % size)
+      size = latest[path_of(file)].size
+      folder[path_of(file)] = flipped(latest[path_of(file)], size - 1 - Int(from_end) % size)
     }
-    :swapped(file, other) => folder[file.path] = latest[other.path]
-    :older_file(file, age) => folder[file.path] = earlier[Int(age) % earlier.size][file.path]
+    :swapped(file, other) => folder[path_of(file)] = latest[path_of(other)]
+    :older_file(file, age) =>
+      folder[path_of(file)] = earlier[Int(age) % earlier.size][path_of(file)]
     :older_save(age) => for name, contents in earlier[Int(age) % earlier.size] {
       folder[name] = contents
     }
