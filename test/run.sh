@@ -15,3 +15,9 @@ expect_text 'Day 16 is safe on tape B'
 expect_text usage
 expect_text '--save FOLDER'
 expect_text 'A backup that your way back needs always finishes'
+
+# A folder can't be read as input.
+status=0
+"$PROGRAM" < . > /dev/null 2> out || status=$?
+[ $status = 1 ] || { echo "unreadable input gave exit $status"; exit 1; }
+expect_text "five-tapes: \"standard input\": it's a folder"

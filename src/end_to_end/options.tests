@@ -1,6 +1,6 @@
 // The command line: its options, and the automatic player.
 import server/scenarios
-import ../main { expect_refusal, files, sitting, with_tool }
+import ../main { expect_refusal, files, sitting, transcript, with_tool }
 
 test "an option that's out of range is refused" with scenarios {
   with_tool(() => {
@@ -15,6 +15,12 @@ test "the automatic player reports on its run" with scenarios {
     expect run.exit_code == 0 and run.stdout.starts_with("[day 22, vault] > go beach\n")
     expect run.stdout.contains("Backups             A 1, B 1, C 0, D 0, E 0\n")
     expect run.stdout.contains("Petrel saved        not yet\n")
+  })
+}
+
+test "the automatic player lives the days that it's given" with scenarios {
+  with_tool(() => {
+    expect sitting("", "--auto 100 --seed 7") == transcript("hundred_automatic_days")
   })
 }
 

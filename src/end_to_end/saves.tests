@@ -1,6 +1,6 @@
 // Keeping a game with --save, and taking it up again.
 import server/scenarios { main_host, read_file_bytes, write_file }
-import ../helpers { from_wreck_to_lit_lamp, sleeps, to_open_sluice }
+import ../helpers { OwnFile, from_wreck_to_lit_lamp, sleeps, to_open_sluice }
 import ../main {
   changes_tried, expect_refusal, files, sitting, start_sitting, transcript, type_until_prompt,
   with_small_tool, with_tool,
@@ -45,6 +45,28 @@ test "while the files are sound, a command that changes nothing writes nothing" 
     run.close_input()
     expect run.wait_for_exit(10s) == 0
     expect changes_tried() == changes
+  })
+}
+
+test "stray drafts are cleared at a start and at a resume, and a letter is kept" with scenarios {
+  with_tool(() => {
+    write_file("game/five-tapes-draft.A.tape", "cut short")
+    write_file("game/.five-tapes-draft.game.state", "cut short")
+    script = "travel e, sleep, tapes, travel 16, go beach"
+    expect sitting(script, "--save game --seed 9 --power-cuts 0")
+      == transcript("started_among_drafts")
+    own_paths = OwnFile.all.map(file => "game/{file.file_name}")
+    expect files().keys().sorted() == own_paths
+    expect_refusal("--power-cuts", "--save game --power-cuts 12", exit_code: 2)
+
+    write_file("game/letter.txt", "Dear Maud\n")
+    write_file("game/five-tapes-draft.game.world", "cut short")
+    expect sitting("look, travel 16") == transcript("resumed_beside_a_letter")
+    expect files().keys().sorted() == own_paths + ["game/letter.txt"]
+    expect files()["game/letter.txt"] == "Dear Maud\n".bytes
+
+    write_file("game/game.world", "not a world\n")
+    expect_refusal("game.world")
   })
 }
 
