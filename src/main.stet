@@ -1,15 +1,15 @@
-// The command line and the terminal. Only this module and those that save the game use ports.
+// The command line and the terminal. Only this module, its complaints and the saves use ports.
 import cli
 import io
-import system
 import tasks
 import unix { Terminal }
 import unicode/wrapping
 import ./autoplayer { Autoplayer }
 import ./command { Line }
+import ./complaint
 import ./game { Game, Stranded }
 import ./save { Given, Mismatch, Save }
-import ./save_folder { Part, Refusal, SaveFolder }
+import ./save_folder { SaveFolder, Unplayable }
 import ./scenes
 import ./timeline { Percent, Setup }
 
@@ -116,31 +116,39 @@ fn play_saved(path: Path, setup: Setup, given: Given) {
   }
 }
 
-fn refusal_report(folder: Str, refusal: Refusal) -> Text {
-  match refusal {
-    :in_use => "{folder} is in use by another run"
-    :no_game => "{folder} has files in it, but no game"
-    :damaged(name) => "{folder}/{name} is damaged or missing, so the game can't resume"
+// Each of the three modes returns the exit code.
+fn run_unsaved(setup: Setup) -> u8 {
+  play(Game.new(setup), scenes.opening, _ => {}) catch e {
+    return complaint.of_io_error(e).report()
   }
+
+  0
 }
 
-fn stranded_report(folder: Str, stranded: Stranded) -> Text {
-  files = stranded.damaged.map(slot => "{folder}/{Part.tape(slot).file_name()}").join(", ")
-  "your last way back is on a damaged tape. To resume, put back a good copy. Damaged: {files}"
+fn run_saved(folder: cli.File, setup: Setup, given: Given) -> u8 {
+  play_saved(folder.path(), setup, given) catch e {
+    worded = match e {
+      Mismatch(mismatch) => complaint.of_mismatch(mismatch)
+      Unplayable(unplayable) => complaint.of_unplayable(folder.text(), unplayable)
+      Stranded(stranded) => complaint.of_stranded(folder.text(), stranded)
+      io.Error(error) => complaint.of_io_error(error)
+    }
+
+    return worded.report()
+  }
+
+  0
 }
 
-// Says why the game can't go on, and returns the exit code.
-fn stop(reason: Str) -> u8 { io.report(1, "five-tapes: {system.unquoted_line(reason)}") }
-
-// Returns whether every jump was right.
-fn play_automatically(setup: Setup, days: Size, is_watched: Bool) -> Bool {
+// A wrong jump needs no complaint, since the player's report counts them.
+fn run_automatically(setup: Setup, days: Size, is_watched: Bool) -> u8 {
   var player = Autoplayer.new(setup)
   while player.tally.nights < days {
     if is_watched { show("{player.step_on_screen()}\n\n") } else { player.step() }
   }
 
   show(player.report())
-  player.tally.wrong_jumps == 0
+  if player.tally.wrong_jumps == 0 { 0 } else { 1 }
 }
 
 fn main() -> u8 {
@@ -150,27 +158,10 @@ fn main() -> u8 {
   seed = options.seed else u64(Random.below(1_000_000))
   setup = Setup { seed, power_cuts: options.power_cuts else usual_power_cuts }
   if options.auto is some(days) {
-    return if play_automatically(setup, days, options.watch) { 0 } else { 1 }
-  }
-
-  if options.save is some(folder) {
-    given = Given { seed: options.seed, power_cuts: options.power_cuts }
-    play_saved(folder.path(), setup, given) catch e {
-      return match e {
-        Mismatch(:seed(kept)) =>
-          io.report(2, "five-tapes: this game's --seed is {kept}, and can't be changed")
-        Mismatch(:power_cuts(kept)) =>
-          io.report(2, "five-tapes: this game's --power-cuts is {kept}, and can't be changed")
-        Refusal(refusal) => stop(refusal_report(folder.text(), refusal))
-        Stranded(stranded) => stop(stranded_report(folder.text(), stranded))
-        io.Error(reason) => io.report(1, "five-tapes: {reason}")
-      }
-    }
+    run_automatically(setup, days, options.watch)
+  } else if options.save is some(folder) {
+    run_saved(folder, setup, Given { seed: options.seed, power_cuts: options.power_cuts })
   } else {
-    play(Game.new(setup), scenes.opening, _ => {}) catch e {
-      return io.report(1, "five-tapes: {e}")
-    }
+    run_unsaved(setup)
   }
-
-  0
 }

@@ -3,7 +3,7 @@ import bytes { Bytes }
 import io
 import ./game { Game, Progress }
 import ./rotation { Night, Slot }
-import ./save_folder { Part, Refusal, SaveFolder, index_name }
+import ./save_folder { Part, SaveFolder, Unplayable, index_name }
 import ./tape { Framing, Tape }
 import ./timeline { Percent }
 import ./world { Side, World }
@@ -42,8 +42,9 @@ pub fn Save.resume(take folder: SaveFolder, given: Given) -> (Save, Game) {
   claim before SaveFolder.recover(_) { Game.resume returned _ }
   claim if SaveFolder.recover called { succeeds or fails io.Error }
 
-  note = bytes.try_decode<Note>(folder.note()) else fail Refusal.damaged(index_name)
-  live = take read_world(edit folder, note.side) else fail Refusal.damaged(Part.world.file_name())
+  note = bytes.try_decode<Note>(folder.note()) else fail Unplayable.damaged(index_name)
+  live =
+    take read_world(edit folder, note.side) else fail Unplayable.damaged(Part.world.file_name())
   (seed, power_cuts) = (live.seed(), note.progress.drive.power_cuts)
   if given.seed is some(asked) and asked != seed { fail Mismatch.seed(seed) }
   if given.power_cuts is some(asked) and asked != power_cuts {

@@ -56,7 +56,7 @@ Index is Bytes { is_saved = true }
 const max_index_size = 65_536
 
 // Why the game can't be played in this folder. Nothing in it has been changed.
-pub type Refusal = in_use | no_game | damaged(file_name: Text)
+pub type Unplayable = in_use | no_game | damaged(file_name: Text)
 
 pub type SaveFolder {
   path: Path,
@@ -69,22 +69,22 @@ pub type SaveFolder {
 // Takes the folder for this run alone, and makes it if it's missing. It changes nothing inside.
 pub fn SaveFolder.open(path: Path) -> SaveFolder {
   folder = io.Folder.open_or_create(path)
-  lock = folder.lock(wait: 0s) catch io.Error { reason: :busy, .. } { fail Refusal.in_use }
+  lock = folder.lock(wait: 0s) catch io.Error { reason: :busy, .. } { fail Unplayable.in_use }
   index = read_index(folder)
   SaveFolder { path, folder, lock, index }
 }
 
 fn read_index(folder: io.Folder) -> Index {
   stat = folder.stat(index_name) else return index_of_new_game(folder)
-  if stat.kind != :file or stat.size > max_index_size { fail Refusal.damaged(index_name) }
-  decode_index(folder.read(index_name)) else fail Refusal.damaged(index_name)
+  if stat.kind != :file or stat.size > max_index_size { fail Unplayable.damaged(index_name) }
+  decode_index(folder.read(index_name)) else fail Unplayable.damaged(index_name)
 }
 
 // A first start that was cut short leaves only drafts.
 fn index_of_new_game(folder: io.Folder) -> Index {
   names = folder.list_names()
-  if parts.any(part => names.has(part.file_name())) { fail Refusal.damaged(index_name) }
-  if not names.all(name => drafts.has(name)) { fail Refusal.no_game }
+  if parts.any(part => names.has(part.file_name())) { fail Unplayable.damaged(index_name) }
+  if not names.all(name => drafts.has(name)) { fail Unplayable.no_game }
   Index {}
 }
 

@@ -142,12 +142,12 @@ test "an index with any byte changed, added or taken away is refused" {
     changed[at] ^= u8(1) << (at % 8)
     for wrong in [changed, copy whole[..at], whole + [0]] {
       Fs.files["game/game.state"] = wrong
-      expect found() fails Refusal.damaged("game.state")
+      expect found() fails Unplayable.damaged("game.state")
     }
   }
 
   io.remove("game/game.state")
-  expect found() fails Refusal.damaged("game.state")
+  expect found() fails Unplayable.damaged("game.state")
 }
 
 test "a folder in a tape's place is damage, and is only replaced if it's empty" {
@@ -207,7 +207,7 @@ test "other files are refused with no game, and left alone beside one" {
     "five-tapes-draft.letter",
   )
   io.save("game/{name}", "Dear Maud")
-  expect found() fails Refusal.no_game
+  expect found() fails Unplayable.no_game
 
   io.remove("game/{name}")
   save(1, parts)
@@ -218,7 +218,7 @@ test "other files are refused with no game, and left alone beside one" {
 
 test "a folder that's open is in use" {
   held = SaveFolder.open("game")
-  expect found() fails Refusal.in_use
+  expect found() fails Unplayable.in_use
   _ = take held
   expect found() == nothing
 }
