@@ -30,12 +30,13 @@ pub const index_name = "game.state"
 
 // No file of the player's is likely to have such a name. It mustn't be hidden, since a draft can be
 // a part's only good copy, and `cp game/*` has to take it.
-fn draft_of(name: Str) -> Text { "five-tapes-draft.{name}" }
+fn draft_name(name: Str) -> Text { "five-tapes-draft.{name}" }
 
 // The names that a draft may be found under. Earlier versions hid theirs.
-fn drafts_of(name: Str) -> List<Text> { [draft_of(name), ".{draft_of(name)}"] }
+fn possible_draft_names(name: Str) -> List<Text> { [draft_name(name), ".{draft_name(name)}"] }
 
-const drafts = parts.flat_map(part => drafts_of(part.file_name())) + drafts_of(index_name)
+const all_draft_names =
+  parts.flat_map(part => possible_draft_names(part.file_name())) + possible_draft_names(index_name)
 
 // A part's file has a short head, and then a large image that's never copied in memory.
 pub data Contents { head: List<u8>, image: List<u8> }
@@ -63,7 +64,8 @@ pub type SaveFolder {
   folder: io.Folder,
   lock: io.Lock,
   index: Index,
-  drafted: Map<Part, Text> = Map(),  // The draft of each part that isn't yet in its own file.
+  // The name of the draft that has each part, if that isn't yet in its own file.
+  pending_renames: Map<Part, Text> = Map(),
 }
 
 // Takes the folder for this run alone, and makes it if it's missing. It changes nothing inside.
@@ -84,7 +86,7 @@ fn read_index(folder: io.Folder) -> Index {
 fn index_of_new_game(folder: io.Folder) -> Index {
   names = folder.list_names()
   if parts.any(part => names.has(part.file_name())) { fail Unplayable.damaged(index_name) }
-  if not names.all(name => drafts.has(name)) { fail Unplayable.no_game }
+  if not names.all(name => all_draft_names.has(name)) { fail Unplayable.no_game }
   Index {}
 }
 
@@ -101,21 +103,31 @@ pub fn SaveFolder.note(self) -> [u8] { @index.note[..] }
 // Returns what was last saved for this part, or none if it's damaged.
 pub fn SaveFolder.read(edit self, part: Part) -> Contents? {
   expected = try @index.fingerprints.get(part)
-  if take read_matching(@folder, part.file_name(), expected) is some(contents) { return contents }
-  for draft in drafts_of(part.file_name()) {
-    contents = read_matching(@folder, draft, expected) else continue
-    @drafted[part] = draft
+  if take load_if_intact(@folder, part.file_name(), expected) is some(contents) { return contents }
+  for draft in possible_draft_names(part.file_name()) {
+    contents = load_if_intact(@folder, draft, expected) else continue
+    @pending_renames[part] = draft
     return contents
   }
 
   none
 }
 
-fn read_matching(folder: io.Folder, name: Str, expected: Fingerprint) -> Contents? {
+// A resume needs the contents, so this reads the whole file into memory.
+fn load_if_intact(folder: io.Folder, name: Str, expected: Fingerprint) -> Contents? {
   file = try open_if_sized(folder, name, expected)
   head = try file.read_exact(0, expected.head_size)
   image = try file.read_exact(expected.head_size, expected.image_size)
   if fingerprint(head, image) == expected { Contents { head, image } } else { none }
+}
+
+// A save only asks whether the file is intact, and has no room for a spare copy, so this holds one
+// piece at a time. It still reads every byte, since a change can keep a file's size and time.
+fn check_without_loading(folder: io.Folder, name: Str, expected: Fingerprint) -> Bool {
+  file = open_if_sized(folder, name, expected) else return false
+  var sum = u64(0)
+  file.read_with(piece => { sum = crc.crc64(sum, piece) })
+  sum == expected.sum
 }
 
 fn open_if_sized(folder: io.Folder, name: Str, expected: Fingerprint) -> io.File? {
@@ -135,15 +147,7 @@ pub fn SaveFolder.check_in_place(self) {
 // Whether the part's file is as it was last saved. One that can't be read back isn't.
 pub fn SaveFolder.is_intact(self, part: Part) -> Bool {
   expected = @index.fingerprints.get(part) else return false
-  matches(@folder, part.file_name(), expected) catch _ { false }
-}
-
-// This reads every byte, since a change can keep a file's size and time, but only a piece at once.
-fn matches(folder: io.Folder, name: Str, expected: Fingerprint) -> Bool {
-  file = open_if_sized(folder, name, expected) else return false
-  var sum = u64(0)
-  file.read_with(piece => { sum = crc.crc64(sum, piece) })
-  sum == expected.sum
+  check_without_loading(@folder, part.file_name(), expected) catch _ { false }
 }
 
 fn SaveFolder.has_intact_index(self) -> Bool {
@@ -155,13 +159,13 @@ fn SaveFolder.has_intact_index(self) -> Bool {
 // what finds the drafts that are worth keeping.
 pub fn SaveFolder.recover(edit self) {
   @folder.sync()  // The last run may have been killed in step 2.
-  @rename_drafts()
-  @remove_drafts()
+  @finish_renames()
+  @remove_all_drafts()
 }
 
-fn SaveFolder.remove_drafts(self) {
+fn SaveFolder.remove_all_drafts(self) {
   for name in @folder.list_names() {
-    if drafts.has(name) { @folder.remove(name, durable: false) }
+    if all_draft_names.has(name) { @folder.remove(name, durable: false) }
   }
 }
 
@@ -169,46 +173,48 @@ fn SaveFolder.remove_drafts(self) {
 pub fn SaveFolder.write(edit self, part: Part, head: [u8], image: [u8]) {
   latest = fingerprint(head, image)
   if @index.fingerprints.get(part) == latest and @is_intact(part) { return }
-  @draft(part.file_name(), head, image)
+  @write_draft(part.file_name(), head, image)
   @index.fingerprints[part] = latest
-  @drafted[part] = draft_of(part.file_name())
+  @pending_renames[part] = draft_name(part.file_name())
 }
 
 // Saves the note and the parts that were written, all together. It's on the disk when this returns.
 pub fn SaveFolder.commit(edit self, take note: List<u8>) {
-  if @drafted.is_empty() and note == @index.note and @has_intact_index() { return }
+  if @pending_renames.is_empty() and note == @index.note and @has_intact_index() { return }
   @index.note = note
   encoded = bytes.encode(@index)
-  @draft(index_name, crc.crc64(0, encoded).le_bytes(), encoded)
-  if not @drafted.is_empty() { @folder.sync() }
+  @write_draft(index_name, crc.crc64(0, encoded).le_bytes(), encoded)
+  if not @pending_renames.is_empty() { @folder.sync() }
 
-  @folder.rename(draft_of(index_name), index_name, durable: false)
+  @folder.rename(draft_name(index_name), index_name, durable: false)
   @folder.sync()
 
-  @rename_drafts()
+  @finish_renames()
 }
 
-// A failure here ends the save in step 1, so its drafts are no use. They may be as large as the
-// game.
-fn SaveFolder.draft(self, name: Str, head: [u8], body: [u8]) {
-  write_draft(@folder, name, head, body) catch e {
-    // The first failure is the one to report, and a resume tries again.
-    @remove_drafts() catch _ {}
+fn SaveFolder.write_draft(self, name: Str, head: [u8], body: [u8]) {
+  {
+    file = create_replacement(@folder, name)
+    file.add(head)
+    file.add(body)
+    file.sync()
+  } catch e {
+    // This ends the save in step 1, so its drafts are no use, and they may be as large as the game.
+    // The first failure is the one to report, and a resume tries again to remove them.
+    @remove_all_drafts() catch _ {}
     fail e
   }
 }
 
-fn write_draft(folder: io.Folder, name: Str, head: [u8], body: [u8]) {
+// Makes an empty draft that can be renamed over whatever has this name.
+fn create_replacement(folder: io.Folder, name: Str) -> io.File {
   kind = folder.stat(name)?.kind
   if kind == :folder { folder.remove(name) }  // Or the rename would fail, after the save was made.
-  folder.remove(draft_of(name), durable: false)  // A copy of another save may have brought one.
+  folder.remove(draft_name(name), durable: false)  // A copy of another save may have brought one.
 
   // The new file takes the old one's permissions, unless a resume couldn't then read it.
   is_like_old = kind == :file and is_readable(folder, name)
-  file = folder.create_new(draft_of(name), replacing: if is_like_old { name } else { none })
-  file.add(head)
-  file.add(body)
-  file.sync()
+  folder.create_new(draft_name(name), replacing: if is_like_old { name } else { none })
 }
 
 fn is_readable(folder: io.Folder, name: Str) -> Bool {
@@ -216,10 +222,10 @@ fn is_readable(folder: io.Folder, name: Str) -> Bool {
   true
 }
 
-fn SaveFolder.rename_drafts(edit self) {
-  if @drafted.is_empty() { return }
-  for part, draft in @drafted { @folder.rename(draft, part.file_name(), durable: false) }
+fn SaveFolder.finish_renames(edit self) {
+  if @pending_renames.is_empty() { return }
+  for part, draft in @pending_renames { @folder.rename(draft, part.file_name(), durable: false) }
 
   @folder.sync()
-  @drafted.clear()
+  @pending_renames.clear()
 }

@@ -190,7 +190,7 @@ test "a draft that turns up during a sitting doesn't stop a save" {
   save(1, parts)
   (opened, _) = take_up()
   var folder = opened
-  for name in drafts { io.save("game/{name}", "from another save") }
+  for name in all_draft_names { io.save("game/{name}", "from another save") }
   for part in night { folder.write(part, part.file_name()[..1], "2") }
   folder.commit(copy "note2".bytes)
   _ = take folder
