@@ -60,12 +60,12 @@ pub fn Save.resume(take folder: SaveFolder, given: Given) -> (Save, Game) {
 }
 
 fn read_world(edit folder: SaveFolder, side: Side) -> World? {
-  contents = try folder.read(:world)
+  contents = try folder.look_for(:world)
   World.of(side, take contents.image)
 }
 
 fn read_tape(edit folder: SaveFolder, slot: Slot) -> Tape? {
-  contents = try folder.read(:tape(slot))
+  contents = try folder.look_for(:tape(slot))
   head = try bytes.try_decode<Head>(contents.head)
   Tape.of(try head.framing, take contents.image)
 }

@@ -64,6 +64,7 @@ pub type SaveFolder {
   folder: io.Folder,
   lock: io.Lock,
   index: Index,
+  looked_for: Set<Part> = Set(),  // Until a part is here, any of its drafts may be its only copy.
   // The name of the draft that has each part, if that isn't yet in its own file.
   pending_renames: Map<Part, Text> = Map(),
 }
@@ -100,17 +101,19 @@ pub fn SaveFolder.has_game(self) -> Bool { not @index.fingerprints.is_empty() }
 // The note that came with the last save.
 pub fn SaveFolder.note(self) -> [u8] { @index.note[..] }
 
-// Returns what was last saved for this part, or none if it's damaged.
-pub fn SaveFolder.read(edit self, part: Part) -> Contents? {
+// Returns what was last saved for this part, or none if it's damaged. If that's found in a draft,
+// the draft's rename is left pending for `recover`.
+pub fn SaveFolder.look_for(edit self, part: Part) -> Contents? {
   expected = try @index.fingerprints.get(part)
-  if take load_if_intact(@folder, part.file_name(), expected) is some(contents) { return contents }
+  var found = load_if_intact(@folder, part.file_name(), expected)
   for draft in possible_draft_names(part.file_name()) {
-    contents = load_if_intact(@folder, draft, expected) else continue
-    @pending_renames[part] = draft
-    return contents
+    if found is not none { break }
+    found = load_if_intact(@folder, draft, expected)
+    if found is not none { @pending_renames[part] = draft }
   }
 
-  none
+  @looked_for.add(part)
+  found
 }
 
 // A resume needs the contents, so this reads the whole file into memory.
@@ -155,9 +158,13 @@ fn SaveFolder.has_intact_index(self) -> Bool {
   found == @index
 }
 
-// Finishes or clears away a save that was cut short. Every part has to be read first, since that's
-// what finds the drafts that are worth keeping.
+// Finishes or clears away a save that was cut short. It keeps each draft that's a part's only good
+// copy, whether or not the caller has looked for that part.
 pub fn SaveFolder.recover(edit self) {
+  for part in parts {
+    if not @looked_for.has(part) { _ = @look_for(part) }
+  }
+
   @folder.sync()  // The last run may have been killed in step 2.
   @finish_renames()
   @remove_all_drafts()

@@ -4,18 +4,24 @@ import ./helpers { OwnFile }
 
 with Fs, Disk, FileInfo, FileControl = FakeDisk.new()
 
-// Opens the folder as a sitting does. Returns it with its note and its parts, on one line.
-fn take_up(path: Path = "game") -> (SaveFolder, Text) {
-  var folder = SaveFolder.open(path), found: List<Text> = [folder.note().utf8_lossy()]
+// Opens the folder, and makes it ready for a save.
+fn take_up() -> SaveFolder {
+  var folder = SaveFolder.open("game")
+  folder.recover()
+  folder
+}
+
+// Resumes as a sitting does. Returns the folder's note and its parts, on one line.
+fn found(path: Path = "game") -> Text {
+  var folder = SaveFolder.open(path), pieces: List<Text> = [folder.note().utf8_lossy()]
   for part in parts {
-    found.push(if folder.read(part) is some(it) { (it.head + it.image).utf8_lossy() } else { "-" })
+    contents = folder.look_for(part)
+    pieces.push(if contents is some(it) { (it.head + it.image).utf8_lossy() } else { "-" })
   }
 
   folder.recover()
-  (folder, found.join(" "))
+  pieces.join(" ")
 }
-
-fn found() -> Text { take_up().1 }
 
 // What's found in a copy that's made as `cp game/* backup/` would.
 fn found_in_copy() -> Text {
@@ -25,13 +31,12 @@ fn found_in_copy() -> Text {
     if not name.starts_with(".") { io.copy_file("game/{name}", "backup/{name}") }
   }
 
-  take_up("backup").1
+  found("backup")
 }
 
 // Saves this version of the note and of the parts that have `changed`.
 fn save(version: Int, changed: [Part]) {
-  (opened, _) = take_up()
-  var folder = opened
+  var folder = take_up()
   for part in changed { folder.write(part, part.file_name()[..1], "{version}") }
   folder.commit("note{version}".into_bytes())
 }
@@ -126,6 +131,16 @@ test "the hidden drafts of earlier versions are known by their names" {
   expect found() == first and io.list_names("game") == own_names
 }
 
+test "a recovery keeps a part's only good copy, even if nobody has looked for that part" {
+  save(1, parts)
+  io.rename("game/game.world", "game/five-tapes-draft.game.world")
+  var folder = SaveFolder.open("game")
+  if each(false, true) { _ = folder.look_for(:tape(:a)) }
+  folder.recover()
+  _ = take folder
+  expect io.list_names("game") == own_names and found() == first
+}
+
 test "a part with any byte changed, added or taken away is damaged, and no other part is" {
   save(1, parts)
   io.save("game/B.tape", each("C1", "B0", "B", "B11", ""))
@@ -164,8 +179,7 @@ test "a folder in a tape's place is damage, and is only replaced if it's empty" 
 
 test "a link, an empty folder or an unreadable file that takes a file's place is replaced" {
   save(1, parts)
-  (opened, _) = take_up()
-  var folder = opened
+  var folder = take_up()
   name = each("B.tape", "game.state")
   io.copy_file("game/{name}", "game/spare")
   match each(0..3) {
@@ -188,8 +202,7 @@ test "a link, an empty folder or an unreadable file that takes a file's place is
 
 test "a draft that turns up during a sitting doesn't stop a save" {
   save(1, parts)
-  (opened, _) = take_up()
-  var folder = opened
+  var folder = take_up()
   for name in all_draft_names { io.save("game/{name}", "from another save") }
   for part in night { folder.write(part, part.file_name()[..1], "2") }
   folder.commit(copy "note2".bytes)
