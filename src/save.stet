@@ -3,9 +3,10 @@ import bytes { Bytes }
 import io
 import ./game { Game, Progress }
 import ./rotation { Night, Slot }
-import ./save_folder { Part, SaveFolder, Unplayable, index_name }
+import ./save_folder { Part, SaveFolder, Unplayable, Version, index_name }
 import ./tape { Framing, Tape }
 import ./timeline { Percent }
+import ./vault { Vault }
 import ./world { Side, World }
 
 // What's in the folder's index.
@@ -70,21 +71,17 @@ fn read_tape(edit folder: SaveFolder, slot: Slot) -> Tape? {
   Tape.of(try head.framing, take contents.image)
 }
 
-// Makes the folder hold the game, whichever of the two has changed. A tape that was damaged at the
-// resume isn't written until its night, so that its file can still be put back.
+// Makes the folder hold the game, whichever of the two has changed.
 pub fn Save.record(edit self, game: Game) {
   @folder.check_in_place()
   (live, vault) = (game.timeline.world, game.timeline.vault)
   for slot in Slot.all {
-    turn = rotation.last_turn(slot, vault.tonight)
-    written = vault.tapes[Int(slot)]
-    if turn >= @tonight or not (written.is_damaged() or @folder.is_intact(:tape(slot))) {
-      // The head is as it would be if the game had been saved just after the tape's own night.
-      @folder.write(:tape(slot), @head(turn + 1, written.framing()), written.image())
-    }
+    if @needs_tape_written(vault, slot) { @write_tape(vault, slot) }
   }
 
-  @folder.write(:world, @head(vault.tonight, none), live.image)
+  world = Version(@head(vault.tonight, none), live.image)
+  if not @folder.holds(:world, world) { @folder.write(:world, world) }
+
   @folder.commit(bytes.encode(Note {
     game_id: @game_id,
     side: live.side,
@@ -92,6 +89,25 @@ pub fn Save.record(edit self, game: Game) {
   }))
 
   @tonight = vault.tonight
+}
+
+fn Save.needs_tape_written(self, vault: Vault, slot: Slot) -> Bool {
+  // Its night has come since the last save.
+  if rotation.last_turn(slot, vault.tonight) >= @tonight { return true }
+
+  // It was damaged at the resume. Its file is left until its night, so that it can be put back.
+  if vault.tapes[Int(slot)].is_damaged() { return false }
+
+  // Its file has gone or changed during this sitting.
+  not @folder.is_intact(:tape(slot))
+}
+
+fn Save.write_tape(edit self, vault: Vault, slot: Slot) {
+  written = vault.tapes[Int(slot)]
+
+  // The head is as it would be if the game had been saved just after the tape's own night.
+  head = @head(rotation.last_turn(slot, vault.tonight) + 1, written.framing())
+  @folder.write(:tape(slot), Version(head, written.image()))
 }
 
 fn Save.head(self, tonight: Night, take framing: Framing?) -> List<u8> {

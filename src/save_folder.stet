@@ -49,6 +49,13 @@ fn fingerprint(head: [u8], image: [u8]) -> Fingerprint {
   Fingerprint { head_size: head.size, image_size: image.size, sum }
 }
 
+// What a part's file should have. It borrows the image, and works out the fingerprint just once.
+pub type Version { head: List<u8>, image: [u8], fingerprint: Fingerprint }
+
+pub fn Version.new(take head: List<u8>, image: [u8]) -> Version {
+  Version { fingerprint: fingerprint(head, image), head, image }
+}
+
 // Its file has a CRC-64 of its bytes, and then those.
 data Index { fingerprints: Map<Part, Fingerprint> = Map(), note: List<u8> = [] }
 Index is Bytes { is_saved = true }
@@ -176,12 +183,15 @@ fn SaveFolder.remove_all_drafts(self) {
   }
 }
 
-// Adds a part to the next save, unless its file already has just this.
-pub fn SaveFolder.write(edit self, part: Part, head: [u8], image: [u8]) {
-  latest = fingerprint(head, image)
-  if @index.fingerprints.get(part) == latest and @is_intact(part) { return }
-  @write_draft(part.file_name(), head, image)
-  @index.fingerprints[part] = latest
+// Whether this is the version that was last saved, and the part's file still has it.
+pub fn SaveFolder.holds(self, part: Part, version: Version) -> Bool {
+  @index.fingerprints.get(part) == version.fingerprint and @is_intact(part)
+}
+
+// Adds a part to the next save.
+pub fn SaveFolder.write(edit self, part: Part, version: Version) {
+  @write_draft(part.file_name(), version.head, version.image)
+  @index.fingerprints[part] = version.fingerprint
   @pending_renames[part] = draft_name(part.file_name())
 }
 

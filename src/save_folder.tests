@@ -34,11 +34,21 @@ fn found_in_copy() -> Text {
   found("backup")
 }
 
-// Saves this version of the note and of the parts that have `changed`.
-fn save(version: Int, changed: [Part]) {
+// Saves this edition of the note, and of each of these parts whose file doesn't have it already.
+fn SaveFolder.save(edit self, edition: Int, changed: [Part]) {
+  image = "{edition}"
+  for part in changed {
+    version = Version(copy part.file_name()[..1].bytes, image)
+    if not @holds(part, version) { @write(part, version) }
+  }
+
+  @commit("note{edition}".into_bytes())
+}
+
+// Does that in a sitting of its own.
+fn save(edition: Int, changed: [Part]) {
   var folder = take_up()
-  for part in changed { folder.write(part, part.file_name()[..1], "{version}") }
-  folder.commit("note{version}".into_bytes())
+  folder.save(edition, changed)
 }
 
 const night: List<Part> = [:tape(:b), :world]
@@ -194,8 +204,7 @@ test "a link, an empty folder or an unreadable file that takes a file's place is
     }
   }
 
-  folder.write(:tape(:b), "B", "1")
-  folder.commit(copy "note1".bytes)
+  folder.save(1, [:tape(:b)])
   _ = take folder
   expect found() == first
 }
@@ -204,8 +213,7 @@ test "a draft that turns up during a sitting doesn't stop a save" {
   save(1, parts)
   var folder = take_up()
   for name in all_draft_names { io.save("game/{name}", "from another save") }
-  for part in night { folder.write(part, part.file_name()[..1], "2") }
-  folder.commit(copy "note2".bytes)
+  folder.save(2, night)
   _ = take folder
   expect found() == second
 }
