@@ -74,61 +74,69 @@ test "a save that changes nothing writes nothing" {
   expect save(2, []) fails io.Error { reason: :full, .. }
 }
 
-test "a save is all or nothing, wherever it's stopped and wherever the recovery is" {
+// What the folder should hold without a save and with it, and whether that save returned.
+data Attempt { before: Text, after: Text, is_done: Bool }
+
+// Tries a folder's first save, or else a night's, just after `set_fault`.
+fn attempt_each_save(set_fault: fn()) -> Attempt {
   is_first = each(true, false)
   if not is_first { save(1, parts) }
   (before, after) = if is_first { (nothing, first) } else { (first, second) }
 
-  Disk.failing_changes = [each(0..most_changes)]
+  set_fault()
   var is_done = true
   (if is_first { save(1, parts) } else { save(2, night) }) catch _ { is_done = false }
+  Attempt { before, after, is_done }
+}
+
+// The test of power failures shows that no save makes more changes to the disk than this.
+const most_changes = 48
+
+fn attempt_each_save_with_a_failing_change() -> Attempt {
+  attempt = attempt_each_save(() => { Disk.failing_changes = [each(0..most_changes)] })
   Disk.failing_changes = []
+  attempt
+}
+
+fn Attempt.may_leave(self, now: Str) -> Bool { now == @after or (now == @before and not @is_done) }
+
+fn expect_no_drafts(now: Str) {
+  expect io.list_names("game") == if now == nothing { [] } else { own_names }
+}
+
+test "a save is all or nothing, wherever it's stopped and wherever the recovery is" {
+  attempt = attempt_each_save_with_a_failing_change()
 
   Disk.power_loss_after = each(0..8)
   seen: Text? = found() catch _ { none }
   Disk.restart(each(0..4))
 
   (copied, now) = (found_in_copy(), found())
-  expect copied == now
-  expect now == after or (now == before and not is_done)
+  expect copied == now and attempt.may_leave(now)
   if seen is some(earlier) { expect now == earlier }
-  expect io.list_names("game") == if now == nothing { [] } else { own_names }
+  expect_no_drafts(now)
 }
 
-// The next test shows that no save makes more changes to the disk than this.
-const most_changes = 48
-
 test "a save is all or nothing, wherever the power fails" {
-  is_first = each(true, false)
-  if not is_first { save(1, parts) }
-  (before, after) = if is_first { (nothing, first) } else { (first, second) }
-
   cut = each(0..=most_changes)
-  Disk.power_loss_after = cut
-  var is_done = true
-  (if is_first { save(1, parts) } else { save(2, night) }) catch _ { is_done = false }
+  attempt = attempt_each_save(() => { Disk.power_loss_after = cut })
   Disk.restart(each(0..10))
 
-  if is_done { expect io.list_names("game") == own_names }
+  if attempt.is_done { expect io.list_names("game") == own_names }
   expect found_in_copy() == found()
-  expect found() == after or (found() == before and not is_done)
-  expect is_done or cut < most_changes
+  expect attempt.may_leave(found())
+  expect attempt.is_done or cut < most_changes
 }
 
 test "a save that an earlier version left with hidden drafts is all or nothing too" {
-  is_first = each(true, false)
-  if not is_first { save(1, parts) }
-  Disk.failing_changes = [each(0..most_changes)]
-  (if is_first { save(1, parts) } else { save(2, night) }) catch _ {}
-  Disk.failing_changes = []
-
+  _ = attempt_each_save_with_a_failing_change()
   expected = found_in_copy()
   for name in io.list_names("game") {
     if not own_names.has(name) { io.rename("game/{name}", "game/.{name}") }
   }
 
   expect found() == expected
-  expect io.list_names("game") == if expected == nothing { [] } else { own_names }
+  expect_no_drafts(expected)
 }
 
 test "the hidden drafts of earlier versions are known by their names" {
