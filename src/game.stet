@@ -1,5 +1,7 @@
-// Plays the player's commands, and says what came of each. It uses no ports.
-part game_resume
+// Plays the player's commands, and says what came of each. It uses no ports. A line goes down this
+// file from `play` to `take_turn`, which either warns of it or has it carried out. The terms that
+// the claims use are defined in game_claims.stet.
+part game_claims, game_resume
 
 import ./advice
 import ./chart
@@ -113,82 +115,6 @@ pub fn Game.play(edit self, line: Line) -> Text {
   reply
 }
 
-// The harm to avoid: a sleep and its confirmation that together take more nights than were asked
-// for, or fewer.
-pub proof fn confirmed_sleep_takes_nights_asked(game: Game, line: Line, again: Line) {
-  require not game.is_confirmed_by(line), again.words() == line.words(), again.order == line.order
-  claim if line.order is some(:sleep(asked))
-      and game.after_line(line) is some(warned)
-      and warned.has_warned()
-      and warned.after_line(again) is some(woken) {
-    woken.timeline.vault.tonight == game.timeline.vault.tonight + asked
-  }
-}
-
-// This is only for claims, where the result is none if the line is never answered.
-fn Game.after_line(self, line: Line) -> Game? {
-  var game = self
-  _ = game.play(line)
-  game
-}
-
-spec fn Game.is_confirmed_by(self, line: Line) -> Bool {
-  @warned_of is some(warning) and warning.words == line.words()
-}
-
-fn Game.warning_confirmed_by(self, line: Line) -> Warning? {
-  warning = try @warned_of
-  if warning.words == line.words() { warning } else { none }
-}
-
-spec fn Game.follows_turn(self, before: Game, line: Line, nights_slept: Size, reply: Str) -> Bool {
-  opaque
-  before.after_turn(line, nights_slept) is some((turned, told))
-    and identical(self, turned)
-    and reply == told
-}
-
-// This is only for claims, where the result is none if the turn never ends.
-fn Game.after_turn(self, line: Line, nights_slept: Size) -> (Game, Text)? {
-  var game = self
-  reply = game.take_turn(line, nights_slept)
-  (game, reply)
-}
-
-// Whether this is the very game, down to its luck, that a single sleep for each night since
-// `before` would leave. Only the warning may differ.
-spec fn Game.follows_single_sleeps(self, before: Game) -> Bool {
-  opaque
-  nights = @timeline.vault.tonight - before.timeline.vault.tonight
-  nights >= 0
-    and before.after_nights(nights) is some(singly)
-    and identical(Game { ..self, warned_of: none }, singly)
-}
-
-spec fn Game.after_nights(self, nights: Int) -> Game? {
-  if nights <= 0 { return Game { ..self, warned_of: none } }
-  (try @after_nights(nights - 1)).after_night()
-}
-
-// This is only for claims, where the result is none if the night never ends.
-fn Game.after_night(self) -> Game? {
-  var game = self
-  _ = game.sleep()
-  game
-}
-
-proof fn one_more_night(start: Game, evening: Game, morning: Game) {
-  require evening.follows_single_sleeps(start), morning.follows_single_sleeps(evening)
-  require morning.timeline.vault.tonight <= evening.timeline.vault.tonight + 1
-  claim morning.follows_single_sleeps(start)
-}
-
-proof fn idle_tapes_stay_untouched(start: Timeline, evening: Timeline, morning: Timeline) {
-  require evening.vault.keeps_idle_tapes(start.vault)
-  require morning.vault == evening.vault or morning.follows_night(evening)
-  claim morning.vault.keeps_idle_tapes(start.vault)
-}
-
 // Plays the night of a sleep that comes after `nights_slept` others, or the whole of any other
 // line.
 fn Game.take_turn(edit self, line: Line, nights_slept: Size) -> Text {
@@ -271,83 +197,9 @@ fn Game.take_turn(edit self, line: Line, nights_slept: Size) -> Text {
   if @is_lost() and not was_lost { "{reply}\n\n{advice.no_way_back}" } else { reply }
 }
 
-// What each turn that's obeyed does to the tapes and the calendar. Only a sleep touches a tape,
-// and only a sleep or a jump changes the day.
-spec fn is_outcome(order: Command, before: Timeline, after: Timeline) -> Bool {
-  if order is :sleep(_) { return after.follows_night(before) }
-  after.vault == before.vault and match order {
-    :travel(slot) => if before.vault.day_on(slot) is none {
-      after.world == before.world
-    } else {
-      before.has_saved(after.world, slot)
-    }
-    :travel_to_day(day) => if every slot: Slot { before.vault.day_on(slot) != day } {
-      after.world == before.world
-    } else {
-      after.world.day() == day and any slot: Slot {
-        before.has_saved(after.world, slot) and before.vault.is_newest(slot)
-      }
-    }
-    :pick_up(_) | :use(_) | :open_box(_) => after.world.day() == before.world.day()
-    else => after.world == before.world
-  }
-}
-
-spec fn Game.scene(self) -> Scene { Scene { traveller: @traveller, world: @timeline.world } }
-
-// These state rule 6 without way_back.stet, so that a slip there can't change the claims too.
-spec fn Game.is_early(self) -> Bool { @timeline.world.day() <= storm_day }
-
-spec fn Game.has_early_day(self, slot: Slot) -> Bool {
-  @timeline.vault.day_on(slot) is some(day) and day <= storm_day
-}
-
-spec fn Game.is_before_rescue(self) -> Bool {
-  not @traveller.has_saved_ferry and @is_early() and not @timeline.world.has(:lamp_lit)
-}
-
-spec fn Game.depends_on_tonight(self) -> Bool {
-  tonight = @timeline.vault.next_slot()
-  @is_before_rescue() and every slot: Slot {
-    if slot != tonight and slot.period >= tonight.period { not @has_early_day(slot) }
-  }
-}
-
-spec fn Game.is_hopeless(self) -> Bool {
-  not @traveller.has_saved_ferry
-    and not @is_early()
-    and every slot: Slot { not @has_early_day(slot) }
-}
-
-// Whether the command's next turn overwrites the last early day with a later one, or leaves it
-// unsaved.
-spec fn Game.would_give_up(self, order: Command) -> Bool {
-  vault = @timeline.vault
-  is_unsaved = @is_early() and every slot: Slot { not @has_early_day(slot) }
-  not @traveller.has_saved_ferry and match order {
-    :sleep(_) => not @is_early()
-      and every slot: Slot { @has_early_day(slot) == (slot == vault.next_slot()) }
-    :travel(slot) => is_unsaved and vault.day_on(slot) is not none
-    :travel_to_day(day) => is_unsaved and any slot: Slot { vault.day_on(slot) == day }
-    else => false
-  }
-}
-
-// The harm to avoid: a warning that comes when there's no choice left. The player can sleep safely,
-// or else jump safely to the early day on tonight's tape, where a sleep is always safe.
-pub proof fn there_is_a_safe_way_on(game: Game) {
-  spec tonight = game.timeline.vault.next_slot()
-  claim if game.would_give_up(:sleep(1)) {
-    game.has_early_day(tonight) and not game.would_give_up(:travel(tonight))
-  }
-
-  claim if game.is_early() { not game.would_give_up(:sleep(1)) }
-}
-
-fn Game.is_lost(self) -> Bool {
-  claim result == @is_hopeless()
-
-  not @traveller.has_saved_ferry and not way_back.exists(@timeline)
+fn Game.warning_confirmed_by(self, line: Line) -> Warning? {
+  warning = try @warned_of
+  if warning.words == line.words() { warning } else { none }
 }
 
 fn Game.is_risky(self, order: Command) -> Bool {
@@ -361,6 +213,12 @@ fn Game.is_risky(self, order: Command) -> Bool {
       @timeline.vault.find_day(day) is some(slot) and way_back.is_lost_by_travel(@timeline, slot)
     else => false
   }
+}
+
+fn Game.is_lost(self) -> Bool {
+  claim result == @is_hopeless()
+
+  not @traveller.has_saved_ferry and not way_back.exists(@timeline)
 }
 
 fn Game.carry_out(edit self, order: Command) -> Text {
