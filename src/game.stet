@@ -17,8 +17,8 @@ import ./traveller { Traveller }
 import ./way_back
 import ./world { World, storm_day }
 
-// The words of a line that was refused, and how many of its nights had been slept by then.
-data Warning { words: Text, nights_slept: Size }
+// The words of a line that was refused, and how many of its nights came before the warning.
+data Warning { words: Text, nights_before: Size }
 
 pub type Game {
   pub readonly timeline: Timeline,
@@ -41,27 +41,28 @@ pub fn Game.has_warned(self) -> Bool { @warned_of is not none }
 pub fn Game.play(edit self, line: Line) -> Text {
   spec first_night = old @timeline.vault.tonight
   spec is_repeat = (old self).is_confirmed_by(line)
-  spec earlier = if is_repeat and old @warned_of is some(warning) {
-    warning.nights_slept
-  } else {
-    0
-  }
 
   // Any line but a long sleep is just one turn, so all that's claimed of a turn holds for it.
   claim if line.order is not some(:sleep(2..=command.max_nights)) {
-    @follows_turn(old self, line, earlier, result)
+    @follows_turn(old self, line, (old self).nights_before_warning(line), result)
   }
 
   // A sleep takes the nights that were asked for, less those before the warning that it confirms.
   // It takes fewer if it ends with a warning, and never more.
   claim if line.order is some(:sleep(asked)) {
+    nights_before_warning = (old self).nights_before_warning(line)
     slept = @timeline.vault.tonight - first_night
+    total = nights_before_warning + slept
+
+    // In a real game the `if` is always true: a warning leaves a night to sleep, as is claimed
+    // here, and the same words ask for the same number. But a claim is about every Game and Line
+    // that the types allow, and those include a warning that has no nights left.
     0 <= slept <= asked
-      and if earlier < asked {
+      and if nights_before_warning < asked {
         if @warned_of is some(warning) {
-          warning.nights_slept == earlier + slept and earlier + slept < asked
+          warning.nights_before == total and total < asked
         } else {
-          earlier + slept == asked
+          total == asked
         }
       }
   } else {
@@ -91,23 +92,23 @@ pub fn Game.play(edit self, line: Line) -> Text {
   claim @timeline.vault.keeps_idle_tapes(old @timeline.vault)
   claim if old @traveller.has_saved_ferry { @traveller.has_saved_ferry }
 
-  already_slept = @warning_confirmed_by(line)?.nights_slept else 0
-  var reply = @take_turn(line, already_slept)
-  some(:sleep(nights)) = line.order else return reply
-  for nights_slept in already_slept + 1..nights {
+  nights_before_warning = @warning_confirmed_by(line)?.nights_before else 0
+  var reply = @take_turn(line, nights_before_warning)
+  some(:sleep(asked)) = line.order else return reply
+  for turn in nights_before_warning + 1..asked {
     invariant @timeline.vault.keeps_idle_tapes(old @timeline.vault)
 
     // This holds after every night, and not just the last.
     invariant @follows_single_sleeps(old self)
 
     // A game that's been given up has nothing left to warn of.
-    invariant if is_repeat and (old self).would_give_up(:sleep(nights)) {
+    invariant if is_repeat and (old self).would_give_up(:sleep(asked)) {
       @is_hopeless() and @warned_of is none
     }
 
     if @warned_of is not none { break }
     spec evening = self
-    reply.add("\n\n{@take_turn(line, nights_slept)}")
+    reply.add("\n\n{@take_turn(line, turn)}")
     proof one_more_night(old self, evening, self)
     proof idle_tapes_stay_untouched(old @timeline, evening.timeline, @timeline)
   }
@@ -115,16 +116,16 @@ pub fn Game.play(edit self, line: Line) -> Text {
   reply
 }
 
-// Plays the night of a sleep that comes after `nights_slept` others, or the whole of any other
-// line.
-fn Game.take_turn(edit self, line: Line, nights_slept: Size) -> Text {
+// Plays one night of a sleep, or the whole of any other line. A sleep's turns count from 0, and
+// carry on when its warning is confirmed.
+fn Game.take_turn(edit self, line: Line, turn: Size) -> Text {
   spec is_repeat = (old self).is_confirmed_by(line)
 
   // A warning changes nothing, and the same words are never refused twice running. Any other
   // answer ends the warning, even to a line that isn't understood.
   claim if @warned_of is some(refused) {
     result == advice.warning
-      and refused == Warning { words: line.words(), nights_slept }
+      and refused == Warning { words: line.words(), nights_before: turn }
       and not is_repeat
       and identical(self, Game { ..old self, warned_of: @warned_of })
   } else if line.order is some(order) {
@@ -188,7 +189,7 @@ fn Game.take_turn(edit self, line: Line, nights_slept: Size) -> Text {
   @warned_of = none
   order = line.order else return "That means nothing here. Type help for the commands."
   if @is_risky(order) and not is_confirmed {
-    @warned_of = Warning { words: line.words(), nights_slept }
+    @warned_of = Warning { words: line.words(), nights_before: turn }
     return advice.warning
   }
 

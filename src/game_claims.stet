@@ -55,6 +55,11 @@ spec fn Game.is_confirmed_by(self, line: Line) -> Bool {
   @warned_of is some(warning) and warning.words == line.words()
 }
 
+// How many nights of this line's sleep came before the warning that it confirms, if there is one.
+spec fn Game.nights_before_warning(self, line: Line) -> Size {
+  if @is_confirmed_by(line) and @warned_of is some(warning) { warning.nights_before } else { 0 }
+}
+
 // What each turn that's obeyed does to the tapes and the calendar. Only a sleep touches a tape,
 // and only a sleep or a jump changes the day.
 spec fn is_outcome(order: Command, before: Timeline, after: Timeline) -> Bool {
@@ -79,18 +84,11 @@ spec fn is_outcome(order: Command, before: Timeline, after: Timeline) -> Bool {
 
 spec fn Game.scene(self) -> Scene { Scene { traveller: @traveller, world: @timeline.world } }
 
-spec fn Game.follows_turn(self, before: Game, line: Line, nights_slept: Size, reply: Str) -> Bool {
+spec fn Game.follows_turn(self, before: Game, line: Line, turn: Size, reply: Str) -> Bool {
   opaque
-  before.after_turn(line, nights_slept) is some((turned, told))
+  before.imagine_turn(line, turn) is some((turned, told))
     and identical(self, turned)
     and reply == told
-}
-
-// This is none if the turn never ends.
-fn Game.after_turn(self, line: Line, nights_slept: Size) -> (Game, Text)? {
-  var game = self
-  reply = game.take_turn(line, nights_slept)
-  (game, reply)
 }
 
 // Whether this is the very game, down to its luck, that a single sleep for each night since
@@ -105,14 +103,7 @@ spec fn Game.follows_single_sleeps(self, before: Game) -> Bool {
 
 spec fn Game.after_nights(self, nights: Int) -> Game? {
   if nights <= 0 { return Game { ..self, warned_of: none } }
-  (try @after_nights(nights - 1)).after_night()
-}
-
-// This is none if the night never ends.
-fn Game.after_night(self) -> Game? {
-  var game = self
-  _ = game.sleep()
-  game
+  (try @after_nights(nights - 1)).imagine_night()
 }
 
 proof fn one_more_night(start: Game, evening: Game, morning: Game) {
@@ -132,16 +123,29 @@ proof fn idle_tapes_stay_untouched(start: Timeline, evening: Timeline, morning: 
 pub proof fn confirmed_sleep_takes_nights_asked(game: Game, line: Line, again: Line) {
   require not game.is_confirmed_by(line), again.words() == line.words(), again.order == line.order
   claim if line.order is some(:sleep(asked))
-      and game.after_line(line) is some(warned)
+      and game.imagine_line(line) is some(warned)
       and warned.has_warned()
-      and warned.after_line(again) is some(woken) {
+      and warned.imagine_line(again) is some(woken) {
     woken.timeline.vault.tonight == game.timeline.vault.tonight + asked
   }
 }
 
-// This is none if the line is never answered.
-fn Game.after_line(self, line: Line) -> Game? {
+// These three let a claim imagine what a call would make of a copy of the game. Each is none if
+// that call never returns. The proofs don't go through if they're spec functions.
+fn Game.imagine_line(self, line: Line) -> Game? {
   var game = self
   _ = game.play(line)
+  game
+}
+
+fn Game.imagine_turn(self, line: Line, turn: Size) -> (Game, Text)? {
+  var game = self
+  reply = game.take_turn(line, turn)
+  (game, reply)
+}
+
+fn Game.imagine_night(self) -> Game? {
+  var game = self
+  _ = game.sleep()
   game
 }
