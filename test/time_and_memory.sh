@@ -1,5 +1,6 @@
 #!/bin/sh
-# Checks rule 7: a thousand days take seconds, and little more memory than the world and its tapes.
+# Checks rule 7 of NOTES.md: a thousand days take seconds, and little more memory than the world and
+# its tapes.
 set -eu
 
 if ! /usr/bin/time -f %M -o measured true; then
